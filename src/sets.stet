@@ -1,0 +1,39 @@
+// A keyword or an exclusion, and the line of text that stands for one:
+//
+//   KIND <tab> CAMPAIGN <tab> WORDS
+import unicode
+import ./words
+
+pub type Kind = keyword | exclusion
+
+// The order of the words isn't part of a set's identity.
+pub data WordSet { kind: Kind, campaign: Text, words: List<Text> }
+
+pub table Problem | message: Str {
+  not_utf8        | "it isn't UTF-8"
+  wrong_columns   | "expected a kind, a campaign and words, with tabs between them"
+  unknown_kind    | "the kind has to be keyword or exclusion"
+  bad_campaign    | "the campaign is blank or has a control character"
+  no_words        | "there are no words"
+}
+
+// Returns the set with its words sorted, so two lines for the same set give equal results.
+pub fn parse(line: [u8]) -> WordSet {
+  // A set with no words would match every phrase.
+  claim if succeeds { not result.words.is_empty() }
+
+  text = line.utf8() else fail Problem.not_utf8
+  [kind_name, campaign_name, phrase] = text.split('\t').list() else fail Problem.wrong_columns
+  kind = Kind.from_name(kind_name) else fail Problem.unknown_kind
+
+  campaign = unicode.trim(campaign_name)
+  if campaign.is_empty() or campaign.chars.any(c => c.is_unsafe_to_print()) {
+    fail Problem.bad_campaign
+  }
+
+  members = words.set_of(phrase)
+  if members.is_empty() { fail Problem.no_words }
+  WordSet { kind, campaign, words: members }
+}
+
+pub fn WordSet.line(self) -> Text { "{@kind.name}\t{@campaign}\t{@words.join(" ")}" }

@@ -1,0 +1,152 @@
+// A file of numbered pages, in which any number of pages can be changed all or nothing.
+//
+// An index's folder has the file `pages`, and while a change is being made, `journal`. A commit
+// saves the new pages as the journal, in one atomic step. Only then does it write them in place,
+// and remove the journal. If a run finds a journal, its pages replace those in the file.
+//
+//   page     a CRC-32C of the page's number and body (4 bytes), and then the body
+//   journal  how many pages it has (8 bytes), and then each one's number (8 bytes) and the page
+//
+// Numbers are little-endian.
+import crc
+import io
+
+const page_size = 4096
+const checksum_size = 4
+const number_size = 8
+pub const body_size = page_size - checksum_size
+
+// Every page's offset fits in a file's size.
+pub type PageNumber = Int where 0 <= it < 1 << 44
+pub type Access = reading | writing
+
+// The files hold something that this program can't have written.
+pub data Damaged { what: Text }
+
+pub type PageFile {
+  folder: Path,
+  file: io.File,                       // It's locked for as long as it's open.
+  pending: Map<PageNumber, List<u8>>,  // These pages are newer than the file's.
+}
+
+fn pages_path(folder: Path) -> Path { "{folder}/pages" }
+fn journal_path(folder: Path) -> Path { "{folder}/journal" }
+
+// Creates a file whose only page is `first_body`, unless the folder has one already.
+pub fn create(folder: Path, first_body: [u8]) {
+  io.make_folders(folder)
+  _gate = io.lock("{folder}/")
+  if io.exists(pages_path(folder)) { return io.sync_parent(pages_path(folder)) }
+  if io.exists(journal_path(folder)) { fail Damaged { what: "there's a journal but no pages" } }
+  io.save(pages_path(folder), seal(0, first_body))
+}
+
+// Waits for this run's turn, which lasts until the result is dropped. Readers share a turn.
+pub fn open(folder: Path, access: Access) -> PageFile {
+  file = open_locked(folder, access)
+  journal = io.read(journal_path(folder)) catch io.Error { reason: :missing, .. } {
+    return PageFile { folder, file, pending: Map() }
+  }
+
+  var pages = PageFile { folder, file, pending: decode_journal(journal) }
+  if access is :writing {
+    // Whoever saved the journal may have been killed before its name was durable.
+    io.sync_parent(journal_path(folder))
+    pages.apply_journal()
+  }
+
+  pages
+}
+
+fn open_locked(folder: Path, access: Access) -> io.File {
+  // Whoever waits for the file holds this gate. So a stream of searches can't keep a writer out,
+  // and re-filing can't start its next batch ahead of a search that's waiting.
+  _gate = io.lock("{folder}/")
+  file = match access {
+    :reading => io.open(pages_path(folder))
+    :writing => io.open_to_write(pages_path(folder), create: false)
+  }
+
+  file.lock(shared: access is :reading)
+  file
+}
+
+// Returns a page's body, with any change that hasn't been committed yet.
+pub fn PageFile.read(self, number: PageNumber) -> List<u8> {
+  if @pending.get(number) is some(page) { return copy page[checksum_size..] }
+  page = @file.read_exact(number * page_size, page_size)
+    else fail Damaged { what: "page {number} is missing" }
+  if not is_intact(number, page) { fail Damaged { what: "page {number} has a wrong checksum" } }
+  copy page[checksum_size..]
+}
+
+// Pads the body with zeros. The change stays in memory until `commit`.
+pub fn PageFile.write(edit self, number: PageNumber, body: [u8]) {
+  @pending[number] = seal(number, body)
+}
+
+pub fn PageFile.commit(edit self) {
+  // No page is overwritten until the journal is saved.
+  claim before io.File.write_at(_, _, _) { io.save_with returned _ }
+
+  io.save_with(journal_path(@folder), add => {
+    add(u64(@pending.size).le_bytes())
+    for number, page in @pending {
+      add(u64(number).le_bytes())
+      add(page)
+    }
+  })
+
+  @apply_journal()
+}
+
+// It's safe to do this again, however far an earlier try got.
+fn PageFile.apply_journal(edit self) {
+  // The journal stays until its pages have been synced, and none is written after that sync.
+  claim before io.remove(_, _) { io.File.sync returned _ }
+  claim before io.File.write_at(_, _, _) { io.File.sync never called }
+
+  for number in @pending.keys().sorted() { @file.write_at(number * page_size, @pending[number]) }
+  @file.sync()
+  io.remove(journal_path(@folder))
+  @pending.clear()
+}
+
+fn decode_journal(journal: [u8]) -> Map<PageNumber, List<u8>> {
+  damaged = Damaged { what: "the journal is corrupt" }
+  count = journal.le_i64(0) else fail damaged
+  var pages = Map<PageNumber, List<u8>>()
+  for record in journal[number_size..].chunks(number_size + page_size) {
+    if record.size < number_size + page_size { fail damaged }
+    number = number_at(record, 0) else fail damaged
+    page = record[number_size..]
+    if not is_intact(number, page) { fail damaged }
+    pages[number] = copy page
+  }
+
+  if pages.size != count { fail damaged }
+  pages
+}
+
+// Reads a page number of 8 bytes, or returns none if there isn't one at that offset.
+pub fn number_at(bytes: [u8], offset: Int) -> PageNumber? {
+  PageNumber.of(try bytes.le_i64(offset))
+}
+
+fn seal(number: PageNumber, body: [u8]) -> List<u8> {
+  require body.size <= body_size
+
+  var page = List.filled(page_size, u8(0))
+  page[checksum_size..checksum_size + body.size].copy_from(body)
+  page.store_le32(0, checksum(number, page[checksum_size..]))
+  page
+}
+
+fn is_intact(number: PageNumber, page: [u8]) -> Bool {
+  page.le32(0) == checksum(number, page[checksum_size..])
+}
+
+// It covers the number so that a page that was written in the wrong place is noticed.
+fn checksum(number: PageNumber, body: [u8]) -> u32 {
+  crc.crc32c(crc.crc32c(0, u64(number).le_bytes()), body)
+}

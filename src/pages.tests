@@ -1,0 +1,89 @@
+import system { FakeDisk }
+
+with Fs, Disk, FileInfo, FileControl = FakeDisk.new()
+
+fn fill_pages(mark: u8) {
+  var pages = open("index", :writing)
+  for number in 0..3 { pages.write(number, [mark; body_size]) }
+  pages.commit()
+}
+
+// Returns the mark that all three pages have.
+fn stored_mark(access: Access) -> u8 {
+  pages = open("index", access)
+  mark = pages.read(0)[0]
+  for number in 0..3 { expect pages.read(number) == [mark; body_size] }
+  mark
+}
+
+// Leaves a journal of 2s beside pages of 1s.
+fn stop_after_journal() {
+  create("index", [])
+  fill_pages(1)
+  old_pages = io.read("index/pages")
+  Fs.remove.answer_next(:failed(:denied))
+  expect fill_pages(2) fails io.Error { reason: :denied, .. }
+  io.save("index/pages", old_pages)
+  expect Fs.files.has("index/journal")
+}
+
+test "a change is kept only if it's committed" {
+  create("index", [7])
+  {
+    var pages = open("index", :writing)
+    pages.write(0, [8])
+    expect pages.read(0)[0] == 8
+  }
+
+  expect open("index", :reading).read(0)[0] == 7
+  fill_pages(9)
+  create("index", [7])
+  expect stored_mark(:reading) == 9
+  expect not Fs.files.has("index/journal")
+}
+
+test "a power cut leaves all the old pages or all the new" {
+  create("index", [])
+  fill_pages(1)
+  Disk.power_loss_after = each(0..16)
+  var was_committed = true
+  fill_pages(2) catch _ { was_committed = false }
+  Disk.restart(each(0..10))
+
+  mark = stored_mark(:reading)
+  expect mark == 2 or (mark == 1 and not was_committed)
+  expect stored_mark(:writing) == mark
+}
+
+test "a reader reads through a journal, and a writer applies it" {
+  stop_after_journal()
+  expect stored_mark(:reading) == 2 and Fs.files.has("index/journal")
+  expect stored_mark(:writing) == 2 and not Fs.files.has("index/journal")
+}
+
+test "a page that's changed, misplaced or cut off is refused" {
+  create("index", [])
+  fill_pages(1)
+  edit file = Fs.files["index/pages"]
+  file.copy_items(0, page_size, page_size)
+  file[100] ^= 1
+  file.truncate(3 * page_size - 1)
+  expect open("index", :reading).read(each(0..3)) fails Damaged { .. }
+}
+
+test "a damaged journal is refused, and isn't applied" {
+  stop_after_journal()
+  var journal = io.read("index/journal")
+  offset = each(0, 8, 20, 16 + page_size, journal.size - 1)
+  if each(false, true) { journal.truncate(offset) } else { journal[offset] ^= 1 }
+  io.save("index/journal", journal)
+  before = copy Fs.files["index/pages"]
+  expect open("index", :writing) fails Damaged { .. }
+  expect Fs.files["index/pages"] == before
+}
+
+test "a new index doesn't adopt a lost one's journal" {
+  stop_after_journal()
+  io.remove("index/pages")
+  expect create("index", []) fails Damaged { .. }
+}

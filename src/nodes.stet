@@ -20,6 +20,9 @@ pub fn Rows.byte_count(self) -> Size { @bytes.size }
 pub fn Rows.key(self, at: Int) -> [u8] { @bytes[@spans[at].start..@spans[at].key_end] }
 pub fn Rows.value(self, at: Int) -> [u8] { @bytes[@spans[at].key_end..@spans[at].end] }
 
+// About how many bytes of memory the rows take.
+pub fn Rows.memory(self) -> Int { @bytes.size + 24 * @spans.size }
+
 pub fn Rows.push(edit self, key: [u8], value: [u8]) {
   start = @bytes.size
   @bytes.extend(key)
@@ -36,8 +39,8 @@ pub fn Rows.count_up_to(self, key: [u8]) -> Size {
 }
 
 // Encodes the rows as nodes of about equal size, and passes each to `emit` with its first key.
-// A node is larger than `capacity` only if its first two rows are. Taking two, whatever their size,
-// makes each level of the tree narrower than the one below.
+// A split leaves at least two rows on each side, even if they're larger than `capacity`. Otherwise
+// long keys would make the tree tall.
 pub fn encode<E>(level: u8, rows: Rows, capacity: Size, emit: fn([u8], [u8]) fails E) {
   var block = List<u8>(), unwritten = 1
   for at in 0..rows.size() {
@@ -54,7 +57,7 @@ pub fn encode<E>(level: u8, rows: Rows, capacity: Size, emit: fn([u8], [u8]) fai
     while at < rows.size() {
       size_before = block.size
       put_row(edit block, rows, at, is_first: at == first)
-      if at >= first + 2 and (size_before >= target or block.size > capacity) {
+      if first + 2 <= at <= rows.size() - 2 and (size_before >= target or block.size > capacity) {
         block.truncate(size_before)
         break
       }

@@ -23,7 +23,11 @@ test "the nodes hold every row, in order" (values: Map<List<u8>, List<u8>>, leve
   encode(level, rows_of(pairs), 40, (first_key, block) => {
     node = decode(block) else panic("a node can't be read back")
     expect node.level == level and node.rows.key(0) == first_key
-    expect block.size <= 40 or node.rows.size() <= 2
+    expect node.rows.size() >= min(pairs.size, 2)
+
+    // Only the two rows that a node must have, or a last row that would be alone, overfill it.
+    is_last = decoded.size() + node.rows.size() == pairs.size
+    expect block.size <= 40 or node.rows.size() == 2 or is_last
     for at in 0..node.rows.size() { decoded.push(node.rows.key(at), node.rows.value(at)) }
   })
 

@@ -1,0 +1,199 @@
+// A B+ tree of keys and values, in the store's blocks. It's changed a sorted batch at a time, so a
+// commit rewrites each node once, however many of its rows change.
+import leb128
+import lru
+import ./nodes { Node, Rows }
+import ./pages { Access, Damaged, PageNumber }
+import ./store { Store }
+
+const cache_bytes = 128 << 20
+
+// A node with less than this in it is merged with the next one.
+const sparse_bytes = store.capacity / 3
+
+pub type Tree { store: Store, cache: lru.Lru<PageNumber, Frozen<Node>> }
+
+// A value of none removes the key.
+pub data Change { key: List<u8>, value: List<u8>? }
+
+// Where a scan goes after a row. It can only skip forward.
+pub type Move = next | skip_to(List<u8>) | stop
+
+// `limit` is the first key of the next leaf, if there is one.
+type Leaf { node: Frozen<Node>, limit: List<u8>? }
+
+pub fn create(folder: Path) { store.create(folder) }
+
+pub fn open(folder: Path, access: Access) -> Tree {
+  Tree {
+    store: store.open(folder, access),
+    cache: lru.Lru.new(max_entries: Int.max_value(), max_weight: cache_bytes),
+  }
+}
+
+pub fn Tree.page_count(self) -> Int { @store.page_count() }
+
+pub fn Tree.get(edit self, key: [u8]) -> List<u8>? {
+  leaf = try @leaf_for(key)
+  rows = leaf.node.rows
+  at = rows.count_below(key)
+  if at < rows.size() and rows.key(at) == key { copy rows.value(at) } else { none }
+}
+
+// Visits the keys and values in order, from the first key that isn't below `start`. It doesn't read
+// the leaves that `visit` skips.
+pub fn Tree.scan<E>(edit self, start: [u8], visit: fn([u8], [u8]) -> Move fails E) {
+  var target = copy start
+  loop {
+    leaf = @leaf_for(target) else return
+    rows = leaf.node.rows
+    var at = rows.count_below(target)
+    while at < rows.size() {
+      match visit(rows.key(at), rows.value(at)) {
+        :next => at += 1
+        :skip_to(key) => {
+          if key <= rows.key(at) { panic("a scan has to move forward") }
+          target = key
+          at = rows.count_below(target)
+        }
+        :stop => return
+      }
+    }
+
+    limit = leaf.limit else return
+    if target < limit { target = limit }
+  }
+}
+
+// Returns the leaf that would hold the key, or none if the tree is empty.
+fn Tree.leaf_for(edit self, key: [u8]) -> Leaf? {
+  var node = @cached(try @store.root()), limit: List<u8>? = none
+  while node.level > 0 {
+    // A key that's below all the others belongs to the first child.
+    next = max(node.rows.count_up_to(key), 1)
+    if next < node.rows.size() { limit = copy node.rows.key(next) }
+    child = @cached(child_page(node.rows, next - 1))
+    check_levels(node.value, child.value)
+    node = child
+  }
+
+  Leaf { node, limit }
+}
+
+fn Tree.cached(edit self, page: PageNumber) -> Frozen<Node> {
+  if @cache.get(page) is some(node) { return node }
+  node = Frozen.of(@read_node(page))
+  _ = @cache.put(page, node, weight: node.rows.memory())
+  node
+}
+
+fn Tree.read_node(self, page: PageNumber) -> Node {
+  nodes.decode(@store.read(page)) else fail Damaged { what: "page {page} isn't a node" }
+}
+
+fn child_page(rows: Rows, at: Int) -> PageNumber {
+  var offset = 0
+  if leb128.read(rows.value(at), edit offset) is some(number)
+      and PageNumber.of(number) is some(page) {
+    return page
+  }
+
+  fail Damaged { what: "a node has a malformed link" }
+}
+
+// Since the levels fall, no walk down the tree can go in a circle.
+fn check_levels(parent: Node, child: Node) {
+  if Int(child.level) + 1 != parent.level { fail Damaged { what: "a node is at the wrong level" } }
+}
+
+// Makes all of the changes or none, and returns once they're durable. They can be in any order, but
+// no two may have the same key. After a failure, the tree has to be opened again.
+pub fn Tree.commit(edit self, take changes: List<Change>) {
+  if changes.is_empty() { return }
+  changes.sort_by(change => change.key[..])
+  for at in 1..changes.size {
+    if changes[at - 1].key == changes[at].key { panic("two changes have the same key") }
+  }
+
+  @cache.clear()
+  root = if @store.root() is some(page) {
+    @remove_node(page)
+  } else {
+    Node { level: 0, rows: Rows.new() }
+  }
+
+  var rows = Rows.new()
+  @rewrite(root, changes, edit rows)
+  @store.set_root(@add_root(Node { level: root.level, rows }))
+  @store.commit()
+}
+
+// Adds to `output` the rows that the node has once the changes are made below it.
+fn Tree.rewrite(edit self, node: Node, changes: [Change], edit output: Rows) {
+  rows = node.rows
+  if node.level == 0 { return merge(rows, changes, edit output) }
+
+  // Neighbors that change are packed together, which both splits and merges them.
+  var unpacked = Rows.new(), rest = changes
+  for at in 0..rows.size() {
+    is_last = at == rows.size() - 1
+    count = rest.partition_point(change => is_last or change.key < rows.key(at + 1))
+    if count > 0 or 0 < unpacked.byte_count() < sparse_bytes {
+      child = @remove_node(child_page(rows, at))
+      check_levels(node, child)
+      @rewrite(child, rest[..count], edit unpacked)
+      rest = rest[count..]
+    } else {
+      @add_nodes(node.level - 1, replace(edit unpacked, Rows.new()), edit output)
+      output.push(rows.key(at), rows.value(at))
+    }
+  }
+
+  @add_nodes(node.level - 1, unpacked, edit output)
+}
+
+fn merge(rows: Rows, changes: [Change], edit output: Rows) {
+  var at = 0
+  for change in changes {
+    while at < rows.size() and rows.key(at) <= change.key {
+      if rows.key(at) != change.key { output.push(rows.key(at), rows.value(at)) }
+      at += 1
+    }
+
+    if change.value is some(value) { output.push(change.key, value) }
+  }
+
+  for later in at..rows.size() { output.push(rows.key(later), rows.value(later)) }
+}
+
+// Stores a root that may have any number of rows, by adding levels above it or dropping its own.
+fn Tree.add_root(edit self, take root: Node) -> PageNumber? {
+  if root.rows.size() == 0 { return none }
+  while root.level > 0 and root.rows.size() == 1 {
+    child = @remove_node(child_page(root.rows, 0))
+    check_levels(root, child)
+    root = child
+  }
+
+  loop {
+    var links = Rows.new()
+    @add_nodes(root.level, root.rows, edit links)
+    if links.size() == 1 { return child_page(links, 0) }
+    root = Node { level: root.level + 1, rows: links }
+  }
+}
+
+// Stores the rows in as many nodes as they need, and adds a row for each of those to `links`.
+fn Tree.add_nodes(edit self, level: u8, rows: Rows, edit links: Rows) {
+  nodes.encode(level, rows, store.capacity, (first_key, block) => {
+    var link = List<u8>()
+    leb128.put(edit link, u64(@store.add(block)))
+    links.push(first_key, link)
+  })
+}
+
+fn Tree.remove_node(edit self, page: PageNumber) -> Node {
+  node = @read_node(page)
+  @store.free(page)
+  node
+}

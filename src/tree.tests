@@ -1,0 +1,97 @@
+import random
+import system { FakeDisk }
+
+with Fs, Disk, FileInfo, FileControl = FakeDisk.new()
+
+fn new_tree() -> Tree {
+  create("index")
+  open("index", :writing)
+}
+
+// Keys sort by their numbers. They're long, so that a few dozen make a tree of several levels, and
+// some are longer than a page.
+fn key_of(number: Int) -> List<u8> {
+  size = if number % 17 == 0 { 5000 } else { 300 * (number % 5) }
+  concat([number.zero_pad(4), List.filled(size, u8('x'))])
+}
+
+fn Tree.fill(edit self, count: Int) {
+  @commit(List.filled_by(count, number => Change { key: key_of(number), value: "v" }))
+}
+
+fn Tree.contents(edit self) -> List<(List<u8>, List<u8>)> {
+  var found = List<(List<u8>, List<u8>)>()
+  @scan([], (key, value) => {
+    found.push((copy key, copy value))
+    :next
+  })
+
+  found
+}
+
+fn Tree.height(self) -> Int {
+  if @store.root() is some(page) { Int(@read_node(page).level) + 1 } else { 0 }
+}
+
+test "a tree agrees with a plain map, as it grows and shrinks" (seed: u64) {
+  var rng = random.new(seed), tree = new_tree(), model = Map<List<u8>, List<u8>>()
+  for batch in 0..8 {
+    // Each batch changes some of a range of keys, and mostly adds or mostly removes.
+    first = rng.below(60)
+    percent_added = [0, 20, 80, 100][rng.below(4)]
+    var changes = List<Change>()
+    for number in first..first + rng.below(80) by 1 + rng.below(3) {
+      key = key_of(number)
+      if rng.below(100) < percent_added {
+        model[key] = [u8(batch)]
+      } else {
+        _ = model.swap_remove(key)
+      }
+
+      changes.push(Change { key, value: model.get(key) })
+    }
+
+    rng.shuffle(edit changes)
+    tree.commit(changes)
+    expect tree.contents() == model.map((key, value) => (copy key, copy value)).sorted()
+    for change in changes { expect tree.get(change.key) == change.value }
+  }
+}
+
+test "a scan reads only the leaves that it lands on" {
+  new_tree().fill(500)
+  var tree = open("index", :reading), seen = List<List<u8>>()
+  tree.scan("0101", (key, _) => {
+    seen.push(copy key[..4])
+    match seen.size {
+      1 => :skip_to("0401y")
+      2 => :next
+      else => :stop
+    }
+  })
+
+  expect seen == ["0101", "0402", "0403"]
+  expect tree.height() > 2 and tree.cache.size() <= 3 * tree.height()
+}
+
+test "a tree that's emptied gives back its levels and its pages" {
+  var tree = new_tree()
+  tree.fill(200)
+  page_count = tree.page_count()
+  tree.commit(List.filled_by(199, number => Change { key: key_of(number + 1), value: none }))
+  expect tree.height() == 1
+
+  tree.commit([Change { key: key_of(0), value: none }])
+  expect tree.height() == 0 and tree.get(key_of(0)) is none
+  tree.fill(200)
+  expect tree.page_count() == page_count
+}
+
+test "keys that are longer than a page don't make the tree tall" {
+  var tree = new_tree()
+  for number in reverse 0..32 {
+    tree.commit([Change { key: key_of(17 * number), value: "v" }])
+  }
+
+  expect tree.height() <= 5
+}

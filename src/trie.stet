@@ -1,0 +1,117 @@
+// The trie of word sets. Each set is one key of the tree, which spells out the set's path:
+//
+//   "s", each word and a space, a tab, "k" or "x" for its kind, and the campaign
+//
+// A tab sorts before a space, and a space before any byte of a word. So the sets that end at a node
+// come first, and then each of its branches is one run of keys, in the order of their words.
+//
+// The search works whatever order a set's words are filed in, and needs no frequencies. That's why
+// it's right halfway through re-filing. The order only decides how soon a branch is ruled out.
+import ./pages { Damaged }
+import ./sets { WordSet }
+import ./tree { Tree }
+
+// No set's key is below this.
+pub const start = "s"
+
+pub type Phrase = List<Text> where it.is_sorted()
+
+// Returns the key that files the set along its words, in the order that they're in.
+pub fn key_of(set: WordSet) -> List<u8> {
+  var key = branch_of(set.words)
+  key.extend(match set.kind {
+    :keyword => "\tk"
+    :exclusion => "\tx"
+  })
+
+  key.extend(set.campaign)
+  key
+}
+
+// Returns the prefix of every key whose path begins with these words.
+fn branch_of(path: [Text]) -> List<u8> {
+  var key = copy start.bytes
+  for word in path {
+    key.extend(word)
+    key.push(' ')
+  }
+
+  key
+}
+
+// Returns the set with its words in the order that they're filed in.
+pub fn set_at(key: [u8]) -> WordSet {
+  decode(key) else fail Damaged { what: "a set's key is malformed" }
+}
+
+fn decode(key: [u8]) -> WordSet? {
+  (path, some(owner)) = (try (try key.utf8()).strip_prefix(start)).cut_text(" \t") else return none
+  words = path.split(' ').map(word => Text(word))
+  if owner.strip_prefix("k") is some(campaign) {
+    return WordSet { kind: :keyword, campaign, words }
+  }
+
+  WordSet { kind: :exclusion, campaign: try owner.strip_prefix("x"), words }
+}
+
+// Returns every set whose words are all in the phrase.
+pub fn search(edit tree: Tree, phrase: Phrase) -> List<WordSet> {
+  claim if succeeds {
+    every set in result { set.words.all(word => phrase.has(word)) }
+  }
+
+  var found = List<WordSet>()
+  tree.scan(start, (key, _) => {
+    invariant every set in found { set.words.all(word => phrase.has(word)) }
+
+    if not key.starts_with(start) { return :stop }
+    set = set_at(key)
+    match next_step(set.words, phrase) {
+      :report => {
+        found.push(set)
+        :next
+      }
+      :turn(depth, word) => :skip_to(concat([branch_of(set.words[..depth]), word]))
+      :back_out(0) => :stop
+      :back_out(depth) => :skip_to(after_branch(set.words[..depth]))
+    }
+  })
+
+  found
+}
+
+// Returns a key that's above all of a branch's, and below the next branch's.
+fn after_branch(path: [Text]) -> List<u8> {
+  var key = branch_of(path)
+  key[key.size - 1] = ' ' + 1
+  key
+}
+
+// What a search does when it lands on a path. `depth` is where the path leaves the phrase.
+type Step =
+  | report                         // The set matches.
+  | turn(depth: Size, word: Text)  // Go on to the branch for this word, at the same node.
+  | back_out(depth: Size)          // The phrase allows none of the node's later branches.
+
+fn next_step(path: [Text], phrase: Phrase) -> Step {
+  claim (result is :report) == path.all(word => phrase.has(word))
+
+  // It only turns onto a branch that the phrase allows, and never passes over one.
+  claim if result is :turn(depth, next) {
+    depth < path.size
+      and phrase.has(next)
+      and path[depth] < next
+      and every word in phrase { word < path[depth] or next <= word }
+  }
+
+  claim if result is :back_out(depth) {
+    depth < path.size and every word in phrase { word < path[depth] }
+  }
+
+  for depth, word in path {
+    next = phrase.get(phrase.partition_point(other => other < word)) else return :back_out(depth)
+    if next != word { return :turn(depth, next) }
+  }
+
+  :report
+}

@@ -1,0 +1,68 @@
+import system { FakeDisk }
+import ./sets { Kind }
+import ./tree { Change }
+
+with Fs, Disk, FileInfo, FileControl = FakeDisk.new()
+
+fn file_sets(all: [WordSet]) {
+  tree.create("index")
+  var keys = all.map(set => key_of(set)).sorted()
+  keys.dedup()
+  var stored = tree.open("index", :writing)
+  stored.commit(keys.map(key => Change { key, value: [] }))
+}
+
+fn found_for(phrase: [Text]) -> List<WordSet> {
+  var stored = tree.open("index", :reading)
+  search(edit stored, phrase.sorted())
+}
+
+fn keyword(words: List<Text>, campaign: Str = "shop") -> WordSet {
+  WordSet { kind: :keyword, campaign, words }
+}
+
+test "a key gives back its set" (kind: Kind) {
+  set = WordSet { kind, campaign: "x k", words: ["é", "a"] }
+  expect set_at(key_of(set)) == set
+  expect set_at(each("", "s\tkshop", "sa \t", "sa \tqshop", "wa \tkshop")) fails Damaged { .. }
+}
+
+// Some of these begin with others, and "!" is the lowest byte that a word can have.
+const tricky: List<Text> = ["!", "a", "a!", "ab", "é"]
+
+fn subset(mask: Int) -> List<Text> {
+  tricky.filter(word => (mask >> (tricky.find(word) else 0)) & 1 == 1)
+}
+
+test "every phrase finds exactly its subsets, in whatever order they're filed" (
+  picks: List<(u8, u8, Kind)>,
+) {
+  var all = List<WordSet>()
+  for (mask, turns, kind) in picks {
+    var words = subset(1 + mask % 31)
+    words.rotate_left(Int(turns) % words.size)
+    if turns % 2 == 1 { words.reverse() }
+    all.push_unique(WordSet { kind, campaign: "shop", words })
+  }
+
+  file_sets(all)
+  for mask in 0..32 {
+    phrase = subset(mask)
+    expect found_for(phrase).map(set => set.line()).sorted()
+      == all.filter(set => set.words.all(word => phrase.has(word))).map(set => set.line()).sorted()
+  }
+}
+
+test "a search doesn't read the branches that its words rule out" {
+  campaign = "c".repeat(200)
+  var all = List<WordSet>()
+  for first in 0..10 {
+    for second in 0..200 { all.push(keyword(["a{first}", "b{second}"], campaign)) }
+  }
+
+  file_sets(all)
+  expect Fs.files["index/pages"].size > 100 * 4096
+  reads_before = Disk.read_at.calls.size
+  expect found_for(["a5", "b77", "other"]) == [keyword(["a5", "b77"], campaign)]
+  expect 0 < Disk.read_at.calls.size - reads_before <= 16
+}

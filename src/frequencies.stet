@@ -1,0 +1,66 @@
+// How often each word is used, and the order that this gives a set's path. A word's key in the tree
+// is "w" and then the word.
+import bytes { Bytes }
+import ./pages { Damaged }
+import ./tree { Change, Tree }
+
+const start = "w"
+
+// Paths go by ranks and not by counts, so that a set stays where it is while the counts change.
+pub data Usage {
+  count: Size,  // How many stored sets have the word.
+  rank: Size,   // Its count when it was ranked.
+}
+
+Usage is Bytes { is_saved = true }
+
+// The words that one batch of work needs. `gained` is the change in a count that isn't saved yet.
+pub type Vocabulary { words: Map<Text, Entry> = Map() }
+data Entry { usage: Usage, gained: Int = 0 }
+
+pub fn Vocabulary.new() -> Vocabulary { Vocabulary {} }
+
+// Call this once for each set in the batch, before any other method is given its words. A word
+// that's new to the index is ranked by how many of the batch's sets have it.
+pub fn Vocabulary.load(edit self, edit tree: Tree, words: [Text]) {
+  for word in words {
+    edit entry = @words.get_or_insert_by(word, () => Entry { usage: stored_usage(edit tree, word) })
+    if entry.usage.count == 0 { entry.usage.rank += 1 }
+  }
+}
+
+fn stored_usage(edit tree: Tree, word: Str) -> Usage {
+  value = tree.get(concat([start, word])) else return Usage { count: 0, rank: 0 }
+  bytes.try_decode<Usage>(value) else fail Damaged { what: "a word's count is malformed" }
+}
+
+// Returns the words in the order that they're filed in.
+pub fn Vocabulary.path(self, take words: List<Text>) -> List<Text> {
+  rarest_first(words, word => @words[word].usage.rank)
+}
+
+// Words of the same rank go in the order of their bytes, so a set has just one path.
+fn rarest_first(take words: List<Text>, rank_of: pure fn(Text) -> Size) -> List<Text> {
+  // No word is lost, added or repeated, so a set matches the same phrases wherever it's filed.
+  claim is_permutation(result, old words)
+  claim every i in 1..result.size { rank_of(result[i - 1]) <= rank_of(result[i]) }
+
+  words.sort_by(word => (rank_of(word), word[..]))
+  words
+}
+
+// Counts a set that's added (1) or removed (-1).
+pub fn Vocabulary.count(edit self, words: [Text], change: Int) {
+  for word in words { @words[word].gained += change }
+}
+
+// Adds the changes that save the new counts. A word that's no longer used is forgotten.
+pub fn Vocabulary.save(self, edit changes: List<Change>) {
+  for word, entry in @words {
+    if entry.gained == 0 { continue }
+    count = Size.of(entry.usage.count + entry.gained)
+      else fail Damaged { what: "a word's count is too low" }
+    value = if count == 0 { none } else { some(bytes.encode(Usage { ..entry.usage, count })) }
+    changes.push(Change { key: concat([start, word]), value })
+  }
+}

@@ -1,0 +1,49 @@
+import system { FakeDisk }
+
+with Fs, Disk, FileInfo, FileControl = FakeDisk.new()
+
+fn new_index() -> Index {
+  create("index")
+  open("index", :writing)
+}
+
+fn keywords(phrases: [Str]) -> Batch {
+  var batch = Batch.new()
+  for phrase in phrases { batch.push(sets.parse("keyword\tshop\t{phrase}")) }
+  batch
+}
+
+fn Index.paths(edit self) -> List<Text> {
+  var paths = List<Text>()
+  @each_set(set => paths.push(set.words.join(" ")))
+  paths
+}
+
+test "sets are filed rarest word first" {
+  var index = new_index()
+  expect index.add(keywords(["boots red", "boots red suede", "boots"])) == 3
+  expect index.paths() == ["boots", "red boots", "suede red boots"]
+}
+
+test "a set is stored once, whatever the order of its words" {
+  var index = new_index()
+  expect index.add(keywords(["a b", "b a"])) == 1
+
+  // This makes `a` the commoner word, while the set stays where it is.
+  expect index.add(keywords(["a c", "a d", "b a"])) == 2
+  expect index.add(keywords(["b a"])) == 0
+  expect index.paths() == ["a b", "a c", "a d"] and index.state.keywords == 3
+}
+
+test "only the named sets are removed, and an unused word is forgotten" {
+  {
+    var index = new_index()
+    _ = index.add(keywords(["a", "a b", "a b c"]))
+    expect index.remove(keywords(["c b a", "a b c", "b", "z"])) == 1
+  }
+
+  var index = open("index", :reading)
+  expect index.paths() == ["a", "b a"] and index.state.keywords == 2
+  expect index.tree.get("wb") is not none and index.tree.get("wc") is none
+  expect index.search(["a", "c"]).map(set => set.line()) == ["keyword\tshop\ta"]
+}

@@ -5,6 +5,7 @@ import ./pages { Access, Damaged }
 import ./sets { WordSet }
 import ./tree { Change, Tree }
 import ./trie
+import ./words { Phrase }
 
 const state_key = "#"
 
@@ -35,9 +36,7 @@ pub fn open(folder: Path, access: Access) -> Index {
 }
 
 // Returns the keywords and exclusions whose words are all in the phrase.
-pub fn Index.search(edit self, phrase: trie.Phrase) -> List<WordSet> {
-  trie.search(edit @tree, phrase)
-}
+pub fn Index.search(edit self, phrase: Phrase) -> List<WordSet> { trie.search(edit @tree, phrase) }
 
 // Visits every set, with its words in the order that they're filed in.
 pub fn Index.each_set(edit self, visit: fn(WordSet)) {

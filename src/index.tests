@@ -45,5 +45,5 @@ test "only the named sets are removed, and an unused word is forgotten" {
   var index = open("index", :reading)
   expect index.paths() == ["a", "b a"] and index.state.keywords == 2
   expect index.tree.get("wb") is not none and index.tree.get("wc") is none
-  expect index.search(["a", "c"]).map(set => set.line()) == ["keyword\tshop\ta"]
+  expect index.search(Phrase.of("a c")).map(set => set.line()) == ["keyword\tshop\ta"]
 }

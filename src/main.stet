@@ -8,6 +8,8 @@ import system
 import ./index { Batch, Index }
 import ./pages { Access, Damaged }
 import ./sets
+import ./verdicts
+import ./words { Phrase }
 
 // Keeps keywords and exclusions in a folder, and finds the ones that a phrase contains.
 //
@@ -17,8 +19,13 @@ type Command =
   | init(folder: cli.File)                     // create an empty index
   | add(folder: cli.File, file: cli.File?)     // store keywords and exclusions
   | remove(folder: cli.File, file: cli.File?)  // remove keywords and exclusions
-  | list(folder: cli.File)                     // print every set, with its words as they're filed
-  | stats(folder: cli.File)                    // print the index's totals
+  | search(folder: cli.File, words: Words)     // print a phrase's matching and blocked keywords
+  // do that for each line, with a blank line after
+  | search_lines(folder: cli.File, file: cli.File?)
+  | list(folder: cli.File)   // print every set, with its words as they're filed
+  | stats(folder: cli.File)  // print the index's totals
+
+type Words = List<Text> where it.size > 0
 
 Command is cli.Cli
 
@@ -48,6 +55,8 @@ fn run(command: Command) {
     :init(folder) => index.create(folder.path())
     :add(folder, file) => add(folder.path(), read_batch(file?.path()))
     :remove(folder, file) => remove(folder.path(), read_batch(file?.path()))
+    :search(folder, phrase) => search(folder.path(), phrase.join(" "))
+    :search_lines(folder, file) => search_lines(folder.path(), file?.path())
     :list(folder) => print(listing(folder.path()))
     :stats(folder) => print(stats(folder.path()))
   }
@@ -81,6 +90,38 @@ fn remove(folder: Path, take batch: Batch) {
   count = open(folder, :writing).remove(batch)
   print("removed {count}\n")
 }
+
+fn search(folder: Path, argument: Str) {
+  phrase = system.raw_name_bytes(argument).into_text() else fail not_utf8(1)
+  matches = open(folder, :reading).search(Phrase.of(phrase))
+  print(verdicts.answer(matches))
+}
+
+// Answers the lines that have arrived, and closes the index before it waits for more.
+fn search_lines(folder: Path, file: Path?) {
+  _ = open(folder, :reading)  // A missing index is an error even if there are no lines.
+  var input = io.reader_or_stdin(file), line_count = 0
+  while input.read_line() is some(first) {
+    var lines: List<List<u8>> = [first]
+    while input.buffered().has('\n') and input.read_line() is some(line) { lines.push(line) }
+
+    valid_count = lines.find_where(line => line.utf8() is none) else lines.size
+    print(answers(folder, lines[..valid_count].filter_map(line => line.utf8())))
+    if valid_count < lines.size { fail not_utf8(line_count + valid_count + 1) }
+    line_count += lines.size
+  }
+}
+
+fn answers(folder: Path, phrases: [Str]) -> Text {
+  var opened = open(folder, :reading), text = ""
+  for phrase in phrases {
+    text.add("{verdicts.answer(opened.search(Phrase.of(phrase)))}\n")
+  }
+
+  text
+}
+
+fn not_utf8(number: Int) -> BadLine { BadLine { number, problem: :not_utf8 } }
 
 fn listing(folder: Path) -> Text {
   var text = ""

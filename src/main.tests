@@ -48,6 +48,36 @@ test "sets are added, listed and removed" with scenarios {
   })
 }
 
+test "a search lists the matching keywords, and the blocked ones" with scenarios {
+  with_index(() => {
+    _ = output("add ads shop.tsv")
+    expect output("search ads Shoes that are RED shoes")
+      == "match\tShoes\tred shoes\nmatch\tShoes\tshoes\n"
+    expect output("search ads cheap shoes")
+      == "match\tOutlet\tcheap shoes\nblocked\tShoes\tshoes\tcheap\n"
+    expect output("search ads cheap red") == ""
+  })
+}
+
+test "an exclusion blocks only if all of its words appear" with scenarios {
+  with_index(() => {
+    _ = output("add ads", "keyword\tA\tused\nexclusion\tA\tused cars\nexclusion\tA\tused vans")
+    expect output("search ads used") == "match\tA\tused\n"
+    expect output("search ads vans used") == "blocked\tA\tused\tused vans\n"
+    expect output("search ads vans used cars") == "blocked\tA\tused\tcars used\n"
+  })
+}
+
+test "each line is answered, up to one that isn't UTF-8" with scenarios {
+  with_index(() => {
+    _ = output("add ads shop.tsv")
+    expect output("search-lines ads", "shoes\n\nhats\nshoes")
+      == "match\tShoes\tshoes\n\n\n\nmatch\tShoes\tshoes\n\n"
+    expect run_command("search-lines ads", input: concat(["shoes\n", [u8(0xff)], "\nshoes\n"]))
+      == CommandResult { ..refusal(1, "line 2: it isn't UTF-8"), stdout: "match\tShoes\tshoes\n\n" }
+  })
+}
+
 test "a bad line stops the whole change" with scenarios {
   with_index(() => {
     expect run_command("add ads", input: "keyword\tShoes\tshoes\n\nexclusion\tShoes\t\n")

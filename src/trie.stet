@@ -10,11 +10,10 @@
 import ./pages { Damaged }
 import ./sets { WordSet }
 import ./tree { Tree }
+import ./words { Phrase }
 
 // No set's key is below this.
 pub const start = "s"
-
-pub type Phrase = List<Text> where it.is_sorted()
 
 // Returns the key that files the set along its words, in the order that they're in.
 pub fn key_of(set: WordSet) -> List<u8> {
@@ -57,12 +56,12 @@ fn decode(key: [u8]) -> WordSet? {
 // Returns every set whose words are all in the phrase.
 pub fn search(edit tree: Tree, phrase: Phrase) -> List<WordSet> {
   claim if succeeds {
-    every set in result { set.words.all(word => phrase.has(word)) }
+    every set in result { set.words.all(word => phrase.words.has(word)) }
   }
 
   var found = List<WordSet>()
   tree.scan(start, (key, _) => {
-    invariant every set in found { set.words.all(word => phrase.has(word)) }
+    invariant every set in found { set.words.all(word => phrase.words.has(word)) }
 
     if not key.starts_with(start) { return :stop }
     set = set_at(key)
@@ -94,22 +93,23 @@ type Step =
   | back_out(depth: Size)          // The phrase allows none of the node's later branches.
 
 fn next_step(path: [Text], phrase: Phrase) -> Step {
-  claim (result is :report) == path.all(word => phrase.has(word))
+  claim (result is :report) == path.all(word => phrase.words.has(word))
 
   // It only turns onto a branch that the phrase allows, and never passes over one.
   claim if result is :turn(depth, next) {
     depth < path.size
-      and phrase.has(next)
+      and phrase.words.has(next)
       and path[depth] < next
-      and every word in phrase { word < path[depth] or next <= word }
+      and every word in phrase.words { word < path[depth] or next <= word }
   }
 
   claim if result is :back_out(depth) {
-    depth < path.size and every word in phrase { word < path[depth] }
+    depth < path.size and every word in phrase.words { word < path[depth] }
   }
 
   for depth, word in path {
-    next = phrase.get(phrase.partition_point(other => other < word)) else return :back_out(depth)
+    position = phrase.words.partition_point(other => other < word)
+    next = phrase.words.get(position) else return :back_out(depth)
     if next != word { return :turn(depth, next) }
   }
 

@@ -14,7 +14,7 @@ fn file_sets(all: [WordSet]) {
 
 fn found_for(phrase: [Text]) -> List<WordSet> {
   var stored = tree.open("index", :reading)
-  search(edit stored, phrase.sorted())
+  search(edit stored, Phrase.of(phrase.join(" ")))
 }
 
 fn keyword(words: List<Text>, campaign: Str = "shop") -> WordSet {

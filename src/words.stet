@@ -2,6 +2,12 @@
 // always agree on what a word is.
 import unicode
 
+// What a shopper searched for.
+pub type Phrase { pub readonly words: List<Text> }
+  claim @words.is_sorted()
+
+pub fn Phrase.of(text: Str) -> Phrase { Phrase { words: set_of(text) } }
+
 // Returns the words of `text` in lower case, sorted and with no repeats. No word has a space or a
 // control character in it, so every byte of one is above the space. The trie's keys rely on that.
 pub fn set_of(text: Str) -> List<Text> {

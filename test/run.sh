@@ -13,3 +13,18 @@ expect "$("$PROGRAM" add ads shop.tsv)" 'added 3'
 # Both ends of this pipe use the index, and neither may wait for the other.
 expect "$("$PROGRAM" list ads | grep red | "$PROGRAM" remove ads)" 'removed 1'
 expect "$("$PROGRAM" list ads)" "$(printf 'exclusion\tShoes\tcheap\nkeyword\tShoes\tshoes')"
+
+# A caller can wait for each answer before it sends the next phrase, and change the index between.
+mkfifo phrases answers
+"$PROGRAM" search-lines ads < phrases > answers &
+exec 3> phrases 4< answers
+ask() {
+  echo "$1" >&3
+  while read -r line <&4 && [ -n "$line" ]; do echo "$line"; done
+}
+
+expect "$(ask 'blue shoes')" "$(printf 'match\tShoes\tshoes')"
+expect "$(printf 'exclusion\tShoes\tblue\n' | "$PROGRAM" add ads)" 'added 1'
+expect "$(ask 'blue shoes')" "$(printf 'blocked\tShoes\tshoes\tblue')"
+exec 3>&-
+wait $!

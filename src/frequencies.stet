@@ -8,8 +8,9 @@ const start = "w"
 
 // Paths go by ranks and not by counts, so that a set stays where it is while the counts change.
 pub data Usage {
-  count: Size,  // How many stored sets have the word.
-  rank: Size,   // Its count when it was ranked.
+  count: Size,     // How many stored sets have the word.
+  rank: Size,      // Its count when it was ranked.
+  old_rank: Size,  // Its rank before this round of re-filing. It has no meaning between rounds.
 }
 
 Usage is Bytes { is_saved = true }
@@ -25,18 +26,30 @@ pub fn Vocabulary.new() -> Vocabulary { Vocabulary {} }
 pub fn Vocabulary.load(edit self, edit tree: Tree, words: [Text]) {
   for word in words {
     edit entry = @words.get_or_insert_by(word, () => Entry { usage: stored_usage(edit tree, word) })
-    if entry.usage.count == 0 { entry.usage.rank += 1 }
+    if entry.usage.count == 0 {
+      entry.usage.rank += 1
+      entry.usage.old_rank += 1
+    }
   }
 }
 
 fn stored_usage(edit tree: Tree, word: Str) -> Usage {
-  value = tree.get(concat([start, word])) else return Usage { count: 0, rank: 0 }
+  value = tree.get(concat([start, word])) else return Usage { count: 0, rank: 0, old_rank: 0 }
+  decode(value)
+}
+
+fn decode(value: [u8]) -> Usage {
   bytes.try_decode<Usage>(value) else fail Damaged { what: "a word's count is malformed" }
 }
 
 // Returns the words in the order that they're filed in.
 pub fn Vocabulary.path(self, take words: List<Text>) -> List<Text> {
   rarest_first(words, word => @words[word].usage.rank)
+}
+
+// Returns the order that the words had before this round of re-filing.
+pub fn Vocabulary.old_path(self, take words: List<Text>) -> List<Text> {
+  rarest_first(words, word => @words[word].usage.old_rank)
 }
 
 // Words of the same rank go in the order of their bytes, so a set has just one path.
@@ -63,4 +76,26 @@ pub fn Vocabulary.save(self, edit changes: List<Change>) {
     value = if count == 0 { none } else { some(bytes.encode(Usage { ..entry.usage, count })) }
     changes.push(Change { key: concat([start, word]), value })
   }
+}
+
+// Returns the changes that rank each word by its count, or none if every word is ranked so already.
+pub fn rerank(edit tree: Tree) -> List<Change>? {
+  var changes = List<Change>(), is_needed = false
+  each_word(edit tree, (word, usage) => {
+    is_needed = is_needed or usage.rank != usage.count
+    ranked = Usage { count: usage.count, rank: usage.count, old_rank: usage.rank }
+    if ranked != usage {
+      changes.push(Change { key: concat([start, word]), value: bytes.encode(ranked) })
+    }
+  })
+
+  if is_needed { changes } else { none }
+}
+
+pub fn each_word(edit tree: Tree, visit: fn([u8], Usage)) {
+  tree.scan(start, (key, value) => {
+    word = key.strip_prefix(start) else return :stop
+    visit(word, decode(value))
+    :next
+  })
 }

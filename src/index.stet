@@ -1,4 +1,10 @@
 // The index: the trie of sets and the counts of their words, which every commit keeps in step.
+//
+// A set is filed along the path that its words' ranks give. A round of re-filing begins with one
+// commit that ranks every word by its count, and keeps its old rank. Batches then go through the
+// trie in order, and move each set whose path has changed. One commit takes a set from its old
+// path, puts it on the new one and notes how far the round has got. So at any moment, each set is
+// on exactly one of two known paths.
 import bytes { Bytes }
 import ./frequencies { Vocabulary }
 import ./pages { Access, Damaged }
@@ -9,7 +15,11 @@ import ./words { Phrase }
 
 const state_key = "#"
 
-pub data State { keywords: Size = 0, exclusions: Size = 0 }
+pub data State {
+  keywords: Size = 0,
+  exclusions: Size = 0,
+  refile_from: List<u8>? = none,  // During a round, the sets below this key are on their new paths.
+}
 
 State is Bytes { is_saved = true }
 
@@ -19,6 +29,8 @@ pub type Index { tree: Tree, pub readonly state: State }
 
 // Sets to add or remove together. They're kept as keys, which take a fraction of the memory.
 pub type Batch { keys: List<List<u8>> = [] }
+
+pub type BatchSize = Int where it >= 1
 
 pub fn Batch.new() -> Batch { Batch {} }
 
@@ -51,8 +63,9 @@ pub fn Index.each_set(edit self, visit: fn(WordSet)) {
 pub fn Index.add(edit self, take batch: Batch) -> Size {
   var vocabulary = Vocabulary.new(), changes = List<Change>()
   for key in take @filed_keys(batch, edit vocabulary) {
-    if @tree.get(key) is not none { continue }
-    @count(trie.set_at(key), 1, edit vocabulary)
+    set = trie.set_at(key)
+    if @find(key, set, vocabulary) is not none { continue }
+    @count(set, 1, edit vocabulary)
     changes.push(Change { key, value: [] })
   }
 
@@ -63,9 +76,10 @@ pub fn Index.add(edit self, take batch: Batch) -> Size {
 pub fn Index.remove(edit self, take batch: Batch) -> Size {
   var vocabulary = Vocabulary.new(), changes = List<Change>()
   for key in take @filed_keys(batch, edit vocabulary) {
-    if @tree.get(key) is none { continue }
-    @count(trie.set_at(key), -1, edit vocabulary)
-    changes.push(Change { key, value: none })
+    set = trie.set_at(key)
+    stored_key = @find(key, set, vocabulary) else continue
+    @count(set, -1, edit vocabulary)
+    changes.push(Change { key: stored_key, value: none })
   }
 
   @commit_counted(changes, vocabulary)
@@ -88,6 +102,19 @@ fn filed_key(take set: WordSet, vocabulary: Vocabulary) -> List<u8> {
   trie.key_of(set)
 }
 
+fn old_key(take set: WordSet, vocabulary: Vocabulary) -> List<u8> {
+  set.words = vocabulary.old_path(take set.words)
+  trie.key_of(set)
+}
+
+// Returns the key at which the set is stored, if it is. `key` is the one that it belongs at.
+fn Index.find(edit self, key: [u8], set: WordSet, vocabulary: Vocabulary) -> List<u8>? {
+  if @tree.get(key) is not none { return copy key }
+  if not @is_refiling() { return none }
+  unmoved = old_key(set, vocabulary)
+  if @tree.get(unmoved) is not none { unmoved } else { none }
+}
+
 fn Index.count(edit self, set: WordSet, change: Int, edit vocabulary: Vocabulary) {
   vocabulary.count(set.words, change)
   edit total = match set.kind {
@@ -107,6 +134,46 @@ fn Index.commit_counted(edit self, take changes: List<Change>, vocabulary: Vocab
   }
 
   set_count
+}
+
+pub fn Index.is_refiling(self) -> Bool { @state.refile_from is not none }
+
+// Begins a round, unless every word is ranked by its count already.
+pub fn Index.start_refiling(edit self) {
+  // Ranking again would forget the paths of the sets that haven't moved.
+  require not @is_refiling()
+
+  changes = frequencies.rerank(edit @tree) else return
+  @state.refile_from = copy trie.start.bytes
+  @commit(changes)
+}
+
+// Looks at the round's next `size` sets, and returns how many of them it moved.
+pub fn Index.refile_batch(edit self, size: BatchSize) -> Size {
+  start = @state.refile_from.take() else panic("no round is under way")
+  var keys = List<List<u8>>()
+  @tree.scan(start, (key, _) => {
+    if not key.starts_with(trie.start) { return :stop }
+    keys.push(copy key)
+    if keys.size > size { :stop } else { :next }
+  })
+
+  if keys.size > size { @state.refile_from = keys.pop() }
+
+  var vocabulary = Vocabulary.new(), changes = List<Change>(), moved: Size = 0
+  for key in take keys {
+    set = trie.set_at(key)
+    vocabulary.load(edit @tree, set.words)
+    new_key = filed_key(set, vocabulary)
+    if new_key != key {
+      changes.push(Change { key, value: none })
+      changes.push(Change { key: new_key, value: [] })
+      moved += 1
+    }
+  }
+
+  @commit(changes)
+  moved
 }
 
 fn Index.commit(edit self, take changes: List<Change>) {

@@ -47,3 +47,33 @@ test "only the named sets are removed, and an unused word is forgotten" {
   expect index.tree.get("wb") is not none and index.tree.get("wc") is none
   expect index.search(Phrase.of("a c")).map(set => set.line()) == ["keyword\tshop\ta"]
 }
+
+// Begins a round in which `a` has become commoner than the words that it was filed ahead of.
+fn refiling_index() -> Index {
+  var index = new_index()
+  _ = index.add(keywords(["a x", "a y", "x", "x y", "y"]))
+  _ = index.add(keywords(["a", "a b", "a c"]))
+  expect index.paths() == ["a", "a x", "a y", "b a", "c a", "x", "x y", "y"]
+  index.start_refiling()
+  index
+}
+
+test "a batch moves only its own sets, and only those whose paths have changed" {
+  var index = refiling_index()
+  expect index.refile_batch(2) == 1 and index.is_refiling()
+  expect index.paths() == ["a", "a y", "b a", "c a", "x", "x a", "x y", "y"]
+  expect index.refile_batch(7) == 1 and not index.is_refiling()
+  expect index.paths() == ["a", "b a", "c a", "x", "x a", "x y", "y", "y a"]
+
+  index.start_refiling()
+  expect not index.is_refiling()
+}
+
+test "halfway through a round, a set is found on either path" {
+  var index = refiling_index()
+  _ = index.refile_batch(2)
+  expect index.search(Phrase.of("a x y")).size == 6
+  expect index.add(keywords(["a x", "a y"])) == 0
+  expect index.remove(keywords(["a x", "a y"])) == 2
+  expect index.paths() == ["a", "b a", "c a", "x", "x y", "y"]
+}

@@ -5,8 +5,9 @@
 import cli
 import io
 import system
-import ./index { Batch, Index }
-import ./pages { Access, Damaged }
+import ./index { Batch, BatchSize }
+import ./pages { Damaged, NoIndex }
+import ./refiling
 import ./sets
 import ./verdicts
 import ./words { Phrase }
@@ -22,15 +23,22 @@ type Command =
   | search(folder: cli.File, words: Words)     // print a phrase's matching and blocked keywords
   // do that for each line, with a blank line after
   | search_lines(folder: cli.File, file: cli.File?)
-  | list(folder: cli.File)   // print every set, with its words as they're filed
-  | stats(folder: cli.File)  // print the index's totals
+  | refile(folder: cli.File, Refile)  // put every set on its rarest-first path
+  | list(folder: cli.File)            // print every set, with its words as they're filed
+  | stats(folder: cli.File)           // print the index's totals
 
 type Words = List<Text> where it.size > 0
+
+data Refile {
+  batch_size: BatchSize = refiling.default_batch_size,  // how many sets a batch looks at
+  max_batches: BatchCount?,                             // stop after this many batches
+}
+
+type BatchCount = Int where it >= 1
 
 Command is cli.Cli
 
 data BadLine { number: Int, problem: sets.Problem }
-data NoIndex { folder: Text }
 
 fn main() -> u8 {
   command = cli.read<Command>("kwindex") catch e { return cli.report(e) }
@@ -57,18 +65,13 @@ fn run(command: Command) {
     :remove(folder, file) => remove(folder.path(), read_batch(file?.path()))
     :search(folder, phrase) => search(folder.path(), phrase.join(" "))
     :search_lines(folder, file) => search_lines(folder.path(), file?.path())
+    :refile(folder, options) => refile(folder.path(), options)
     :list(folder) => print(listing(folder.path()))
     :stats(folder) => print(stats(folder.path()))
   }
 }
 
 fn print(text: Str) { io.with_stdout(write => write(text)) }
-
-fn open(folder: Path, access: Access) -> Index {
-  index.open(folder, access) catch io.Error { reason: :missing, .. } {
-    fail NoIndex { folder: folder.display() }
-  }
-}
 
 fn read_batch(file: Path?) -> Batch {
   var batch = Batch.new(), number = 0
@@ -82,24 +85,24 @@ fn read_batch(file: Path?) -> Batch {
 }
 
 fn add(folder: Path, take batch: Batch) {
-  count = open(folder, :writing).add(batch)
+  count = index.open(folder, :writing).add(batch)
   print("added {count}\n")
 }
 
 fn remove(folder: Path, take batch: Batch) {
-  count = open(folder, :writing).remove(batch)
+  count = index.open(folder, :writing).remove(batch)
   print("removed {count}\n")
 }
 
 fn search(folder: Path, argument: Str) {
   phrase = system.raw_name_bytes(argument).into_text() else fail not_utf8(1)
-  matches = open(folder, :reading).search(Phrase.of(phrase))
+  matches = index.open(folder, :reading).search(Phrase.of(phrase))
   print(verdicts.answer(matches))
 }
 
 // Answers the lines that have arrived, and closes the index before it waits for more.
 fn search_lines(folder: Path, file: Path?) {
-  _ = open(folder, :reading)  // A missing index is an error even if there are no lines.
+  _ = index.open(folder, :reading)  // A missing index is an error even if there are no lines.
   var input = io.reader_or_stdin(file), line_count = 0
   while input.read_line() is some(first) {
     var lines: List<List<u8>> = [first]
@@ -113,7 +116,7 @@ fn search_lines(folder: Path, file: Path?) {
 }
 
 fn answers(folder: Path, phrases: [Str]) -> Text {
-  var opened = open(folder, :reading), text = ""
+  var opened = index.open(folder, :reading), text = ""
   for phrase in phrases {
     text.add("{verdicts.answer(opened.search(Phrase.of(phrase)))}\n")
   }
@@ -123,13 +126,24 @@ fn answers(folder: Path, phrases: [Str]) -> Text {
 
 fn not_utf8(number: Int) -> BadLine { BadLine { number, problem: :not_utf8 } }
 
+fn refile(folder: Path, options: Refile) {
+  plan = refiling.Plan { batch_size: options.batch_size, max_batches: options.max_batches }
+  progress = refiling.run(folder, plan)
+  print("moved {progress.moved}\n{if progress.is_finished { "" } else { "unfinished\n" }}")
+}
+
 fn listing(folder: Path) -> Text {
   var text = ""
-  open(folder, :reading).each_set(set => text.add("{set.line()}\n"))
+  index.open(folder, :reading).each_set(set => text.add("{set.line()}\n"))
   text
 }
 
 fn stats(folder: Path) -> Text {
-  state = open(folder, :reading).state
-  "keywords {state.keywords}\nexclusions {state.exclusions}\n"
+  opened = index.open(folder, :reading)
+  """
+    keywords {opened.state.keywords}
+    exclusions {opened.state.exclusions}
+    refiling {if opened.is_refiling() { "yes" } else { "no" }}
+
+    """
 }

@@ -33,7 +33,7 @@ test "sets are added, listed and removed" with scenarios {
     expect output("add ads shop.tsv") == "added 4\n"
     expect output("add ads", "\nkeyword\tShoes\tSHOES Red\r\n") == "added 0\n"
     expect output("init ads") == ""
-    expect output("stats ads") == "keywords 3\nexclusions 1\n"
+    expect output("stats ads") == "keywords 3\nexclusions 1\nrefiling no\n"
     expect output("list ads") == """
       exclusion\tShoes\tcheap
       keyword\tOutlet\tcheap shoes
@@ -75,6 +75,23 @@ test "each line is answered, up to one that isn't UTF-8" with scenarios {
       == "match\tShoes\tshoes\n\n\n\nmatch\tShoes\tshoes\n\n"
     expect run_command("search-lines ads", input: concat(["shoes\n", [u8(0xff)], "\nshoes\n"]))
       == CommandResult { ..refusal(1, "line 2: it isn't UTF-8"), stdout: "match\tShoes\tshoes\n\n" }
+  })
+}
+
+// These make `red` commoner than `shoes`.
+const red_things = "keyword\tHats\tred hats\nkeyword\tHats\tred caps\nkeyword\tHats\tred"
+
+test "re-filing can stop after a batch, and go on later" with scenarios {
+  with_index(() => {
+    _ = output("add ads shop.tsv")
+    _ = output("add ads", red_things)
+    before = output("search ads red shoes")
+    expect output("refile ads --batch-size 2 --max-batches 1") == "moved 0\nunfinished\n"
+    expect output("stats ads").contains("refiling yes")
+    expect output("refile ads --batch-size 2") == "moved 1\n"
+    expect output("list ads").contains("shoes red") and output("stats ads").contains("refiling no")
+    expect output("search ads red shoes") == before
+    expect output("refile ads") == "moved 0\n"
   })
 }
 

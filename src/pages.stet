@@ -23,6 +23,8 @@ pub type Access = reading | writing
 // The files hold something that this program can't have written.
 pub data Damaged { what: Text }
 
+pub data NoIndex { folder: Text }
+
 pub type PageFile {
   folder: Path,
   file: io.File,                       // It's locked for as long as it's open.
@@ -43,7 +45,10 @@ pub fn create(folder: Path, first_body: [u8]) {
 
 // Waits for this run's turn, which lasts until the result is dropped. Readers share a turn.
 pub fn open(folder: Path, access: Access) -> PageFile {
-  file = open_locked(folder, access)
+  file = open_locked(folder, access) catch io.Error { reason: :missing, .. } {
+    fail NoIndex { folder: folder.display() }
+  }
+
   journal = io.read(journal_path(folder)) catch io.Error { reason: :missing, .. } {
     return PageFile { folder, file, pending: Map() }
   }

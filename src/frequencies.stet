@@ -15,6 +15,13 @@ pub data Usage {
 
 Usage is Bytes { is_saved = true }
 
+// How far a word's count is from its rank, if it has doubled or halved. Smaller changes don't
+// count, because swapping two words of about the same frequency doesn't make a search any faster.
+pub fn Usage.drift(self) -> Size {
+  is_close = @count < 2 * @rank and @rank < 2 * @count
+  if is_close or @count == 0 { 0 } else { (@count - @rank).abs() }
+}
+
 // The words that one batch of work needs. `gained` is the change in a count that isn't saved yet.
 pub type Vocabulary { words: Map<Text, Entry> = Map() }
 data Entry { usage: Usage, gained: Int = 0 }
@@ -67,15 +74,21 @@ pub fn Vocabulary.count(edit self, words: [Text], change: Int) {
   for word in words { @words[word].gained += change }
 }
 
-// Adds the changes that save the new counts. A word that's no longer used is forgotten.
-pub fn Vocabulary.save(self, edit changes: List<Change>) {
+// Adds the changes that save the new counts, and returns how much drift they add or take away. A
+// word that's no longer used is forgotten.
+pub fn Vocabulary.save(self, edit changes: List<Change>) -> Int {
+  var drift = 0
   for word, entry in @words {
     if entry.gained == 0 { continue }
     count = Size.of(entry.usage.count + entry.gained)
       else fail Damaged { what: "a word's count is too low" }
-    value = if count == 0 { none } else { some(bytes.encode(Usage { ..entry.usage, count })) }
+    usage = Usage { ..entry.usage, count }
+    drift += usage.drift() - entry.usage.drift()
+    value = if count == 0 { none } else { some(bytes.encode(usage)) }
     changes.push(Change { key: concat([start, word]), value })
   }
+
+  drift
 }
 
 // Returns the changes that rank each word by its count, or none if every word is ranked so already.

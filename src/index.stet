@@ -18,6 +18,7 @@ const state_key = "#"
 pub data State {
   keywords: Size = 0,
   exclusions: Size = 0,
+  drift: Size = 0,                // The sum of every word's drift.
   refile_from: List<u8>? = none,  // During a round, the sets below this key are on their new paths.
 }
 
@@ -129,7 +130,8 @@ fn Index.count(edit self, set: WordSet, change: Int, edit vocabulary: Vocabulary
 fn Index.commit_counted(edit self, take changes: List<Change>, vocabulary: Vocabulary) -> Size {
   set_count = changes.size
   if set_count > 0 {
-    vocabulary.save(edit changes)
+    drift = @state.drift + vocabulary.save(edit changes)
+    @state.drift = Size.of(drift) else fail Damaged { what: "its totals are too low" }
     @commit(changes)
   }
 
@@ -138,12 +140,19 @@ fn Index.commit_counted(edit self, take changes: List<Change>, vocabulary: Vocab
 
 pub fn Index.is_refiling(self) -> Bool { @state.refile_from is not none }
 
+// A round reads every set. Waiting for the drift to reach a tenth of their number spreads that cost
+// over the changes that caused it.
+pub fn Index.has_drifted(self) -> Bool {
+  @state.drift > 0 and 10 * @state.drift >= @state.keywords + @state.exclusions
+}
+
 // Begins a round, unless every word is ranked by its count already.
 pub fn Index.start_refiling(edit self) {
   // Ranking again would forget the paths of the sets that haven't moved.
   require not @is_refiling()
 
   changes = frequencies.rerank(edit @tree) else return
+  @state.drift = 0
   @state.refile_from = copy trie.start.bytes
   @commit(changes)
 }

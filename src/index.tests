@@ -77,3 +77,14 @@ test "halfway through a round, a set is found on either path" {
   expect index.remove(keywords(["a x", "a y"])) == 2
   expect index.paths() == ["a", "b a", "c a", "x", "x y", "y"]
 }
+
+test "re-filing is due when the drift reaches a tenth of the sets" {
+  var index = new_index()
+  _ = index.add(keywords("a b c d e f g h i j k l m n o p q r".words().list()))
+  _ = index.add(keywords(["a y"]))
+  expect index.state.drift == 1 and not index.has_drifted()
+  _ = index.add(keywords(["a z"]))
+  expect index.state.drift == 2 and index.has_drifted()
+  _ = index.remove(keywords(["a y", "a z"]))
+  expect index.state.drift == 0
+}

@@ -17,10 +17,10 @@ import ./words { Phrase }
 // A line of FILE or standard input is `keyword` or `exclusion`, a campaign and some words, with
 // tabs between the three.
 type Command =
-  | init(folder: cli.File)                     // create an empty index
-  | add(folder: cli.File, file: cli.File?)     // store keywords and exclusions
-  | remove(folder: cli.File, file: cli.File?)  // remove keywords and exclusions
-  | search(folder: cli.File, words: Words)     // print a phrase's matching and blocked keywords
+  | init(folder: cli.File)  // create an empty index
+  | add(folder: cli.File, file: cli.File?, Edit)  // store keywords and exclusions
+  | remove(folder: cli.File, file: cli.File?, Edit)  // remove keywords and exclusions
+  | search(folder: cli.File, words: Words)  // print a phrase's matching and blocked keywords
   // do that for each line, with a blank line after
   | search_lines(folder: cli.File, file: cli.File?)
   | refile(folder: cli.File, Refile)  // put every set on its rarest-first path
@@ -28,6 +28,10 @@ type Command =
   | stats(folder: cli.File)           // print the index's totals
 
 type Words = List<Text> where it.size > 0
+
+data Edit {
+  no_refile: Bool,  // leave any re-filing for later
+}
 
 data Refile {
   batch_size: BatchSize = refiling.default_batch_size,  // how many sets a batch looks at
@@ -61,8 +65,8 @@ fn report(exit_code: u8, message: Str) -> u8 {
 fn run(command: Command) {
   match command {
     :init(folder) => index.create(folder.path())
-    :add(folder, file) => add(folder.path(), read_batch(file?.path()))
-    :remove(folder, file) => remove(folder.path(), read_batch(file?.path()))
+    :add(folder, file, options) => add(folder.path(), read_batch(file?.path()), options)
+    :remove(folder, file, options) => remove(folder.path(), read_batch(file?.path()), options)
     :search(folder, phrase) => search(folder.path(), phrase.join(" "))
     :search_lines(folder, file) => search_lines(folder.path(), file?.path())
     :refile(folder, options) => refile(folder.path(), options)
@@ -84,14 +88,22 @@ fn read_batch(file: Path?) -> Batch {
   batch
 }
 
-fn add(folder: Path, take batch: Batch) {
+fn add(folder: Path, take batch: Batch, options: Edit) {
   count = index.open(folder, :writing).add(batch)
   print("added {count}\n")
+  refile_if_drifted(folder, options)
 }
 
-fn remove(folder: Path, take batch: Batch) {
+fn remove(folder: Path, take batch: Batch, options: Edit) {
   count = index.open(folder, :writing).remove(batch)
   print("removed {count}\n")
+  refile_if_drifted(folder, options)
+}
+
+fn refile_if_drifted(folder: Path, options: Edit) {
+  if options.no_refile { return }
+  progress = refiling.run(folder, refiling.Plan { only_if_drifted: true })
+  if progress.moved > 0 { print("moved {progress.moved}\n") }
 }
 
 fn search(folder: Path, argument: Str) {
@@ -143,6 +155,7 @@ fn stats(folder: Path) -> Text {
   """
     keywords {opened.state.keywords}
     exclusions {opened.state.exclusions}
+    drift {opened.state.drift}
     refiling {if opened.is_refiling() { "yes" } else { "no" }}
 
     """

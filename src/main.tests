@@ -33,7 +33,7 @@ test "sets are added, listed and removed" with scenarios {
     expect output("add ads shop.tsv") == "added 4\n"
     expect output("add ads", "\nkeyword\tShoes\tSHOES Red\r\n") == "added 0\n"
     expect output("init ads") == ""
-    expect output("stats ads") == "keywords 3\nexclusions 1\nrefiling no\n"
+    expect output("stats ads") == "keywords 3\nexclusions 1\ndrift 0\nrefiling no\n"
     expect output("list ads") == """
       exclusion\tShoes\tcheap
       keyword\tOutlet\tcheap shoes
@@ -81,10 +81,20 @@ test "each line is answered, up to one that isn't UTF-8" with scenarios {
 // These make `red` commoner than `shoes`.
 const red_things = "keyword\tHats\tred hats\nkeyword\tHats\tred caps\nkeyword\tHats\tred"
 
+test "a change that makes the counts drift re-files the affected sets" with scenarios {
+  with_index(() => {
+    _ = output("add ads shop.tsv")
+    expect output("add ads", red_things) == "added 3\nmoved 1\n"
+    expect output("list ads").contains("shoes red")
+    expect output("remove ads", red_things) == "removed 3\nmoved 1\n"
+    expect output("list ads").contains("red shoes")
+  })
+}
+
 test "re-filing can stop after a batch, and go on later" with scenarios {
   with_index(() => {
     _ = output("add ads shop.tsv")
-    _ = output("add ads", red_things)
+    _ = output("add ads --no-refile", red_things)
     before = output("search ads red shoes")
     expect output("refile ads --batch-size 2 --max-batches 1") == "moved 0\nunfinished\n"
     expect output("stats ads").contains("refiling yes")

@@ -4,7 +4,12 @@ import ./index { BatchSize }
 
 pub const default_batch_size = 500_000
 
-pub data Plan { batch_size: BatchSize = default_batch_size, max_batches: Int? = none }
+pub data Plan {
+  only_if_drifted: Bool = false,
+  batch_size: BatchSize = default_batch_size,
+  max_batches: Int? = none,
+}
+
 pub data Progress { moved: Size, is_finished: Bool }
 
 // Finishes any round that's under way, and then makes one of its own if the ranks are out of date.
@@ -14,7 +19,7 @@ pub fn run(folder: Path, plan: Plan) -> Progress {
   loop {
     var opened = index.open(folder, :writing)
     if not opened.is_refiling() and not has_ranked {
-      opened.start_refiling()
+      if opened.has_drifted() or not plan.only_if_drifted { opened.start_refiling() }
       has_ranked = true
     }
 

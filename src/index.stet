@@ -90,11 +90,11 @@ pub fn Index.remove(edit self, take batch: Batch) -> Size {
 // sorted, so that looking them up reads each page once.
 fn Index.filed_keys(edit self, take batch: Batch, edit vocabulary: Vocabulary) -> List<List<u8>> {
   var keys = take batch.keys
-  keys.sort()
+  keys.sort_by(key => key[..])  // This is a string sort, which is faster than `sort`.
   keys.dedup()
   for key in keys { vocabulary.load(edit @tree, trie.set_at(key).words) }
   for edit key in keys { key = filed_key(trie.set_at(key), vocabulary) }
-  keys.sort()
+  keys.sort_by(key => key[..])
   keys
 }
 

@@ -12,6 +12,9 @@ import ./sets
 import ./verdicts
 import ./words { Phrase }
 
+// Once a run of phrases has this much to print, it lets other runs have the index.
+const answer_bytes_per_turn = 4 << 20
+
 // Keeps keywords and exclusions in a folder, and finds the ones that a phrase contains.
 //
 // A line of FILE or standard input is `keyword` or `exclusion`, a campaign and some words, with
@@ -121,19 +124,24 @@ fn search_lines(folder: Path, file: Path?) {
     while input.buffered().has('\n') and input.read_line() is some(line) { lines.push(line) }
 
     valid_count = lines.find_where(line => line.utf8() is none) else lines.size
-    print(answers(folder, lines[..valid_count].filter_map(line => line.utf8())))
+    print_answers(folder, lines[..valid_count].filter_map(line => line.utf8()))
     if valid_count < lines.size { fail not_utf8(line_count + valid_count + 1) }
     line_count += lines.size
   }
 }
 
-fn answers(folder: Path, phrases: [Str]) -> Text {
-  var opened = index.open(folder, :reading), text = ""
-  for phrase in phrases {
-    text.add("{verdicts.answer(opened.search(Phrase.of(phrase)))}\n")
-  }
+fn print_answers(folder: Path, phrases: [Str]) {
+  var done: Size = 0
+  while done < phrases.size {
+    var opened = index.open(folder, :reading), text = ""
+    while done < phrases.size and text.size < answer_bytes_per_turn {
+      text.add("{verdicts.answer(opened.search(Phrase.of(phrases[done])))}\n")
+      done += 1
+    }
 
-  text
+    _ = take opened
+    print(text)
+  }
 }
 
 fn not_utf8(number: Int) -> BadLine { BadLine { number, problem: :not_utf8 } }

@@ -28,3 +28,8 @@ expect "$(printf 'exclusion\tShoes\tblue\n' | "$PROGRAM" add ads)" 'added 1'
 expect "$(ask 'blue shoes')" "$(printf 'blocked\tShoes\tshoes\tblue')"
 exec 3>&-
 wait $!
+
+# These answers come to more than one turn's worth.
+seq 1000 | awk '{ print "keyword\tcampaign " $1 "\tboots" }' | "$PROGRAM" add ads > /dev/null
+seq 500 | sed 's/$/ boots/' | "$PROGRAM" search-lines ads > many
+expect "$(grep -c '^match' many) $(grep -c '^$' many)" '500000 500'

@@ -105,10 +105,30 @@ pub fn rerank(edit tree: Tree) -> List<Change>? {
   if is_needed { changes } else { none }
 }
 
-pub fn each_word(edit tree: Tree, visit: fn([u8], Usage)) {
+fn each_word(edit tree: Tree, visit: fn(Str, Usage)) {
   tree.scan(start, (key, value) => {
     word = key.strip_prefix(start) else return :stop
-    visit(word, decode(value))
+    visit(word.utf8() else fail Damaged { what: "a word isn't UTF-8" }, decode(value))
     :next
   })
+}
+
+// Returns every word in the index.
+pub fn Vocabulary.whole(edit tree: Tree) -> Vocabulary {
+  var words = Map<Text, Entry>()
+  each_word(edit tree, (word, usage) => words[word] = Entry { usage })
+  Vocabulary { words }
+}
+
+pub fn Vocabulary.has_all(self, words: [Text]) -> Bool { words.all(word => @words.has(word)) }
+
+// Whether `count` has taken away every use of every word.
+pub fn Vocabulary.is_used_up(self) -> Bool {
+  @words.all((_, entry) => entry.usage.count + entry.gained == 0)
+}
+
+pub fn Vocabulary.drift(self) -> Int {
+  var total = 0
+  for _, entry in @words { total += entry.usage.drift() }
+  total
 }

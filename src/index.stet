@@ -5,6 +5,8 @@
 // trie in order, and move each set whose path has changed. One commit takes a set from its old
 // path, puts it on the new one and notes how far the round has got. So at any moment, each set is
 // on exactly one of two known paths.
+part index_check
+
 import bytes { Bytes }
 import ./frequencies { Vocabulary }
 import ./pages { Access, Damaged }
@@ -52,7 +54,7 @@ pub fn open(folder: Path, access: Access) -> Index {
 pub fn Index.search(edit self, phrase: Phrase) -> List<WordSet> { trie.search(edit @tree, phrase) }
 
 // Visits every set, with its words in the order that they're filed in.
-pub fn Index.each_set(edit self, visit: fn(WordSet)) {
+pub fn Index.each_set<E>(edit self, visit: fn(WordSet) fails E) {
   @tree.scan(trie.start, (key, _) => {
     if not key.starts_with(trie.start) { return :stop }
     visit(trie.set_at(key))

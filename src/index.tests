@@ -88,3 +88,26 @@ test "re-filing is due when the drift reaches a tenth of the sets" {
   _ = index.remove(keywords(["a y", "a z"]))
   expect index.state.drift == 0
 }
+
+// Each of these is a change that a bug might make, halfway through a round.
+table Slip        | key: Str       | is_removal: Bool | report: Str {
+  uncounted_word  | "sz \tkshop"   | false            | "a word isn't counted"
+  lost_set        | "sx \tkshop"   | true             | "a word's count is wrong"
+  on_neither_path | "sy x \tkshop" | false            | "a set is on the wrong path"
+  left_behind     | "sa x \tkshop" | false            | "a set is on the wrong path"
+  on_both_paths   | "sy a \tkshop" | false            | "a set is stored twice"
+  lost_totals     | "#"            | true             | "its totals are wrong"
+}
+
+test "a check notices what a slip leaves behind" {
+  slip = each(Slip.all)
+  {
+    var index = refiling_index()
+    _ = index.refile_batch(if slip is :lost_totals { 9 } else { 2 })
+    index.check()
+    value: List<u8>? = if slip.is_removal { none } else { [] }
+    index.tree.commit([Change { key: copy slip.key.bytes, value }])
+  }
+
+  expect open("index", :reading).check() fails Damaged { what: slip.report }
+}

@@ -29,6 +29,7 @@ type Command =
   | refile(folder: cli.File, Refile)  // put every set on its rarest-first path
   | list(folder: cli.File)            // print every set, with its words as they're filed
   | stats(folder: cli.File)           // print the index's totals
+  | check(folder: cli.File)           // read the whole index, and report any damage
 
 type Words = List<Text> where it.size > 0
 
@@ -75,6 +76,7 @@ fn run(command: Command) {
     :refile(folder, options) => refile(folder.path(), options)
     :list(folder) => print(listing(folder.path()))
     :stats(folder) => print(stats(folder.path()))
+    :check(folder) => check(folder.path())
   }
 }
 
@@ -167,4 +169,9 @@ fn stats(folder: Path) -> Text {
     refiling {if opened.is_refiling() { "yes" } else { "no" }}
 
     """
+}
+
+fn check(folder: Path) {
+  index.open(folder, :reading).check()
+  print("ok\n")
 }

@@ -124,10 +124,11 @@ test "a missing index or file is reported" with scenarios {
 test "a damaged index is reported" with scenarios {
   with_index(() => {
     _ = output("add ads shop.tsv")
+    expect output("check ads") == "ok\n"
     var file = read_file_bytes("ads/pages") else panic("there are no pages")
     file[5000] ^= 1
     write_file("ads/pages", file)
-    expect run_command("list ads")
+    expect run_command(each("check ads", "list ads", "search ads shoes", "add ads shop.tsv"))
       == refusal(3, "the index is damaged: page 1 has a wrong checksum")
   })
 }

@@ -197,3 +197,39 @@ fn Tree.remove_node(edit self, page: PageNumber) -> Node {
   @store.free(page)
   node
 }
+
+// Reads every page, and fails unless the keys are in order and each page has exactly one use.
+pub fn Tree.check(self) {
+  var used = @store.free_pages()
+  if @store.root() is some(root) { _ = @check_node(root, none, edit used) }
+  used.sort()
+  if used.size != @page_count() - 1 or used != List.filled_by(used.size, at => at + 1) {
+    fail Damaged { what: "a page is lost or has two uses" }
+  }
+}
+
+// Returns the last key below the node. `link` is its parent, and which of that one's rows it has.
+fn Tree.check_node(
+  self,
+  page: PageNumber,
+  link: (read Node, Size)?,
+  edit used: List<PageNumber>,
+) -> List<u8> {
+  node = @read_node(page)
+  rows = node.rows
+  used.append(@store.pages_of(page))
+  misplaced = Damaged { what: "page {page}'s keys are out of place" }
+  if link is some((parent, at)) {
+    check_levels(parent, node)
+    if rows.key(0) != parent.rows.key(at) { fail misplaced }
+  }
+
+  if node.level == 0 { return copy rows.key(rows.size() - 1) }
+  var last = List<u8>()
+  for at in 0..rows.size() {
+    if at > 0 and last >= rows.key(at) { fail misplaced }
+    last = @check_node(child_page(rows, at), (node, at), edit used)
+  }
+
+  last
+}

@@ -53,6 +53,7 @@ test "a tree agrees with a plain map, as it grows and shrinks" (seed: u64) {
 
     rng.shuffle(edit changes)
     tree.commit(changes)
+    tree.check()
     expect tree.contents() == model.map((key, value) => (copy key, copy value)).sorted()
     for change in changes { expect tree.get(change.key) == change.value }
   }
@@ -94,4 +95,23 @@ test "keys that are longer than a page don't make the tree tall" {
   }
 
   expect tree.height() <= 5
+}
+
+test "a check notices a lost page" {
+  var tree = new_tree()
+  tree.fill(20)
+  _ = tree.store.add("lost")
+  expect tree.check() fails Damaged { what: "a page is lost or has two uses" }
+}
+
+test "a check notices a key that's in the wrong leaf" {
+  var tree = new_tree(), links = Rows.new()
+  for keys in [["a", "c"], ["b", "d"]] {
+    var rows = Rows.new()
+    for key in keys { rows.push(key, []) }
+    tree.add_nodes(0, rows, edit links)
+  }
+
+  tree.store.set_root(tree.add_root(Node { level: 1, rows: links }))
+  expect tree.check() fails Damaged { what: "page 3's keys are out of place" }
 }

@@ -132,3 +132,132 @@ test "a damaged index is reported" with scenarios {
       == refusal(3, "the index is damaged: page 1 has a wrong checksum")
   })
 }
+
+// The model is a plain list of sets, written from the spec. A set's words are the bits of a number.
+const all_words: List<Text> = ["a", "ab", "b", "c"]
+
+type WordBits = Int where 1 <= it < 16
+data ModelSet { is_exclusion: Bool, is_long_name: Bool, bits: WordBits }
+type ModelSets = List<ModelSet> where it.size <= 12
+type SmallBatch = Int where 1 <= it <= 4
+
+type Action =
+  | add(ModelSets, may_refile: Bool)
+  | remove(ModelSets, may_refile: Bool)
+  | remove_oldest
+  | refile_one_batch(SmallBatch)
+  | refile
+
+type Actions = List<Action> where it.size <= 10
+
+fn words_in(bits: Int) -> List<Text> {
+  var found = List<Text>()
+  for at, word in all_words {
+    if (bits >> at) & 1 == 1 { found.push(word) }
+  }
+
+  found
+}
+
+// The long name spreads a few sets over several pages.
+fn ModelSet.campaign(self) -> Text {
+  if @is_long_name { "L".repeat(900) } else { "S" }
+}
+
+fn model_input(all: [ModelSet]) -> Text {
+  all
+    .map(set => {
+      kind = if set.is_exclusion { "exclusion" } else { "keyword" }
+      "{kind}\t{set.campaign()}\t{words_in(set.bits).reversed().join(" ")}\n"
+    })
+    .join("")
+}
+
+fn model_answer(model: [ModelSet], phrase_bits: Int) -> Text {
+  matching = model
+    .filter(set => set.bits & phrase_bits == set.bits)
+    .sorted_by(set => (set.campaign(), words_in(set.bits)))
+  matching
+    .filter(set => not set.is_exclusion)
+    .map(keyword => {
+      columns = "{keyword.campaign()}\t{words_in(keyword.bits).join(" ")}"
+      blocker =
+        matching.first_where(set => set.is_exclusion and set.campaign() == keyword.campaign())
+      if blocker is some(set) {
+        "blocked\t{columns}\t{words_in(set.bits).join(" ")}\n"
+      } else {
+        "match\t{columns}\n"
+      }
+    })
+    .join("")
+}
+
+fn expect_model(model: [ModelSet]) {
+  phrases = List.filled_by(16, bits => "{words_in(bits).join(" ")} aa\n").join("")
+  expect output("search-lines ads", phrases)
+    == List.filled_by(16, bits => "{model_answer(model, bits)}\n").join("")
+  expect output("check ads") == "ok\n"
+}
+
+fn expect_rarest_first(model: [ModelSet]) {
+  for line in output("list ads").lines() {
+    path = line.split('\t').last() else panic("a line has no columns")
+    expect path.words().map(word => model.count(set => words_in(set.bits).has(word))).is_sorted()
+  }
+}
+
+fn edit_sets(command: Str, all: [ModelSet], may_refile: Bool) -> Text {
+  output("{command} ads{if may_refile { "" } else { " --no-refile" }}", model_input(all))
+}
+
+fn take_action(action: Action, edit model: List<ModelSet>) {
+  size_before = model.size
+  match action {
+    :add(all, may_refile) => {
+      for set in all { model.push_unique(set) }
+      expect edit_sets("add", all, may_refile).starts_with("added {model.size - size_before}\n")
+    }
+    :remove(all, may_refile) => {
+      model.retain(set => not all.has(set))
+      expect edit_sets("remove", all, may_refile)
+        .starts_with("removed {size_before - model.size}\n")
+    }
+    :remove_oldest => if not model.is_empty() {
+      expect edit_sets("remove", [model.remove(0)], false) == "removed 1\n"
+    }
+    :refile_one_batch(size) => _ = output("refile ads --batch-size {size} --max-batches 1")
+    :refile => {
+      _ = output("refile ads --batch-size 3")
+      expect_rarest_first(model)
+    }
+  }
+}
+
+// These leave a round under way, in which `a` has gone from the rarest word to the commonest.
+fn drifting_actions() -> List<Action> {
+  earlier = [2, 3, 4, 5, 6, 8, 9, 10, 12, 14].map(bits => {
+    ModelSet { is_exclusion: bits == 5, is_long_name: true, bits }
+  })
+
+  with_a = [1, 3, 5, 7, 9, 11, 13].map(bits => {
+    ModelSet { is_exclusion: bits == 9, is_long_name: false, bits }
+  })
+
+  only_a = [false, true].map(is_exclusion => ModelSet { is_exclusion, is_long_name: true, bits: 1 })
+  [:add(earlier, false), :add(with_a + only_a, false), :refile_one_batch(4)]
+}
+
+test "every phrase's answer agrees with a plain list" (starts_midway: Bool, actions: Actions)
+    with scenarios {
+  with_index(() => {
+    var model = List<ModelSet>()
+    if starts_midway {
+      for action in drifting_actions() { take_action(action, edit model) }
+    }
+
+    for action in actions + [:refile] {
+      take_action(action, edit model)
+      expect_model(model)
+    }
+  })
+}

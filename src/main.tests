@@ -1,5 +1,8 @@
 // These tests run the real main on a simulated machine.
-import server/scenarios { CommandResult, read_file_bytes, run_command, write_file }
+import server/scenarios {
+  CommandResult, check_all_or_nothing, check_concurrent, power_loss, read_file_bytes, run_command,
+  start_command, write_file,
+}
 
 const shop = """
   keyword\tShoes\tred shoes
@@ -259,5 +262,102 @@ test "every phrase's answer agrees with a plain list" (starts_midway: Bool, acti
       take_action(action, edit model)
       expect_model(model)
     }
+  })
+}
+
+// Runs a test on an index of several pages. `action_count` is how many of the drifting actions have
+// been taken, so 2 leaves re-filing due, and 3 leaves it under way. The file `more` has sets to
+// add, and `fewer` has sets to remove. Some of those have moved and some haven't.
+fn with_drifted_index(action_count: Int, scene: fn(List<ModelSet>)) {
+  with_index(() => {
+    var model = List<ModelSet>()
+    for action in drifting_actions()[..action_count] { take_action(action, edit model) }
+    write_file("more", model_input(more_sets))
+    write_file("fewer", model_input(fewer_sets))
+    scene(model)
+  })
+}
+
+const more_sets = [
+  ModelSet { is_exclusion: false, is_long_name: true, bits: 15 },
+  ModelSet { is_exclusion: true, is_long_name: false, bits: 2 },
+]
+
+const fewer_sets = [
+  ModelSet { is_exclusion: false, is_long_name: true, bits: 3 },
+  ModelSet { is_exclusion: true, is_long_name: false, bits: 9 },
+]
+
+// The first of these matches every set.
+const reads: List<Text> = [
+  "search ads a ab b c",
+  "search ads a ab c",
+  "search ads b c",
+  "check ads",
+]
+
+test "a kill, a power cut or a failing disk leaves all of a change or none" with scenarios {
+  with_drifted_index(3, _ => {
+    check_all_or_nothing(each("add ads more", "remove ads fewer --no-refile"), reads: reads)
+  })
+}
+
+test "whatever fails during re-filing, the answers stay the same" with scenarios {
+  with_drifted_index(2, _ => check_all_or_nothing("refile ads --batch-size 9", reads: reads))
+}
+
+test "whatever fails, there's a whole index or none" with scenarios {
+  scenarios.run(main, autostart: false, () => check_all_or_nothing("init ads", reads: [
+    "check ads",
+  ]))
+}
+
+test "a change that was reported is kept, even if re-filing then fails" with scenarios {
+  with_drifted_index(2, model => {
+    result = simulate(() => run_command("add ads more"))
+    power_loss()
+    if result.stdout.starts_with("added") { expect_model(model + more_sets) }
+
+    _ = output("add ads more")
+    _ = output("refile ads")
+    expect_model(model + more_sets)
+    expect_rarest_first(model + more_sets)
+  })
+}
+
+table Concurrent | arguments: Str {
+  add            | "add ads more --no-refile"
+  remove         | "remove ads fewer --no-refile"
+  search         | "search ads a ab b c"
+}
+
+test "two commands at once act as if one ran after the other" (
+  first: Concurrent,
+  second: Concurrent,
+) with scenarios {
+  with_drifted_index(3, _ => check_concurrent(first.arguments, second.arguments, reads: reads))
+}
+
+test "a search at any point in re-filing gives the same answer" with scenarios {
+  with_drifted_index(2, _ => {
+    check_concurrent("refile ads --batch-size 9", "search ads a ab b c", reads: reads)
+  })
+}
+
+test "nothing is lost when changes and several re-filers run together" with scenarios {
+  with_drifted_index(2, model => {
+    commands = [
+      "refile ads --batch-size 2",
+      "add ads more",
+      "refile ads --batch-size 3",
+      "remove ads fewer",
+    ]
+    simulate(only: [], () => {
+      for process in commands.map(command => start_command(command)) {
+        expect process.wait_for_exit(1m) == 0
+      }
+    })
+
+    expect_model(model.filter(set => not fewer_sets.has(set)) + more_sets)
   })
 }

@@ -45,6 +45,11 @@ pub fn create(folder: Path, first_body: [u8]) {
 
 // Waits for this run's turn, which lasts until the result is dropped. Readers share a turn.
 pub fn open(folder: Path, access: Access) -> PageFile {
+  // A reader overwrites no page, and a writer does so only from a journal that's durable.
+  claim before io.File.write_at(_, _, _) {
+    access is :writing and decode_journal returned _ and io.sync_parent returned _
+  }
+
   file = open_locked(folder, access) catch io.Error { reason: :missing, .. } {
     fail NoIndex { folder: folder.display() }
   }

@@ -33,3 +33,13 @@ wait $!
 seq 1000 | awk '{ print "keyword\tcampaign " $1 "\tboots" }' | "$PROGRAM" add ads > /dev/null
 seq 500 | sed 's/$/ boots/' | "$PROGRAM" search-lines ads > many
 expect "$(grep -c '^match' many) $(grep -c '^$' many)" '500000 500'
+
+# There's no limit on how many words a set has, or on how long one is.
+many_words=$(seq 200000 | tr '\n' ' ')
+long_word=$(head -c 5000000 /dev/zero | tr '\0' z)
+printf 'keyword\tLong\t%s\n' "$many_words" "$long_word" > long.tsv
+expect "$("$PROGRAM" add ads long.tsv)" 'added 2'
+expect "$(printf '%s\n' "$many_words $long_word" | "$PROGRAM" search-lines ads | grep -c Long)" 2
+expect "$(printf '%s\n' "${many_words#1 }" | "$PROGRAM" search-lines ads)" ''
+expect "$("$PROGRAM" remove ads long.tsv)" 'removed 2'
+expect "$("$PROGRAM" check ads)" ok

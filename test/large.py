@@ -1,0 +1,96 @@
+#!/usr/bin/env python3
+"""Loads many sets, makes rare words common, and kills re-filing again and again.
+
+After each kill, the answers have to be those of a plain dictionary. The number of sets is the first
+argument, or a million.
+"""
+import collections, itertools, os, random, subprocess, sys, time
+
+PROGRAM = os.environ["PROGRAM"]
+SET_COUNT = int(sys.argv[1]) if len(sys.argv) > 1 else 1_000_000
+WORD_COUNT = SET_COUNT // 10
+
+rng = random.Random(1)
+model = collections.defaultdict(set)  # The kinds and campaigns that have each sorted set of words.
+
+
+def run(*arguments, input=""):
+    start = time.monotonic()
+    result = subprocess.run([PROGRAM, *arguments], input=input, text=True, stdout=subprocess.PIPE)
+    assert result.returncode == 0, f"{arguments} exited with {result.returncode}"
+    print(f"{' '.join(arguments)}: {time.monotonic() - start:.2f} s")
+    return result.stdout
+
+
+def random_words(commonest):
+    """The chance of a word falls with its distance from `commonest`, as in Zipf's law."""
+    distances = (int(20 * (WORD_COUNT / 20) ** rng.random()) for _ in range(rng.randint(1, 4)))
+    return [f"w{(commonest + distance) % WORD_COUNT}" for distance in distances]
+
+
+def add(count, commonest):
+    lines, new_count = [], 0
+    for _ in range(count):
+        kind = "exclusion" if rng.random() < 0.05 else "keyword"
+        campaign, words = f"c{rng.randrange(50)}", random_words(commonest)
+        owners = model[" ".join(sorted(set(words)))]
+        owner = sys.intern(f"{kind}\t{campaign}")
+        new_count += owner not in owners
+        owners.add(owner)
+        lines.append(f"{owner}\t{' '.join(words)}\n")
+    assert run("add", "ads", "--no-refile", input="".join(lines)) == f"added {new_count}\n"
+    return [line.split("\t")[2].strip() for line in rng.sample(lines, 500)]
+
+
+def answer(phrase):
+    words = sorted(set(phrase.split()))
+    matches = sorted(
+        (owner.split("\t")[1], " ".join(subset), owner.startswith("exclusion"))
+        for size in range(1, len(words) + 1)
+        for subset in itertools.combinations(words, size)
+        for owner in model.get(" ".join(subset), ())
+    )
+    text = ""
+    for campaign, subset, is_exclusion in matches:
+        if not is_exclusion:
+            blockers = [other for owner, other, excludes in matches if excludes and owner == campaign]
+            columns = ["blocked", campaign, subset, blockers[0]] if blockers else ["match", campaign, subset]
+            text += "\t".join(columns) + "\n"
+    return text + "\n"
+
+
+run("init", "ads")
+samples = add(SET_COUNT, 0) + add(SET_COUNT // 4, 500)
+phrases = [f"{sample} {rng.choice(samples)}" for sample in samples]
+expected = "".join(map(answer, phrases))
+assert "match" in expected and "blocked" in expected
+
+
+def check_answers():
+    assert run("search-lines", "ads", input="\n".join(phrases)) == expected
+
+
+check_answers()
+batch_size = str(SET_COUNT // 40)
+assert run("refile", "ads", "--batch-size", batch_size, "--max-batches", "2").endswith("unfinished\n")
+for _ in range(5):
+    refiler = subprocess.Popen([PROGRAM, "refile", "ads", "--batch-size", batch_size])
+    try:
+        check_answers()
+        while refiler.poll() is None and not os.path.exists("ads/journal"):
+            time.sleep(0.001)
+    finally:
+        refiler.kill()
+        refiler.wait()
+    check_answers()
+
+assert run("check", "ads") == "ok\n"
+run("refile", "ads")
+check_answers()
+
+paths = [line.split("\t")[2] for line in run("list", "ads").splitlines()]
+assert len(paths) == sum(map(len, model.values()))
+counts = collections.Counter(word for path in paths for word in path.split())
+for path in paths:
+    uses = [counts[word] for word in path.split()]
+    assert uses == sorted(uses), f"{path} isn't filed rarest word first"

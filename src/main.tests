@@ -361,3 +361,18 @@ test "nothing is lost when changes and several re-filers run together" with scen
     expect_model(model.filter(set => not fewer_sets.has(set)) + more_sets)
   })
 }
+
+test "a damaged byte gives an error or the right answer" (position: u32, bit: u8, is_cut: Bool)
+    with scenarios {
+  with_drifted_index(3, model => {
+    var file = read_file_bytes("ads/pages") else panic("there are no pages")
+    offset = Int(position) * 1021 % file.size  // Small positions reach every page too.
+    if is_cut { file.truncate(offset) } else { file[offset] ^= 1 << (bit % 8) }
+    write_file("ads/pages", file)
+
+    search = run_command("search ads a ab b c")
+    expect search == CommandResult { stdout: model_answer(model, 15) }
+      or (search.exit_code == 3 and search.stdout == "")
+    expect run_command("check ads").exit_code == 3
+  })
+}

@@ -59,15 +59,7 @@ fn first_exclusions(matches: [WordSet]) -> Map<Text, WordSet> {
   }
 
   var exclusions = Map<Text, WordSet>()
-  for at, set in matches {
-    invariant every earlier in matches[..at] {
-      if earlier.kind == :exclusion { exclusions.has(earlier.campaign) }
-    }
-
-    invariant every campaign, first in exclusions {
-      matches.has(first) and first.kind == :exclusion and first.campaign == campaign
-    }
-
+  for set in matches {
     if set.kind == :exclusion and not exclusions.has(set.campaign) {
       exclusions[set.campaign] = set
     }

@@ -12,5 +12,25 @@
 2. Each keyword is reported once, even halfway through re-filing or after a kill.
 3. A matching exclusion blocks every matching keyword of its campaign, and none of another's.
 4. A change is saved whole or not at all, and one that was reported as done survives a power cut.
-5. Once re-filing has finished, every set is filed rarest word first.
-6. A damaged file gives an error, and never a wrong answer.
+5. A finished `refile` leaves every set rarest word first, by the counts when its last round began.
+6. A page that is corrupt or cut off gives an error, and never a wrong answer.
+
+## Other rules
+- Words are split at whitespace and control characters. Their case doesn't matter, nor whether an
+  accent was typed as one character or two, but the accent does. A repeated word counts once.
+- A campaign's name is compared exactly, case included, once whitespace is trimmed from its ends. It
+  can't be blank or have a control character.
+- A set needs at least one word. There's no limit on their number or length. Blank lines are skipped.
+- Adding a set that's stored, or removing one that isn't, does nothing and isn't counted.
+- An answer is sorted by campaign and then by words, and each set's words are sorted too. If several
+  exclusions block a keyword, it names the first.
+- `search-lines` stops at a line that isn't UTF-8, after answering the lines before it. Each answer
+  comes from one version of the index, but a later line may see a later version.
+- A word's frequency is how many stored sets have it, exclusions included. Ties go by their bytes.
+- A word has drifted once its frequency has doubled or halved since it was ranked, and its drift is
+  the difference. `add` and `remove` re-file when the total reaches a tenth of the number of sets.
+  They also finish any re-filing that was left unfinished. `--no-refile` turns off both.
+- `added N` or `removed N` means that the change is durable, even if re-filing then fails. A change
+  that fails on the disk before printing that may still have been saved, as a whole.
+- A search waits while a change or one batch of re-filing is being made, with no time limit.
+- The file never shrinks. The pages of removed sets are used again.

@@ -3,6 +3,7 @@ import server/scenarios {
   CommandResult, check_all_or_nothing, check_concurrent, power_loss, read_file_bytes, run_command,
   start_command, write_file,
 }
+import ./catalog { Catalog, Listing }
 
 const shop = """
   keyword\tShoes\tred shoes
@@ -374,5 +375,90 @@ test "a damaged byte gives an error or the right answer" (position: u32, bit: u8
     expect search == CommandResult { stdout: model_answer(model, 15) }
       or (search.exit_code == 3 and search.stdout == "")
     expect run_command("check ads").exit_code == 3
+  })
+}
+
+// The rest use hundreds of words, nine campaigns and a tree of at least three levels.
+
+// Reads the level of the root, whose page number is in the header.
+fn tree_height() -> Int {
+  file = read_file_bytes("ads/pages") else panic("there are no pages")
+  root = file.le_i64(28) else panic("there's no header")
+  Int(file[root * 4096 + 14]) + 1
+}
+
+fn is_midway() -> Bool { output("stats ads").contains("refiling yes") }
+
+fn input_of(listings: [Listing]) -> Text { listings.map(listing => "{listing.line()}\n").join("") }
+
+fn add_listings(edit model: Catalog, listings: [Listing]) {
+  size_before = model.listings.size
+  for listing in listings { model.listings.push_unique(listing) }
+  expect output("add ads --no-refile", input_of(listings))
+    == "added {model.listings.size - size_before}\n"
+}
+
+fn remove_listings(edit model: Catalog, listings: [Listing]) {
+  size_before = model.listings.size
+  model.listings.retain(listing => not listings.has(listing))
+  expect output("remove ads --no-refile", input_of(listings))
+    == "removed {size_before - model.listings.size}\n"
+}
+
+// Makes the counts drift, and stops a round of re-filing about a third of the way through.
+fn stop_midway(edit model: Catalog) {
+  for _ in 0..2 {
+    model.change_fashion()
+    add_listings(edit model, model.pick(0, 70))
+  }
+
+  expect output("refile ads --batch-size 45 --max-batches 1").ends_with("unfinished\n")
+  expect tree_height() >= 3
+}
+
+fn stored_lines() -> List<Text> { catalog.sorted_lines(catalog.read_paths(output("list ads"))) }
+
+fn expect_catalog(edit model: Catalog) {
+  expect stored_lines() == catalog.sorted_lines(model.listings)
+  phrases = model.phrases(6)
+  expect output("search-lines ads", phrases.map(phrase => "{phrase.join(" ")}\n").join(""))
+    == phrases.map(phrase => "{model.answer(phrase)}\n").join("")
+  exclusions = model.listings.count(listing => listing.is_exclusion)
+  expect output("stats ads")
+    .starts_with("keywords {model.listings.size - exclusions}\nexclusions {exclusions}\n")
+  expect output("check ads") == "ok\n"
+}
+
+// Finishes re-filing, which has to leave every set rarest word first, with ties by their bytes.
+fn expect_refiled(edit model: Catalog) {
+  _ = output("refile ads --batch-size 60")
+  expect_catalog(edit model)
+  counts = model.word_counts()
+  for listing in catalog.read_paths(output("list ads")) {
+    expect listing.words == listing.words.sorted_by(word => (counts[word], word))
+  }
+}
+
+test "a large index agrees with a plain list, as it's changed halfway through a round" (seed: u64)
+    with scenarios {
+  set_time_limit(120s)
+  with_index(() => {
+    var model = Catalog.new(seed)
+    stop_midway(edit model)
+    for _ in 0..2 {
+      expect is_midway()
+      add_listings(edit model, model.pick(15, 15))
+      remove_listings(edit model, model.pick(15, 5))
+      expect_catalog(edit model)
+
+      // A word is forgotten, and then comes back with another rank.
+      with_word = model.pick_by_word()
+      remove_listings(edit model, with_word)
+      add_listings(edit model, with_word[..with_word.size / 2])
+      _ = output("refile ads --batch-size {1 + model.below(25)} --max-batches 1")
+      expect_catalog(edit model)
+    }
+
+    expect_refiled(edit model)
   })
 }

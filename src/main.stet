@@ -12,8 +12,9 @@ import ./sets
 import ./verdicts
 import ./words { Phrase }
 
-// Pages are overwritten only by the two functions that have claims about the journal.
+// Pages are overwritten or cut off only by the two functions that have claims about the journal.
 claim never uses io.File.write_at except [pages.open, pages.PageFile.commit]
+claim never uses io.File.resize except [pages.open]
 
 // Once a run of phrases has this much to print, it lets other runs have the index.
 const answer_bytes_per_turn = 4 << 20

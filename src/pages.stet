@@ -50,6 +50,10 @@ pub fn open(folder: Path, access: Access) -> PageFile {
     access is :writing and decode_journal returned _ and io.sync_parent returned _
   }
 
+  claim before io.File.resize(_, _) {
+    access is :writing and decode_journal returned _ and io.sync_parent returned _
+  }
+
   file = open_locked(folder, access) catch io.Error { reason: :missing, .. } {
     fail NoIndex { folder: folder.display() }
   }
@@ -62,6 +66,7 @@ pub fn open(folder: Path, access: Access) -> PageFile {
   if access is :writing {
     // Whoever saved the journal may have been killed before its name was durable.
     io.sync_parent(journal_path(folder))
+    pages.cut_off_added_pages()
     pages.apply_journal()
   }
 
@@ -108,6 +113,23 @@ pub fn PageFile.commit(edit self) {
   })
 
   @apply_journal()
+}
+
+// A journal may have been left by a sync that failed. Any space that the file had just gained is
+// then never saved, even if it's written and synced again, unless it's first cut off. Those pages
+// are all in the journal, so this cuts off as many of the last pages as the journal has.
+fn PageFile.cut_off_added_pages(self) {
+  // It cuts off no byte that the journal won't put back.
+  claim before io.File.resize(_, new_size) {
+    any io.File.size(_) returned size {
+      every offset in new_size..size { @pending.has(offset / page_size) }
+    }
+  }
+
+  size = @file.size()
+  var kept = size.ceil_div(page_size)
+  while kept > 0 and @pending.has(kept - 1) { kept -= 1 }
+  if kept * page_size < size { @file.resize(kept * page_size) }
 }
 
 // It's safe to do this again, however far an earlier try got.

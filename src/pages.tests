@@ -61,6 +61,20 @@ test "a reader reads through a journal, and a writer applies it" {
   expect stored_mark(:writing) == 2 and not Fs.files.has("index/journal")
 }
 
+test "pages that the file gained survive a failed sync, once a writer has applied the journal" {
+  create("index", [])
+  Disk.syncs_before_failure = 2  // These two save the journal.
+  expect fill_pages(1) fails io.Error { .. }
+  Disk.syncs_before_failure = none
+  expect Fs.files.has("index/journal") and Fs.files["index/pages"].size == 3 * page_size
+
+  // The power may fail during the recovery too.
+  Disk.power_loss_after = each(-1..10)
+  _ = stored_mark(:writing) catch _ { 0 }
+  Disk.restart(each(0..4))
+  expect stored_mark(:reading) == 1 and stored_mark(:writing) == 1
+}
+
 test "a page that's changed, misplaced or cut off is refused" {
   create("index", [])
   fill_pages(1)

@@ -462,3 +462,35 @@ test "a large index agrees with a plain list, as it's changed halfway through a 
     expect_refiled(edit model)
   })
 }
+
+table Interrupted | arguments: Str {
+  add             | "add ads --no-refile"
+  remove          | "remove ads --no-refile"
+  refile          | "refile ads --batch-size 25 --max-batches 2"
+}
+
+test "whatever fails halfway through a round, a large index has all of a change or none"
+    with scenarios {
+  set_time_limit(120s)
+  command = each(Interrupted.all)
+  with_index(() => {
+    var model = Catalog.new(1)
+    stop_midway(edit model)
+    picked = model.pick(6, 6)
+    var after = copy model.listings
+    match command {
+      :add => for listing in picked { after.push_unique(listing) }
+      :remove => after.retain(listing => not picked.has(listing))
+      :refile => {}
+    }
+
+    result = simulate(() => run_command(command.arguments, input: input_of(picked)))
+    power_loss()
+    if result.exit_code == 0 or stored_lines() != catalog.sorted_lines(model.listings) {
+      model.listings = after
+    }
+
+    expect_catalog(edit model)
+    expect_refiled(edit model)
+  })
+}

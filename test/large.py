@@ -1,8 +1,8 @@
 #!/usr/bin/env python3
 """Loads many sets, makes rare words common, and kills re-filing again and again.
 
-After each kill, the answers have to be those of a plain dictionary. The number of sets is the first
-argument, or a million.
+Sets are added and removed between the kills, and the answers always have to be those of a plain
+dictionary. The number of sets is the first argument, or a million.
 """
 import collections, itertools, os, random, subprocess, sys, time
 
@@ -28,18 +28,25 @@ def random_words(commonest):
     return [f"w{(commonest + distance) % WORD_COUNT}" for distance in distances]
 
 
-def add(count, commonest):
-    lines, new_count = [], 0
+def random_lines(count, commonest):
+    lines = []
     for _ in range(count):
         kind = "exclusion" if rng.random() < 0.05 else "keyword"
-        campaign, words = f"c{rng.randrange(50)}", random_words(commonest)
-        owners = model[" ".join(sorted(set(words)))]
-        owner = sys.intern(f"{kind}\t{campaign}")
-        new_count += owner not in owners
-        owners.add(owner)
-        lines.append(f"{owner}\t{' '.join(words)}\n")
-    assert run("add", "ads", "--no-refile", input="".join(lines)) == f"added {new_count}\n"
-    return [line.split("\t")[2].strip() for line in rng.sample(lines, 500)]
+        lines.append(f"{kind}\tc{rng.randrange(50)}\t{' '.join(random_words(commonest))}\n")
+    return lines
+
+
+def change(command, lines):
+    """Adds or removes the lines, and returns a sample of them."""
+    is_added, changed_count = command == "add", 0
+    for line in lines:
+        owner, words = line.rsplit("\t", 1)
+        owners = model[" ".join(sorted(set(words.split())))]
+        changed_count += (owner in owners) != is_added
+        (owners.add if is_added else owners.discard)(sys.intern(owner))
+    report = run(command, "ads", "--no-refile", input="".join(lines))
+    assert report == f"{'added' if is_added else 'removed'} {changed_count}\n"
+    return rng.sample(lines, min(500, len(lines)))
 
 
 def answer(phrase):
@@ -60,8 +67,9 @@ def answer(phrase):
 
 
 run("init", "ads")
-samples = add(SET_COUNT, 0) + add(SET_COUNT // 4, 500)
-phrases = [f"{sample} {rng.choice(samples)}" for sample in samples]
+samples = change("add", random_lines(SET_COUNT, 0)) + change("add", random_lines(SET_COUNT // 4, 500))
+sample_words = [line.split("\t")[2].strip() for line in samples]
+phrases = [f"{words} {rng.choice(sample_words)}" for words in sample_words]
 expected = "".join(map(answer, phrases))
 assert "match" in expected and "blocked" in expected
 
@@ -74,6 +82,11 @@ check_answers()
 batch_size = str(SET_COUNT // 40)
 assert run("refile", "ads", "--batch-size", batch_size, "--max-batches", "2").endswith("unfinished\n")
 for _ in range(5):
+    # The first time, the round is sure to be under way, with only some of the samples moved.
+    change("add", rng.sample(samples, 200) + random_lines(1000, 500))
+    change("remove", rng.sample(samples, 200))
+    expected = "".join(map(answer, phrases))
+
     refiler = subprocess.Popen([PROGRAM, "refile", "ads", "--batch-size", batch_size])
     try:
         check_answers()

@@ -9,6 +9,11 @@ pub type Kind = keyword | exclusion
 // The order of the words isn't part of a set's identity.
 pub data WordSet { kind: Kind, campaign: Text, words: List<Text> }
 
+// A set with no words would match every phrase.
+pub spec fn WordSet.is_valid(self) -> Bool {
+  @words.size > 0 and every word in @words { words.is_word(word) }
+}
+
 pub table Problem | message: Str {
   not_utf8        | "it isn't UTF-8"
   wrong_columns   | "expected a kind, a campaign and words, with tabs between them"
@@ -19,8 +24,15 @@ pub table Problem | message: Str {
 
 // Returns the set with its words sorted, so two lines for the same set give equal results.
 pub fn parse(line: [u8]) -> WordSet {
-  // A set with no words would match every phrase.
-  claim if succeeds { not result.words.is_empty() }
+  claim if succeeds { result.is_valid() }
+
+  // The kind and the words are those of the line's first and third columns.
+  claim if succeeds {
+    line.parts('\t') is [kind_name, _, phrase]
+      and kind_name == result.kind.name
+      and phrase.utf8() is some(text)
+      and result.words == words.set_of(text)
+  }
 
   text = line.utf8() else fail Problem.not_utf8
   [kind_name, campaign_name, phrase] = text.split('\t').list() else fail Problem.wrong_columns

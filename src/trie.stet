@@ -7,16 +7,28 @@
 //
 // The search works whatever order a set's words are filed in, and needs no frequencies. That's why
 // it's right halfway through re-filing. The order only decides how soon a branch is ruled out.
+part proofs/keys
+
 import ./pages { Damaged }
 import ./sets { WordSet }
 import ./tree { Tree }
-import ./words { Phrase }
+import ./words { Phrase, is_word }
 
 // No set's key is below this.
 pub const start = "s"
 
+// The layout of a key, for claims.
+pub spec fn key_for(set: WordSet) -> [u8] {
+  branch_for(set.words) + ['\t', if set.kind is :keyword { 'k' } else { 'x' }] + set.campaign.bytes
+}
+
+spec fn branch_for(path: [Text]) -> [u8] { start.bytes + spelled(path) }
+spec fn spelled(path: [Text]) -> [u8] { path.flat_map(word => word.bytes + [' ']) }
+
 // Returns the key that files the set along its words, in the order that they're in.
 pub fn key_of(set: WordSet) -> List<u8> {
+  claim result == key_for(set)
+
   var key = branch_of(set.words)
   key.extend(match set.kind {
     :keyword => "\tk"
@@ -29,6 +41,8 @@ pub fn key_of(set: WordSet) -> List<u8> {
 
 // Returns the prefix of every key whose path begins with these words.
 fn branch_of(path: [Text]) -> List<u8> {
+  claim result == branch_for(path)
+
   var key = copy start.bytes
   for word in path {
     key.extend(word)
@@ -40,17 +54,55 @@ fn branch_of(path: [Text]) -> List<u8> {
 
 // Returns the set with its words in the order that they're filed in.
 pub fn set_at(key: [u8]) -> WordSet {
+  // It refuses any key that isn't exactly a valid set's.
+  claim if succeeds { result.is_valid() and key == key_for(result) }
+
+  // A set's key gives the same set back.
+  claim every set: WordSet {
+    if set.is_valid() and key == key_for(set) { succeeds and result == set }
+  }
+
   decode(key) else fail Damaged { what: "a set's key is malformed" }
 }
 
 fn decode(key: [u8]) -> WordSet? {
-  (path, some(owner)) = (try (try key.utf8()).strip_prefix(start)).cut_text(" \t") else return none
-  words = path.split(' ').map(word => Text(word))
+  claim if result is some(set) { set.is_valid() and key == key_for(set) }
+  claim every set: WordSet {
+    if set.is_valid() and key == key_for(set) { result == set }
+  }
+
+  prove every set: WordSet {
+    if set.is_valid() and key == key_for(set) { has_parts_of(key, set) }
+  } by {
+    key_has_parts(set)
+  }
+
+  (path, some(owner)) = (try (try key.utf8()).strip_prefix(start)).cut('\t') else return none
+  words = split_path(try path.strip_suffix(" "))
+  if not words.all(word => word.size > 0 and word.bytes.all(byte => byte > ' ')) { return none }
   if owner.strip_prefix("k") is some(campaign) {
     return WordSet { kind: :keyword, campaign, words }
   }
 
   WordSet { kind: :exclusion, campaign: try owner.strip_prefix("x"), words }
+}
+
+fn split_path(path: Str) -> List<Text> {
+  claim result.size > 0 and spelled(result) == path.bytes + [' ']
+  claim every other: List<Text> {
+    if are_words(other) and spelled(other) == path.bytes + [' '] { result == other }
+  }
+
+  words = path.split(' ').map(word => Text(word))
+  prove words == path.bytes.parts(' ')
+  proof parts_spell(path.bytes, words)
+  prove every other: List<Text> {
+    if are_words(other) and spelled(other) == path.bytes + [' '] { words == other }
+  } by {
+    spelling_splits(other, path.bytes)
+  }
+
+  words
 }
 
 // Returns every set whose words are all in the phrase.

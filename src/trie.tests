@@ -27,6 +27,12 @@ test "a key gives back its set" (kind: Kind) {
   expect set_at(each("", "s\tkshop", "sa \t", "sa \tqshop", "wa \tkshop")) fails Damaged { .. }
 }
 
+test "a key with an empty word, or a control character in one, is refused" {
+  expect set_at(
+    each("s \tkshop", "sa  b \tkshop", "sa\nb \tkshop", "sa\tb \tkshop")
+  ) fails Damaged { .. }
+}
+
 // Some of these begin with others, and "!" is the lowest byte that a word can have.
 const tricky: List<Text> = ["!", "a", "a!", "ab", "é"]
 

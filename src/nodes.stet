@@ -8,22 +8,46 @@ import leb128
 
 // Keys and their values, packed into one buffer.
 pub type Rows { bytes: List<u8> = [], spans: List<Span> = [] }
+  claim every span in @spans { span.start <= span.key_end <= span.end <= @bytes.size }
 
 data Span { start: Size, key_end: Size, end: Size }
 
 // A leaf's level is 0. Any other node has a row for each child, with that child's first key.
-pub data Node { level: u8, rows: Rows }
+pub type Node { pub readonly level: u8, pub readonly rows: Rows }
+  claim @rows.size() > 0 and rise(@rows.keys())
+
+pub spec fn Rows.keys(self) -> [[u8]] { @spans.map(span => @bytes[span.start..span.key_end]) }
+pub spec fn Rows.values(self) -> [[u8]] { @spans.map(span => @bytes[span.key_end..span.end]) }
+
+pub spec fn rise(keys: [[u8]]) -> Bool {
+  every later in 0..keys.size {
+    every earlier in 0..later { keys[earlier] < keys[later] }
+  }
+}
 
 pub fn Rows.new() -> Rows { Rows {} }
 pub fn Rows.size(self) -> Size { @spans.size }
 pub fn Rows.byte_count(self) -> Size { @bytes.size }
-pub fn Rows.key(self, at: Int) -> [u8] { @bytes[@spans[at].start..@spans[at].key_end] }
-pub fn Rows.value(self, at: Int) -> [u8] { @bytes[@spans[at].key_end..@spans[at].end] }
+
+pub fn Rows.key(self, at: Int) -> [u8] {
+  claim 0 <= at < @size() and result == @keys()[at]
+
+  @bytes[@spans[at].start..@spans[at].key_end]
+}
+
+pub fn Rows.value(self, at: Int) -> [u8] {
+  claim 0 <= at < @size() and result == @values()[at]
+
+  @bytes[@spans[at].key_end..@spans[at].end]
+}
 
 // About how many bytes of memory the rows take.
 pub fn Rows.memory(self) -> Int { @bytes.size + 24 * @spans.size }
 
 pub fn Rows.push(edit self, key: [u8], value: [u8]) {
+  claim @keys() == (old self).keys() + [key]
+  claim @values() == (old self).values() + [value]
+
   start = @bytes.size
   @bytes.extend(key)
   @bytes.extend(value)
@@ -31,10 +55,20 @@ pub fn Rows.push(edit self, key: [u8], value: [u8]) {
 }
 
 pub fn Rows.count_below(self, key: [u8]) -> Size {
+  claim result <= @size()
+  claim if rise(@keys()) {
+    every at, other in @keys() { (at < result) == (other < key) }
+  }
+
   @spans.partition_point(span => @bytes[span.start..span.key_end] < key)
 }
 
 pub fn Rows.count_up_to(self, key: [u8]) -> Size {
+  claim result <= @size()
+  claim if rise(@keys()) {
+    every at, other in @keys() { (at < result) == (other <= key) }
+  }
+
   @spans.partition_point(span => @bytes[span.start..span.key_end] <= key)
 }
 
@@ -87,9 +121,13 @@ fn put_row(edit block: List<u8>, rows: Rows, at: Int, is_first: Bool) {
 
 // Returns none unless the block has at least one row, and its keys rise.
 pub fn decode(block: [u8]) -> Node? {
+  claim if result is some(node) { block.first() == node.level }
+
   level = try block.first()
   var input = cursor.new(block[1..]), rows = Rows {}, key = List<u8>()
   while not input.is_at_end() {
+    invariant rise(rows.keys()) and key == (rows.keys().last() else [])
+
     (shared, suffix, value) = (
       input.varint_size(),
       input.length_prefixed(),
@@ -99,8 +137,10 @@ pub fn decode(block: [u8]) -> Node? {
     }
 
     if shared > key.size or suffix <= key[shared..] { return none }
+    spec previous = key
     key.truncate(shared)
     key.extend(suffix)
+    prove previous < key by { less_past(previous, key, shared) }
     rows.push(key, value)
   }
 

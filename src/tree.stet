@@ -73,7 +73,7 @@ fn Tree.leaf_for(edit self, key: [u8]) -> Leaf? {
     next = max(node.rows.count_up_to(key), 1)
     if next < node.rows.size() { limit = copy node.rows.key(next) }
     child = @cached(child_page(node.rows, next - 1))
-    check_levels(node.value, child.value)
+    check_level(child.value, node.level)
     node = child
   }
 
@@ -102,8 +102,8 @@ fn child_page(rows: Rows, at: Int) -> PageNumber {
 }
 
 // Since the levels fall, no walk down the tree can go in a circle.
-fn check_levels(parent: Node, child: Node) {
-  if Int(child.level) + 1 != parent.level { fail Damaged { what: "a node is at the wrong level" } }
+fn check_level(child: Node, parent_level: u8) {
+  if Int(child.level) + 1 != parent_level { fail Damaged { what: "a node is at the wrong level" } }
 }
 
 // Makes all of the changes or none, and returns once they're durable. They can be in any order, but
@@ -116,15 +116,16 @@ pub fn Tree.commit(edit self, take changes: List<Change>) {
   }
 
   @cache.clear()
-  root = if @store.root() is some(page) {
-    @remove_node(page)
+  var level: u8 = 0, rows = Rows.new()
+  if @store.root() is some(page) {
+    root = @remove_node(page)
+    level = root.level
+    @rewrite(root, changes, edit rows)
   } else {
-    Node { level: 0, rows: Rows.new() }
+    merge(Rows.new(), changes, edit rows)
   }
 
-  var rows = Rows.new()
-  @rewrite(root, changes, edit rows)
-  @store.set_root(@add_root(Node { level: root.level, rows }))
+  @store.set_root(@add_root(level, rows))
   @store.commit()
 }
 
@@ -140,7 +141,7 @@ fn Tree.rewrite(edit self, node: Node, changes: [Change], edit output: Rows) {
     count = rest.partition_point(change => is_last or change.key < rows.key(at + 1))
     if count > 0 or 0 < unpacked.byte_count() < sparse_bytes {
       child = @remove_node(child_page(rows, at))
-      check_levels(node, child)
+      check_level(child, node.level)
       @rewrite(child, rest[..count], edit unpacked)
       rest = rest[count..]
     } else {
@@ -167,19 +168,19 @@ fn merge(rows: Rows, changes: [Change], edit output: Rows) {
 }
 
 // Stores a root that may have any number of rows, by adding levels above it or dropping its own.
-fn Tree.add_root(edit self, take root: Node) -> PageNumber? {
-  if root.rows.size() == 0 { return none }
-  while root.level > 0 and root.rows.size() == 1 {
-    child = @remove_node(child_page(root.rows, 0))
-    check_levels(root, child)
-    root = child
+fn Tree.add_root(edit self, take level: u8, take rows: Rows) -> PageNumber? {
+  if rows.size() == 0 { return none }
+  while level > 0 and rows.size() == 1 {
+    child = @remove_node(child_page(rows, 0))
+    check_level(child, level)
+    (level, rows) = (child.level, child.rows)
   }
 
   loop {
     var links = Rows.new()
-    @add_nodes(root.level, root.rows, edit links)
+    @add_nodes(level, rows, edit links)
     if links.size() == 1 { return child_page(links, 0) }
-    root = Node { level: root.level + 1, rows: links }
+    (level, rows) = (level + 1, links)
   }
 }
 
@@ -220,7 +221,7 @@ fn Tree.check_node(
   used.append(@store.pages_of(page))
   misplaced = Damaged { what: "page {page}'s keys are out of place" }
   if link is some((parent, at)) {
-    check_levels(parent, node)
+    check_level(node, parent.level)
     if rows.key(0) != parent.rows.key(at) { fail misplaced }
   }
 

@@ -112,6 +112,6 @@ test "a check notices a key that's in the wrong leaf" {
     tree.add_nodes(0, rows, edit links)
   }
 
-  tree.store.set_root(tree.add_root(Node { level: 1, rows: links }))
+  tree.store.set_root(tree.add_root(1, links))
   expect tree.check() fails Damaged { what: "page 3's keys are out of place" }
 }

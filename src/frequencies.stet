@@ -106,11 +106,11 @@ pub fn rerank(edit tree: Tree) -> List<Change>? {
 }
 
 fn each_word(edit tree: Tree, visit: fn(Str, Usage)) {
-  tree.scan(start, (key, value) => {
-    word = key.strip_prefix(start) else return :stop
-    visit(word.utf8() else fail Damaged { what: "a word isn't UTF-8" }, decode(value))
-    :next
-  })
+  var cursor = tree.seek(start)
+  while cursor.key()?.strip_prefix(start) is some(word) {
+    visit(word.utf8() else fail Damaged { what: "a word isn't UTF-8" }, decode(cursor.value()))
+    tree.advance(edit cursor)
+  }
 }
 
 // Returns every word in the index.

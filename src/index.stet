@@ -55,11 +55,11 @@ pub fn Index.search(edit self, phrase: Phrase) -> List<WordSet> { trie.search(ed
 
 // Visits every set, with its words in the order that they're filed in.
 pub fn Index.each_set<E>(edit self, visit: fn(WordSet) fails E) {
-  @tree.scan(trie.start, (key, _) => {
-    if not key.starts_with(trie.start) { return :stop }
+  var cursor = @tree.seek(trie.start)
+  while cursor.key() is some(key) and key.starts_with(trie.start) {
     visit(trie.set_at(key))
-    :next
-  })
+    @tree.advance(edit cursor)
+  }
 }
 
 // Stores all of the batch or none, and returns how many of its sets weren't stored already.
@@ -162,12 +162,11 @@ pub fn Index.start_refiling(edit self) {
 // Looks at the round's next `size` sets, and returns how many of them it moved.
 pub fn Index.refile_batch(edit self, size: BatchSize) -> Size {
   start = @state.refile_from.take() else panic("no round is under way")
-  var keys = List<List<u8>>()
-  @tree.scan(start, (key, _) => {
-    if not key.starts_with(trie.start) { return :stop }
+  var keys = List<List<u8>>(), cursor = @tree.seek(start)
+  while keys.size <= size and cursor.key() is some(key) and key.starts_with(trie.start) {
     keys.push(copy key)
-    if keys.size > size { :stop } else { :next }
-  })
+    @tree.advance(edit cursor)
+  }
 
   if keys.size > size { @state.refile_from = keys.pop() }
 

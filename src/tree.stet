@@ -1,8 +1,10 @@
 // A B+ tree of keys and values, in the store's blocks. It's changed a sorted batch at a time, so a
 // commit rewrites each node once, however many of its rows change.
+part tree_reading
+
 import leb128
 import lru
-import ./nodes { Node, Rows }
+import ./nodes { Node, Rows, rise }
 import ./pages { Access, Damaged, PageNumber }
 import ./store { Store }
 
@@ -16,12 +18,6 @@ pub type Tree { store: Store, cache: lru.Lru<PageNumber, Frozen<Node>> }
 // A value of none removes the key.
 pub data Change { key: List<u8>, value: List<u8>? }
 
-// Where a scan goes after a row. It can only skip forward.
-pub type Move = next | skip_to(List<u8>) | stop
-
-// `limit` is the first key of the next leaf, if there is one.
-type Leaf { node: Frozen<Node>, limit: List<u8>? }
-
 pub fn create(folder: Path) { store.create(folder) }
 
 pub fn open(folder: Path, access: Access) -> Tree {
@@ -32,53 +28,6 @@ pub fn open(folder: Path, access: Access) -> Tree {
 }
 
 pub fn Tree.page_count(self) -> Int { @store.page_count() }
-
-pub fn Tree.get(edit self, key: [u8]) -> List<u8>? {
-  leaf = try @leaf_for(key)
-  rows = leaf.node.rows
-  at = rows.count_below(key)
-  if at < rows.size() and rows.key(at) == key { copy rows.value(at) } else { none }
-}
-
-// Visits the keys and values in order, from the first key that isn't below `start`. It doesn't read
-// the leaves that `visit` skips.
-pub fn Tree.scan<E>(edit self, start: [u8], visit: fn([u8], [u8]) -> Move fails E) {
-  var target = copy start
-  loop {
-    leaf = @leaf_for(target) else return
-    rows = leaf.node.rows
-    var at = rows.count_below(target)
-    while at < rows.size() {
-      match visit(rows.key(at), rows.value(at)) {
-        :next => at += 1
-        :skip_to(key) => {
-          if key <= rows.key(at) { panic("a scan has to move forward") }
-          target = key
-          at = rows.count_below(target)
-        }
-        :stop => return
-      }
-    }
-
-    limit = leaf.limit else return
-    if target < limit { target = limit }
-  }
-}
-
-// Returns the leaf that would hold the key, or none if the tree is empty.
-fn Tree.leaf_for(edit self, key: [u8]) -> Leaf? {
-  var node = @cached(try @store.root()), limit: List<u8>? = none
-  while node.level > 0 {
-    // A key that's below all the others belongs to the first child.
-    next = max(node.rows.count_up_to(key), 1)
-    if next < node.rows.size() { limit = copy node.rows.key(next) }
-    child = @cached(child_page(node.rows, next - 1))
-    check_level(child.value, node.level)
-    node = child
-  }
-
-  Leaf { node, limit }
-}
 
 fn Tree.cached(edit self, page: PageNumber) -> Frozen<Node> {
   if @cache.get(page) is some(node) { return node }

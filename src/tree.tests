@@ -20,11 +20,11 @@ fn Tree.fill(edit self, count: Int) {
 }
 
 fn Tree.contents(edit self) -> List<(List<u8>, List<u8>)> {
-  var found = List<(List<u8>, List<u8>)>()
-  @scan([], (key, value) => {
-    found.push((copy key, copy value))
-    :next
-  })
+  var found = List<(List<u8>, List<u8>)>(), cursor = @seek([])
+  while cursor.key() is some(key) {
+    found.push((copy key, copy cursor.value()))
+    @advance(edit cursor)
+  }
 
   found
 }
@@ -59,19 +59,14 @@ test "a tree agrees with a plain map, as it grows and shrinks" (seed: u64) {
   }
 }
 
-test "a scan reads only the leaves that it lands on" {
+test "a cursor reads only the leaves that it lands on" {
   new_tree().fill(500)
-  var tree = open("index", :reading), seen = List<List<u8>>()
-  tree.scan("0101", (key, _) => {
-    seen.push(copy key[..4])
-    match seen.size {
-      1 => :skip_to("0401y")
-      2 => :next
-      else => :stop
-    }
-  })
-
-  expect seen == ["0101", "0402", "0403"]
+  var tree = open("index", :reading), cursor = tree.seek("0101")
+  expect cursor.key() == key_of(101)
+  tree.skip_to(edit cursor, "0401y")
+  expect cursor.key() == key_of(402)
+  tree.advance(edit cursor)
+  expect cursor.key() == key_of(403)
   expect tree.height() > 2 and tree.cache.size() <= 3 * tree.height()
 }
 
@@ -104,7 +99,7 @@ test "a check notices a lost page" {
   expect tree.check() fails Damaged { what: "a page is lost or has two uses" }
 }
 
-test "a check notices a key that's in the wrong leaf" {
+test "a check and a cursor both notice a key that's in the wrong leaf" {
   var tree = new_tree(), links = Rows.new()
   for keys in [["a", "c"], ["b", "d"]] {
     var rows = Rows.new()
@@ -114,4 +109,5 @@ test "a check notices a key that's in the wrong leaf" {
 
   tree.store.set_root(tree.add_root(1, links))
   expect tree.check() fails Damaged { what: "page 3's keys are out of place" }
+  expect tree.seek("a") fails Damaged { what: "a leaf's keys are out of place" }
 }

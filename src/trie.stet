@@ -111,22 +111,21 @@ pub fn search(edit tree: Tree, phrase: Phrase) -> List<WordSet> {
     every set in result { set.words.all(word => phrase.words.has(word)) }
   }
 
-  var found = List<WordSet>()
-  tree.scan(start, (key, _) => {
+  var found = List<WordSet>(), cursor = tree.seek(start)
+  while cursor.key() is some(key) and key.starts_with(start) {
     invariant every set in found { set.words.all(word => phrase.words.has(word)) }
 
-    if not key.starts_with(start) { return :stop }
     set = set_at(key)
     match next_step(set.words, phrase) {
       :report => {
         found.push(set)
-        :next
+        tree.advance(edit cursor)
       }
-      :turn(depth, word) => :skip_to(concat([branch_of(set.words[..depth]), word]))
-      :back_out(0) => :stop
-      :back_out(depth) => :skip_to(after_branch(set.words[..depth]))
+      :turn(depth, word) => tree.skip_to(edit cursor, concat([branch_of(set.words[..depth]), word]))
+      :back_out(0) => break
+      :back_out(depth) => tree.skip_to(edit cursor, after_branch(set.words[..depth]))
     }
-  })
+  }
 
   found
 }

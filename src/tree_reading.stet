@@ -148,7 +148,7 @@ pub fn Tree.advance(edit self, edit cursor: Cursor) {
 
 // Moves the cursor to the first key that isn't below `target`. It doesn't read the leaves between.
 pub fn Tree.skip_to(edit self, edit cursor: Cursor, target: [u8]) {
-  require cursor.key() is some(key) and key < target
+  proved require cursor.key() is some(key) and key < target
   claim if succeeds and cursor.key() is some(key) { target <= key }
   claim every contents: Contents {
     if succeeds and holds(contents) and (old cursor).is_in(contents) {

@@ -7,11 +7,11 @@
 //
 // The search works whatever order a set's words are filed in, and needs no frequencies. That's why
 // it's right halfway through re-filing. The order only decides how soon a branch is ruled out.
-part proofs/keys
+part proofs/jumps, proofs/keys
 
 import ./pages { Damaged }
 import ./sets { WordSet }
-import ./tree { Tree }
+import ./tree { Contents, Tree, holds }
 import ./words { Phrase, is_word }
 
 // No set's key is below this.
@@ -105,35 +105,84 @@ fn split_path(path: Str) -> List<Text> {
   words
 }
 
+pub spec fn is_stored(set: WordSet, keys: [[u8]]) -> Bool {
+  set.is_valid() and keys.has(key_for(set))
+}
+
+pub spec fn is_match(set: WordSet, phrase: Phrase) -> Bool {
+  every word in set.words { phrase.words.has(word) }
+}
+
 // Returns every set whose words are all in the phrase.
 pub fn search(edit tree: Tree, phrase: Phrase) -> List<WordSet> {
-  claim if succeeds {
-    every set in result { set.words.all(word => phrase.words.has(word)) }
+  // It finds exactly the stored sets that match, whatever order their words are filed in.
+  claim every contents: Contents {
+    if succeeds and holds(contents) {
+      every set: WordSet {
+        result.has(set) == (is_stored(set, contents.keys) and is_match(set, phrase))
+      }
+    }
   }
+
+  // Whatever the file holds, it finds no key twice, and no set that doesn't match.
+  claim if succeeds {
+    have_rising_keys(result) and every set in result { is_match(set, phrase) }
+  }
+
+  // It only gives up if a node can't be read or a key is malformed.
+  claim if fails { Tree.leaf_for failed _ or set_at failed _ }
 
   var found = List<WordSet>(), cursor = tree.seek(start)
   while cursor.key() is some(key) and key.starts_with(start) {
-    invariant every set in found { set.words.all(word => phrase.words.has(word)) }
+    invariant have_rising_keys(found)
+    invariant every set in found {
+      set.is_valid() and is_match(set, phrase) and cursor.has_passed(key_for(set))
+    }
+
+    invariant if cursor.key() is some(current) { start.bytes <= current }
+    invariant every contents: Contents {
+      if holds(contents) {
+        cursor.is_in(contents)
+          and (every set in found { contents.keys.has(key_for(set)) })
+          and every set: WordSet {
+            if is_stored(set, contents.keys)
+                and is_match(set, phrase)
+                and cursor.has_passed(key_for(set)) {
+              found.has(set)
+            }
+          }
+      }
+    }
 
     set = set_at(key)
     match next_step(set.words, phrase) {
       :report => {
+        proof key_names_one_set(set)
         found.push(set)
         tree.advance(edit cursor)
       }
-      :turn(depth, word) => tree.skip_to(edit cursor, concat([branch_of(set.words[..depth]), word]))
-      :back_out(0) => break
-      :back_out(depth) => tree.skip_to(edit cursor, after_branch(set.words[..depth]))
+      :turn(depth, word) => {
+        proof turn_skips_no_match(set, depth, word, phrase)
+        tree.skip_to(edit cursor, concat([branch_of(set.words[..depth]), word]))
+      }
+      :back_out(depth) => {
+        proof back_out_skips_no_match(set, depth, phrase)
+        if depth == 0 { return found }
+        tree.skip_to(edit cursor, after_branch(set.words[..depth]))
+      }
     }
   }
 
+  proof if cursor.key() is some(key) { is_past_every_set(key) }
   found
 }
 
 // Returns a key that's above all of a branch's, and below the next branch's.
 fn after_branch(path: [Text]) -> List<u8> {
+  claim result == just_after(branch_for(path))
+
   var key = branch_of(path)
-  key[key.size - 1] = ' ' + 1
+  key[key.size - 1] += 1
   key
 }
 

@@ -5,14 +5,15 @@
 // trie in order, and move each set whose path has changed. One commit takes a set from its old
 // path, puts it on the new one and notes how far the round has got. So at any moment, each set is
 // on exactly one of two known paths.
-part index_check
+part index_batches, index_check, proofs/moves
 
 import bytes { Bytes }
 import ./frequencies { Vocabulary }
+import ./nodes { rise }
 import ./pages { Access, Damaged }
 import ./sets { WordSet }
-import ./tree { Change, Tree }
-import ./trie
+import ./tree { Change, Contents, Tree, has_after, holds, puts, removes }
+import ./trie { has_each_set_once, is_stored, key_for }
 import ./words { Phrase }
 
 const state_key = "#"
@@ -101,8 +102,14 @@ fn Index.filed_keys(edit self, take batch: Batch, edit vocabulary: Vocabulary) -
 }
 
 fn filed_key(take set: WordSet, vocabulary: Vocabulary) -> List<u8> {
+  trie.key_of(in_filing_order(set, vocabulary))
+}
+
+fn in_filing_order(take set: WordSet, vocabulary: Vocabulary) -> WordSet {
+  claim result.is_same_as(set) and if set.is_valid() { result.is_valid() }
+
   set.words = vocabulary.path(take set.words)
-  trie.key_of(set)
+  set
 }
 
 fn old_key(take set: WordSet, vocabulary: Vocabulary) -> List<u8> {
@@ -157,33 +164,6 @@ pub fn Index.start_refiling(edit self) {
   @state.drift = 0
   @state.refile_from = copy trie.start.bytes
   @commit(changes)
-}
-
-// Looks at the round's next `size` sets, and returns how many of them it moved.
-pub fn Index.refile_batch(edit self, size: BatchSize) -> Size {
-  start = @state.refile_from.take() else panic("no round is under way")
-  var keys = List<List<u8>>(), cursor = @tree.seek(start)
-  while keys.size <= size and cursor.key() is some(key) and key.starts_with(trie.start) {
-    keys.push(copy key)
-    @tree.advance(edit cursor)
-  }
-
-  if keys.size > size { @state.refile_from = keys.pop() }
-
-  var vocabulary = Vocabulary.new(), changes = List<Change>(), moved: Size = 0
-  for key in take keys {
-    set = trie.set_at(key)
-    vocabulary.load(edit @tree, set.words)
-    new_key = filed_key(set, vocabulary)
-    if new_key != key {
-      changes.push(Change { key, value: none })
-      changes.push(Change { key: new_key, value: [] })
-      moved += 1
-    }
-  }
-
-  @commit(changes)
-  moved
 }
 
 fn Index.commit(edit self, take changes: List<Change>) {

@@ -14,6 +14,10 @@ pub spec fn WordSet.is_valid(self) -> Bool {
   @words.size > 0 and every word in @words { words.is_word(word) }
 }
 
+pub spec fn WordSet.is_same_as(self, other: WordSet) -> Bool {
+  @kind == other.kind and @campaign == other.campaign and is_permutation(@words, other.words)
+}
+
 pub table Problem | message: Str {
   not_utf8        | "it isn't UTF-8"
   wrong_columns   | "expected a kind, a campaign and words, with tabs between them"

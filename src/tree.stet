@@ -18,6 +18,19 @@ pub type Tree { store: Store, cache: lru.Lru<PageNumber, Frozen<Node>> }
 // A value of none removes the key.
 pub data Change { key: List<u8>, value: List<u8>? }
 
+pub spec fn puts(changes: [Change], key: [u8]) -> Bool {
+  any change in changes { change.key == key and change.value is not none }
+}
+
+pub spec fn removes(changes: [Change], key: [u8]) -> Bool {
+  any change in changes { change.key == key and change.value is none }
+}
+
+// Whether a tree that had these keys is meant to have this one once the changes are committed.
+pub spec fn has_after(keys: [[u8]], changes: [Change], key: [u8]) -> Bool {
+  puts(changes, key) or (keys.has(key) and not removes(changes, key))
+}
+
 pub fn create(folder: Path) { store.create(folder) }
 
 pub fn open(folder: Path, access: Access) -> Tree {

@@ -109,6 +109,15 @@ pub spec fn is_stored(set: WordSet, keys: [[u8]]) -> Bool {
   set.is_valid() and keys.has(key_for(set))
 }
 
+// No set is stored under two paths.
+pub spec fn has_each_set_once(keys: [[u8]]) -> Bool {
+  every a: WordSet {
+    every b: WordSet {
+      if is_stored(a, keys) and is_stored(b, keys) and a.is_same_as(b) { a == b }
+    }
+  }
+}
+
 pub spec fn is_match(set: WordSet, phrase: Phrase) -> Bool {
   every word in set.words { phrase.words.has(word) }
 }
@@ -120,6 +129,15 @@ pub fn search(edit tree: Tree, phrase: Phrase) -> List<WordSet> {
     if succeeds and holds(contents) {
       every set: WordSet {
         result.has(set) == (is_stored(set, contents.keys) and is_match(set, phrase))
+      }
+    }
+  }
+
+  // So if each set is stored once, it's found once.
+  claim every contents: Contents {
+    if succeeds and holds(contents) and has_each_set_once(contents.keys) {
+      every later in 0..result.size {
+        every earlier in 0..later { not result[earlier].is_same_as(result[later]) }
       }
     }
   }

@@ -126,7 +126,7 @@ proof fn key_names_one_set(set: WordSet) {
   }
 }
 
-proof fn same_key_same_set(a: WordSet, b: WordSet) {
+pub proof fn same_key_same_set(a: WordSet, b: WordSet) {
   require a.is_valid(), b.is_valid(), key_for(a) == key_for(b)
   claim a == b
 

@@ -52,7 +52,13 @@ pub fn open(folder: Path, access: Access) -> Index {
 }
 
 // Returns the keywords and exclusions whose words are all in the phrase.
-pub fn Index.search(edit self, phrase: Phrase) -> List<WordSet> { trie.search(edit @tree, phrase) }
+pub fn Index.search(edit self, phrase: Phrase) -> List<WordSet> {
+  claim if succeeds {
+    any trie.search(_, asked) returned found { asked == phrase and found == result }
+  }
+
+  trie.search(edit @tree, phrase)
+}
 
 // Visits every set, with its words in the order that they're filed in.
 pub fn Index.each_set<E>(edit self, visit: fn(WordSet) fails E) {

@@ -9,12 +9,16 @@ import ./index { Batch, BatchSize }
 import ./pages { Damaged, NoIndex }
 import ./refiling
 import ./sets
+import ./trie
 import ./verdicts
 import ./words { Phrase }
 
 // Pages are overwritten or cut off only by the two functions that have claims about the journal.
 claim never uses io.File.write_at except [pages.open, pages.PageFile.commit]
 claim never uses io.File.resize except [pages.open]
+
+// Both kinds of search get their answers from the function that has a claim about them.
+claim never uses verdicts.answer except [answer_for]
 
 // Once a run of phrases has this much to print, it lets other runs have the index.
 const answer_bytes_per_turn = 4 << 20
@@ -116,9 +120,25 @@ fn refile_if_drifted(folder: Path, options: Edit) {
 }
 
 fn search(folder: Path, argument: Str) {
+  claim before print(text) { answer_for returned text }
+
   phrase = system.raw_name_bytes(argument).into_text() else fail not_utf8(1)
-  matches = index.open(folder, :reading).search(Phrase.of(phrase))
-  print(verdicts.answer(matches))
+  var opened = index.open(folder, :reading)
+  text = answer_for(edit opened, phrase)
+  _ = take opened
+  print(text)
+}
+
+fn answer_for(edit opened: index.Index, phrase: Str) -> Text {
+  // The answer is for all that the search found, and the search is for this phrase's words.
+  claim if succeeds {
+    any trie.search(_, asked) returned found {
+      asked.words == words.set_of(phrase)
+        and any verdicts.answer(matches) returned text { matches == found and text == result }
+    }
+  }
+
+  verdicts.answer(opened.search(Phrase.of(phrase)))
 }
 
 // Answers the lines that have arrived, and closes the index before it waits for more.
@@ -141,7 +161,7 @@ fn print_answers(folder: Path, phrases: [Str]) {
   while done < phrases.size {
     var opened = index.open(folder, :reading), text = ""
     while done < phrases.size and text.size < answer_bytes_per_turn {
-      text.add("{verdicts.answer(opened.search(Phrase.of(phrases[done])))}\n")
+      text.add("{answer_for(edit opened, phrases[done])}\n")
       done += 1
     }
 

@@ -77,8 +77,14 @@ pub fn Vocabulary.count(edit self, words: [Text], change: Int) {
 // Adds the changes that save the new counts, and returns how much drift they add or take away. A
 // word that's no longer used is forgotten.
 pub fn Vocabulary.save(self, edit changes: List<Change>) -> Int {
+  claim (old changes).is_prefix_of(changes)
+  claim every change in changes[(old changes).size..] { change.key.starts_with(start) }
+
   var drift = 0
   for word, entry in @words {
+    invariant (old changes).is_prefix_of(changes)
+    invariant every change in changes[(old changes).size..] { change.key.starts_with(start) }
+
     if entry.gained == 0 { continue }
     count = Size.of(entry.usage.count + entry.gained)
       else fail Damaged { what: "a word's count is too low" }
@@ -93,8 +99,14 @@ pub fn Vocabulary.save(self, edit changes: List<Change>) -> Int {
 
 // Returns the changes that rank each word by its count, or none if every word is ranked so already.
 pub fn rerank(edit tree: Tree) -> List<Change>? {
+  claim if succeeds and result is some(changes) {
+    every change in changes { change.key.starts_with(start) }
+  }
+
   var changes = List<Change>(), is_needed = false
   each_word(edit tree, (word, usage) => {
+    invariant every change in changes { change.key.starts_with(start) }
+
     is_needed = is_needed or usage.rank != usage.count
     ranked = Usage { count: usage.count, rank: usage.count, old_rank: usage.rank }
     if ranked != usage {

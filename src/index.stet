@@ -13,7 +13,7 @@ import ./nodes { rise }
 import ./pages { Access, Damaged }
 import ./sets { WordSet }
 import ./tree { Change, Contents, Tree, has_after, holds, puts, removes }
-import ./trie { has_each_set_once, is_stored, key_for }
+import ./trie { has_each_set_once, has_set, is_stored, key_for }
 import ./words { Phrase }
 
 const state_key = "#"
@@ -71,8 +71,17 @@ pub fn Index.each_set<E>(edit self, visit: fn(WordSet) fails E) {
 
 // Stores all of the batch or none, and returns how many of its sets weren't stored already.
 pub fn Index.add(edit self, take batch: Batch) -> Size {
+  // It's one commit, which removes no set and adds only the batch's.
+  claim Tree.commit.calls.size <= 1
+  claim if succeeds and result > 0 { Tree.commit returned _ }
+  claim before Tree.commit(_, changes) { only_changes(changes, batch.keys, is_adding: true) }
+
   var vocabulary = Vocabulary.new(), changes = List<Change>()
   for key in take @filed_keys(batch, edit vocabulary) {
+    invariant every change in changes {
+      change.value is not none and names_set_in(change.key, (old batch).keys)
+    }
+
     set = trie.set_at(key)
     if @find(key, set, vocabulary) is not none { continue }
     @count(set, 1, edit vocabulary)
@@ -84,10 +93,21 @@ pub fn Index.add(edit self, take batch: Batch) -> Size {
 
 // Removes all of the batch or none, and returns how many of its sets were stored.
 pub fn Index.remove(edit self, take batch: Batch) -> Size {
+  // It's one commit, which adds no set and removes only the batch's.
+  claim Tree.commit.calls.size <= 1
+  claim if succeeds and result > 0 { Tree.commit returned _ }
+  claim before Tree.commit(_, changes) { only_changes(changes, batch.keys, is_adding: false) }
+
   var vocabulary = Vocabulary.new(), changes = List<Change>()
   for key in take @filed_keys(batch, edit vocabulary) {
+    invariant every change in changes {
+      change.value is none and names_set_in(change.key, (old batch).keys)
+    }
+
     set = trie.set_at(key)
     stored_key = @find(key, set, vocabulary) else continue
+    proof named_key_names_set(set, (old batch).keys)
+    proof same_set_is_named(stored_key, set, (old batch).keys)
     @count(set, -1, edit vocabulary)
     changes.push(Change { key: stored_key, value: none })
   }
@@ -95,19 +115,55 @@ pub fn Index.remove(edit self, take batch: Batch) -> Size {
   @commit_counted(changes, vocabulary)
 }
 
+// Each change to a set's key is of this kind, and is to one of the named sets.
+spec fn only_changes(changes: [Change], named: [[u8]], is_adding: Bool) -> Bool {
+  every change in changes {
+    if change.key.starts_with(trie.start) {
+      (change.value is not none) == is_adding and names_set_in(change.key, named)
+    }
+  }
+}
+
+spec fn names_set_in(key: [u8], keys: [[u8]]) -> Bool {
+  any set: WordSet {
+    set.is_valid() and key == key_for(set) and has_set(keys, set)
+  }
+}
+
+spec fn is_key_for(key: [u8], set: WordSet) -> Bool {
+  any filed: WordSet {
+    filed.is_valid() and key == key_for(filed) and filed.is_same_as(set)
+  }
+}
+
 // Loads the batch's words, and returns the key that each of its different sets belongs at. They're
 // sorted, so that looking them up reads each page once.
 fn Index.filed_keys(edit self, take batch: Batch, edit vocabulary: Vocabulary) -> List<List<u8>> {
+  claim if succeeds {
+    every key in result { names_set_in(key, batch.keys) }
+  }
+
   var keys = take batch.keys
   keys.sort_by(key => key[..])  // This is a string sort, which is faster than `sort`.
   keys.dedup()
   for key in keys { vocabulary.load(edit @tree, trie.set_at(key).words) }
-  for edit key in keys { key = filed_key(trie.set_at(key), vocabulary) }
+  for at in 0..keys.size {
+    invariant every i in 0..at { names_set_in(keys[i], (old batch).keys) }
+    invariant every i in at..keys.size { (old batch).keys.has(keys[i]) }
+
+    set = trie.set_at(keys[at])
+    prove is_stored(set, (old batch).keys) and has_set((old batch).keys, set)
+    proof same_set_is_named(filed_key(set, vocabulary), set, (old batch).keys)
+    keys[at] = filed_key(set, vocabulary)
+  }
+
   keys.sort_by(key => key[..])
   keys
 }
 
 fn filed_key(take set: WordSet, vocabulary: Vocabulary) -> List<u8> {
+  claim if set.is_valid() { is_key_for(result, set) }
+
   trie.key_of(in_filing_order(set, vocabulary))
 }
 
@@ -119,12 +175,17 @@ fn in_filing_order(take set: WordSet, vocabulary: Vocabulary) -> WordSet {
 }
 
 fn old_key(take set: WordSet, vocabulary: Vocabulary) -> List<u8> {
+  claim if set.is_valid() { is_key_for(result, set) }
+
   set.words = vocabulary.old_path(take set.words)
   trie.key_of(set)
 }
 
 // Returns the key at which the set is stored, if it is. `key` is the one that it belongs at.
 fn Index.find(edit self, key: [u8], set: WordSet, vocabulary: Vocabulary) -> List<u8>? {
+  proved require set.is_valid() and key == key_for(set)
+  claim if succeeds and result is some(stored_key) { is_key_for(stored_key, set) }
+
   if @tree.get(key) is not none { return copy key }
   if not @is_refiling() { return none }
   unmoved = old_key(set, vocabulary)
@@ -165,6 +226,11 @@ pub fn Index.has_drifted(self) -> Bool {
 pub fn Index.start_refiling(edit self) {
   // Ranking again would forget the paths of the sets that haven't moved.
   require not @is_refiling()
+
+  // It changes no set.
+  claim before Tree.commit(_, changes) {
+    every change in changes { not change.key.starts_with(trie.start) }
+  }
 
   changes = frequencies.rerank(edit @tree) else return
   @state.drift = 0

@@ -29,10 +29,9 @@ spec fn is_stored_after(set: WordSet, keys: [[u8]], changes: [Change]) -> Bool {
 // The same sets are stored before and after the changes, and if each was stored once, it still is.
 spec fn keeps_each_set(keys: [[u8]], changes: [Change]) -> Bool {
   (every set: WordSet {
-    (any before: WordSet { before.is_same_as(set) and is_stored(before, keys) })
-      == any after: WordSet {
-        after.is_same_as(set) and is_stored_after(after, keys, changes)
-      }
+    has_set(keys, set) == any after: WordSet {
+      after.is_same_as(set) and is_stored_after(after, keys, changes)
+    }
   })
     and if has_each_set_once(keys) {
       every a: WordSet {

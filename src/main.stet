@@ -102,12 +102,16 @@ fn read_batch(file: Path?) -> Batch {
 }
 
 fn add(folder: Path, take batch: Batch, options: Edit) {
+  claim before print(_) { index.Index.add returned _ }
+
   count = index.open(folder, :writing).add(batch)
   print("added {count}\n")
   refile_if_drifted(folder, options)
 }
 
 fn remove(folder: Path, take batch: Batch, options: Edit) {
+  claim before print(_) { index.Index.remove returned _ }
+
   count = index.open(folder, :writing).remove(batch)
   print("removed {count}\n")
   refile_if_drifted(folder, options)

@@ -103,6 +103,7 @@ pub fn PageFile.write(edit self, number: PageNumber, body: [u8]) {
 pub fn PageFile.commit(edit self) {
   // No page is overwritten until the journal is saved.
   claim before io.File.write_at(_, _, _) { io.save_with returned _ }
+  claim if succeeds { io.save_with returned _ and io.File.sync returned _ }
 
   io.save_with(journal_path(@folder), add => {
     add(u64(@pending.size).le_bytes())

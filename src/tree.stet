@@ -71,6 +71,10 @@ fn check_level(child: Node, parent_level: u8) {
 // Makes all of the changes or none, and returns once they're durable. They can be in any order, but
 // no two may have the same key. After a failure, the tree has to be opened again.
 pub fn Tree.commit(edit self, take changes: List<Change>) {
+  // All of the pages go in one journal, and it doesn't return until they've been synced.
+  claim pages.PageFile.commit.calls.size <= 1
+  claim if succeeds and not changes.is_empty() { pages.PageFile.commit returned _ }
+
   if changes.is_empty() { return }
   changes.sort_by(change => change.key[..])
   for at in 1..changes.size {

@@ -109,6 +109,11 @@ pub spec fn is_stored(set: WordSet, keys: [[u8]]) -> Bool {
   set.is_valid() and keys.has(key_for(set))
 }
 
+// The set is stored, with its words in some order.
+pub spec fn has_set(keys: [[u8]], set: WordSet) -> Bool {
+  any filed: WordSet { filed.is_same_as(set) and is_stored(filed, keys) }
+}
+
 // No set is stored under two paths.
 pub spec fn has_each_set_once(keys: [[u8]]) -> Bool {
   every a: WordSet {

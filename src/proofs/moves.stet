@@ -1,4 +1,4 @@
-// Why a batch of re-filing keeps each set exactly once.
+// Why a batch of re-filing keeps each set exactly once, and a change touches only its own sets.
 part of index
 
 spec data Move { from: WordSet, to: WordSet }
@@ -120,5 +120,30 @@ proof fn moves_keep_each_set(keys: [[u8]], changes: [Change], moves: [Move]) {
     same_as_same(origin(a, moves), a, b)
     same_as_same(origin(a, moves), b, origin(b, moves))
     prove origin(a, moves) == origin(b, moves)
+  }
+}
+
+proof fn same_set_is_named(key: [u8], set: WordSet, keys: [[u8]]) {
+  require is_key_for(key, set), has_set(keys, set)
+  claim names_set_in(key, keys)
+
+  prove every filed: WordSet {
+    every named: WordSet {
+      if filed.is_same_as(set) and named.is_same_as(set) { named.is_same_as(filed) }
+    }
+  } by {
+    same_as_same(filed, set, set)
+    same_as_same(named, set, filed)
+  }
+}
+
+proof fn named_key_names_set(set: WordSet, keys: [[u8]]) {
+  require set.is_valid(), names_set_in(key_for(set), keys)
+  claim has_set(keys, set)
+
+  prove every other: WordSet {
+    if other.is_valid() and key_for(other) == key_for(set) { other == set }
+  } by {
+    trie.same_key_same_set(other, set)
   }
 }

@@ -1,6 +1,6 @@
 // A B+ tree of keys and values, in the store's blocks. It's changed a sorted batch at a time, so a
 // commit rewrites each node once, however many of its rows change.
-part tree_reading
+part tree_merging, tree_reading
 
 import leb128
 import lru
@@ -17,19 +17,6 @@ pub type Tree { store: Store, cache: lru.Lru<PageNumber, Frozen<Node>> }
 
 // A value of none removes the key.
 pub data Change { key: List<u8>, value: List<u8>? }
-
-pub spec fn puts(changes: [Change], key: [u8]) -> Bool {
-  any change in changes { change.key == key and change.value is not none }
-}
-
-pub spec fn removes(changes: [Change], key: [u8]) -> Bool {
-  any change in changes { change.key == key and change.value is none }
-}
-
-// Whether a tree that had these keys is meant to have this one once the changes are committed.
-pub spec fn has_after(keys: [[u8]], changes: [Change], key: [u8]) -> Bool {
-  puts(changes, key) or (keys.has(key) and not removes(changes, key))
-}
 
 pub fn create(folder: Path) { store.create(folder) }
 
@@ -78,6 +65,8 @@ pub fn Tree.commit(edit self, take changes: List<Change>) {
   if changes.is_empty() { return }
   changes.sort_by(change => change.key[..])
   for at in 1..changes.size {
+    invariant are_in_order(changes[..at])
+
     if changes[at - 1].key == changes[at].key { panic("two changes have the same key") }
   }
 
@@ -97,12 +86,16 @@ pub fn Tree.commit(edit self, take changes: List<Change>) {
 
 // Adds to `output` the rows that the node has once the changes are made below it.
 fn Tree.rewrite(edit self, node: Node, changes: [Change], edit output: Rows) {
+  proved require are_in_order(changes)
+
   rows = node.rows
   if node.level == 0 { return merge(rows, changes, edit output) }
 
   // Neighbors that change are packed together, which both splits and merges them.
   var unpacked = Rows.new(), rest = changes
   for at in 0..rows.size() {
+    invariant are_in_order(rest)
+
     is_last = at == rows.size() - 1
     count = rest.partition_point(change => is_last or change.key < rows.key(at + 1))
     if count > 0 or 0 < unpacked.byte_count() < sparse_bytes {
@@ -117,20 +110,6 @@ fn Tree.rewrite(edit self, node: Node, changes: [Change], edit output: Rows) {
   }
 
   @add_nodes(node.level - 1, unpacked, edit output)
-}
-
-fn merge(rows: Rows, changes: [Change], edit output: Rows) {
-  var at = 0
-  for change in changes {
-    while at < rows.size() and rows.key(at) <= change.key {
-      if rows.key(at) != change.key { output.push(rows.key(at), rows.value(at)) }
-      at += 1
-    }
-
-    if change.value is some(value) { output.push(change.key, value) }
-  }
-
-  for later in at..rows.size() { output.push(rows.key(later), rows.value(later)) }
 }
 
 // Stores a root that may have any number of rows, by adding levels above it or dropping its own.

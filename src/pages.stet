@@ -88,6 +88,15 @@ fn open_locked(folder: Path, access: Access) -> io.File {
 
 // Returns a page's body, with any change that hasn't been committed yet.
 pub fn PageFile.read(self, number: PageNumber) -> List<u8> {
+  // What comes from the file has the checksum for that page number.
+  claim if succeeds and not @pending.has(number) {
+    any io.File.read_exact(_, at, _) returned some(page) {
+      at == number * page_size and is_intact(number, page) and result == page[checksum_size..]
+    }
+  }
+
+  claim if @pending.get(number) is some(page) { succeeds and result == page[checksum_size..] }
+
   if @pending.get(number) is some(page) { return copy page[checksum_size..] }
   page = @file.read_exact(number * page_size, page_size)
     else fail Damaged { what: "page {number} is missing" }
@@ -97,6 +106,11 @@ pub fn PageFile.read(self, number: PageNumber) -> List<u8> {
 
 // Pads the body with zeros. The change stays in memory until `commit`.
 pub fn PageFile.write(edit self, number: PageNumber, body: [u8]) {
+  claim @pending.get(number) == seal(number, body)
+  claim every other: PageNumber {
+    other == number or @pending.get(other) == (old @pending).get(other)
+  }
+
   @pending[number] = seal(number, body)
 }
 
@@ -139,13 +153,37 @@ fn PageFile.apply_journal(edit self) {
   claim before io.remove(_, _) { io.File.sync returned _ }
   claim before io.File.write_at(_, _, _) { io.File.sync never called }
 
-  for number in @pending.keys().sorted() { @file.write_at(number * page_size, @pending[number]) }
+  // Each page goes in its own place, and none is left out.
+  claim before io.File.write_at(_, at, page) {
+    at % page_size == 0 and (old @pending).get(at / page_size) == page
+  }
+
+  claim before io.remove(_, _) {
+    every number, _ in old @pending {
+      any io.File.write_at(_, at, _) returned _ { at == number * page_size }
+    }
+  }
+
+  numbers = @pending.keys().sorted()
+  prove every number, _ in @pending { numbers.has(number) }
+  for done, number in numbers {
+    invariant every i in 0..done {
+      any io.File.write_at(_, at, _) returned _ { at == numbers[i] * page_size }
+    }
+
+    @file.write_at(number * page_size, @pending[number])
+  }
+
   @file.sync()
   io.remove(journal_path(@folder))
   @pending.clear()
 }
 
 fn decode_journal(journal: [u8]) -> Map<PageNumber, List<u8>> {
+  claim if succeeds {
+    every number, page in result { page.size == page_size and is_intact(number, page) }
+  }
+
   damaged = Damaged { what: "the journal is corrupt" }
   count = journal.le_i64(0) else fail damaged
   var pages = Map<PageNumber, List<u8>>()
@@ -168,6 +206,8 @@ pub fn number_at(bytes: [u8], offset: Int) -> PageNumber? {
 
 fn seal(number: PageNumber, body: [u8]) -> List<u8> {
   require body.size <= body_size
+  claim result.size == page_size and result[checksum_size..].starts_with(body)
+  claim is_intact(number, result)
 
   var page = List.filled(page_size, u8(0))
   page[checksum_size..checksum_size + body.size].copy_from(body)

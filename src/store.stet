@@ -39,6 +39,11 @@ pub fn Store.set_root(edit self, root: PageNumber?) { @header.root = root else 0
 pub fn Store.add(edit self, block: [u8]) -> PageNumber {
   require not block.is_empty()
 
+  // It writes only to pages that it has just been given, and leaves none of them empty.
+  claim before Store.write_page(_, number, _, contents) {
+    last Store.allocate returned number and not contents.is_empty()
+  }
+
   var next: PageNumber = 0
   for at in reverse 0..block.size.ceil_div(capacity) {
     number = @allocate()
@@ -77,6 +82,15 @@ pub fn Store.commit(edit self) {
 }
 
 fn Store.allocate(edit self) -> PageNumber {
+  // It never hands out a page that holds part of a block, even if the chain of free pages is wrong.
+  claim if succeeds {
+    (result == old @header.page_count and @header.page_count == result + 1)
+      or (result != 0
+        and any Store.read_page(_, number) returned page {
+          number == result and page.contents.is_empty()
+        })
+  }
+
   number = @header.first_free
   if number == 0 {
     @header.page_count += 1
@@ -112,7 +126,11 @@ fn decode_page(body: [u8]) -> Page? {
 }
 
 fn Store.write_page(edit self, number: PageNumber, next: PageNumber, contents: [u8]) {
-  @file.write(number, concat([u64(next).le_bytes(), u16(contents.size).le_bytes(), contents]))
+  @file.write(number, encode_page(next, contents))
+}
+
+fn encode_page(next: PageNumber, contents: [u8]) -> List<u8> {
+  concat([u64(next).le_bytes(), u16(contents.size).le_bytes(), contents])
 }
 
 fn Header.encode(self) -> List<u8> {
@@ -128,4 +146,23 @@ fn decode_header(body: [u8]) -> Header? {
     first_free: try pages.number_at(numbers, 8),
     root: try pages.number_at(numbers, 16),
   }
+}
+
+// A page and the header read back as they were written, whatever they're padded with.
+pub proof fn page_reads_back(next: PageNumber, contents: [u8], body: [u8]) {
+  require contents.size <= capacity, body.starts_with(encode_page(next, contents))
+  claim decode_page(body) is some(page) and page.next == next and page.contents == contents
+}
+
+pub proof fn header_reads_back(
+  page_count: PageNumber,
+  first_free: PageNumber,
+  root: PageNumber,
+  body: [u8],
+) {
+  spec header = Header { page_count, first_free, root }
+
+  require body.starts_with(header.encode())
+
+  claim decode_header(body) == header
 }

@@ -42,6 +42,21 @@ test "a chain that loops is refused" {
   expect store.read(number) fails Damaged { .. }
 }
 
+test "a page that's in use isn't handed out, even if the free pages lead to it" {
+  var store = new_store()
+  kept = store.add("kept")
+  store.header.first_free = kept
+  expect store.add("new") fails Damaged { what: "free page 1 is in use" }
+  expect store.read(kept) == "kept".bytes
+}
+
+test "a page that says it holds more than fits is refused" {
+  var store = new_store()
+  number = store.add("a")
+  store.file.write(number, [0, 0, 0, 0, 0, 0, 0, 0, 0xff, 0xff])
+  expect store.read(number) fails Damaged { what: "page 1 is malformed" }
+}
+
 test "a file of another format is refused" {
   pages.create("index", "kwindex2")
   expect open("index", :reading) fails Damaged { what: "its format is unknown" }

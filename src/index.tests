@@ -111,3 +111,15 @@ test "a check notices what a slip leaves behind" {
 
   expect open("index", :reading).check() fails Damaged { what: slip.report }
 }
+
+test "a removal that would make a count negative is refused" {
+  (key, report) = each(("#", "its totals are too low"), ("wa", "a word's count is too low"))
+  {
+    var index = new_index()
+    _ = index.add(keywords(["a"]))
+    index.tree.commit([Change { key: copy key.bytes, value: none }])
+  }
+
+  expect open("index", :writing).remove(keywords(["a"])) fails Damaged { what: report }
+  expect open("index", :reading).search(Phrase.of("a")).size == 1
+}

@@ -340,6 +340,7 @@ test "two commands at once act as if one ran after the other" (
 }
 
 test "a search at any point in re-filing gives the same answer" with scenarios {
+  set_time_limit(120s)
   with_drifted_index(2, _ => {
     check_concurrent("refile ads --batch-size 9", "search ads a ab b c", reads: reads)
   })

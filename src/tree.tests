@@ -111,3 +111,29 @@ test "a check and a cursor both notice a key that's in the wrong leaf" {
   expect tree.check() fails Damaged { what: "page 3's keys are out of place" }
   expect tree.seek("a") fails Damaged { what: "a leaf's keys are out of place" }
 }
+
+// Each of these is a root of level 1 with one link. Page 1 isn't a node, and page 2 has level 1
+// too.
+table BadLink | page: u8 | report: Str {
+  cut_off     | 0x80     | "a node has a malformed link"
+  to_junk     | 1        | "page 1 isn't a node"
+  to_sibling  | 2        | "a node is at the wrong level"
+}
+
+test "a link that doesn't lead to a child is reported" {
+  link = each(BadLink.all)
+  var tree = new_tree()
+  _ = tree.store.add("junk")
+  _ = tree.store.add([1, 0, 1, 'a', 1, 1])
+  tree.store.set_root(tree.store.add([1, 0, 1, 'a', 1, link.page]))
+  expect tree.get("a") fails Damaged { what: link.report }
+  expect tree.check() fails Damaged { what: link.report }
+  expect tree.commit([Change { key: "a", value: none }]) fails Damaged { what: link.report }
+}
+
+test "a check notices a link that doesn't have its child's first key" {
+  var tree = new_tree()
+  _ = tree.store.add([0, 0, 1, 'b', 0])
+  tree.store.set_root(tree.store.add([1, 0, 1, 'a', 1, 1]))
+  expect tree.check() fails Damaged { what: "page 1's keys are out of place" }
+}

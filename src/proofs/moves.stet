@@ -147,3 +147,37 @@ proof fn named_key_names_set(set: WordSet, keys: [[u8]]) {
     trie.same_key_same_set(other, set)
   }
 }
+
+proof fn filed_set_is_kept(set: WordSet, filed: [[u8]], keys: [[u8]], changes: [Change]) {
+  require has_set(filed, set)
+  require every key in filed { puts(changes, key) or names_set_in(key, keys) }
+  claim has_set(keys, set) or puts_set(changes, set)
+
+  prove every other: WordSet {
+    if other.is_same_as(set) and is_stored(other, filed) and not puts(changes, key_for(other)) {
+      has_set(keys, set)
+    }
+  } by {
+    named_key_names_set(other, keys)
+    prove every stored: WordSet {
+      if stored.is_same_as(other) { stored.is_same_as(set) }
+    } by {
+      same_as_same(stored, other, set)
+    }
+  }
+}
+
+proof fn filed_sets_are_stored(named: [[u8]], filed: [[u8]], keys: [[u8]], changes: [Change]) {
+  require every set: WordSet {
+    if is_stored(set, named) { has_set(filed, set) }
+  }
+
+  require every key in filed { puts(changes, key) or names_set_in(key, keys) }
+  claim stores_all(named, keys, changes)
+
+  prove every set: WordSet {
+    if is_stored(set, named) { has_set(keys, set) or puts_set(changes, set) }
+  } by {
+    filed_set_is_kept(set, filed, keys, changes)
+  }
+}

@@ -82,9 +82,6 @@ pub fn Vocabulary.save(self, edit changes: List<Change>) -> Int {
 
   var drift = 0
   for word, entry in @words {
-    invariant (old changes).is_prefix_of(changes)
-    invariant every change in changes[(old changes).size..] { change.key.starts_with(start) }
-
     if entry.gained == 0 { continue }
     count = Size.of(entry.usage.count + entry.gained)
       else fail Damaged { what: "a word's count is too low" }
@@ -105,8 +102,6 @@ pub fn rerank(edit tree: Tree) -> List<Change>? {
 
   var changes = List<Change>(), is_needed = false
   each_word(edit tree, (word, usage) => {
-    invariant every change in changes { change.key.starts_with(start) }
-
     is_needed = is_needed or usage.rank != usage.count
     ranked = Usage { count: usage.count, rank: usage.count, old_rank: usage.rank }
     if ranked != usage {

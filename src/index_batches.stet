@@ -68,7 +68,6 @@ fn Index.set_keys_from(edit self, start: [u8], size: BatchSize) -> List<List<u8>
 
   var keys = List<List<u8>>(), cursor = @tree.seek(start)
   while keys.size <= size and cursor.key() is some(key) and key.starts_with(trie.start) {
-    invariant rise(keys) and keys.size <= size + 1
     invariant every seen in keys { cursor.has_passed(seen) }
     invariant if cursor.key() is some(current) { start <= current }
     invariant every contents: Contents {

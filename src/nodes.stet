@@ -117,8 +117,6 @@ pub fn encode<E>(level: u8, rows: Rows, capacity: Size, emit: fn([u8], [u8]) fai
 
   var at = 0
   while at < rows.size() {
-    invariant at <= rows.size() and if pack called { last pack returned at } else { at == 0 }
-
     end = pack(edit block, level, rows, at, target_size(unwritten, capacity), capacity)
     unwritten -= block.size - 1
     emit(rows.key(at), block)
@@ -143,6 +141,7 @@ fn pack(
 
   block = [level]
   for at in first..rows.size() {
+    // The block is a whole node after each row, so a row that doesn't fit can just be cut off.
     invariant block == node_bytes(level, rows.keys()[first..at], rows.values()[first..at])
 
     size_before = block.size
@@ -153,8 +152,6 @@ fn pack(
     }
 
     proof one_more_row(rows.keys()[first..at + 1], rows.values()[first..at + 1], 0)
-    prove rows.keys()[first..at + 1][..at - first] == rows.keys()[first..at]
-    prove rows.values()[first..at + 1][..at - first] == rows.values()[first..at]
   }
 
   rows.size()
@@ -191,7 +188,6 @@ fn put_row(edit block: List<u8>, rows: Rows, at: Int, is_first: Bool) {
 
   key = rows.key(at)
   shared = if is_first { 0 } else { key.common_prefix(rows.key(at - 1)).size }
-  prove shared == shared_size(if is_first { [] } else { rows.keys()[at - 1] }, key)
   leb128.put(edit block, u64(shared))
   cursor.put_length_prefixed(edit block, key[shared..])
   cursor.put_length_prefixed(edit block, rows.value(at))

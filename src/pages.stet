@@ -165,7 +165,6 @@ fn PageFile.apply_journal(edit self) {
   }
 
   numbers = @pending.keys().sorted()
-  prove every number, _ in @pending { numbers.has(number) }
   for done, number in numbers {
     invariant every i in 0..done {
       any io.File.write_at(_, at, _) returned _ { at == numbers[i] * page_size }

@@ -65,8 +65,6 @@ pub fn Tree.commit(edit self, take changes: List<Change>) {
   if changes.is_empty() { return }
   changes.sort_by(change => change.key[..])
   for at in 1..changes.size {
-    invariant are_in_order(changes[..at])
-
     if changes[at - 1].key == changes[at].key { panic("two changes have the same key") }
   }
 

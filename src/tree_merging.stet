@@ -33,8 +33,8 @@ fn merge(rows: Rows, changes: [Change], edit output: Rows) {
 
   var at = 0
   for done, change in changes {
+    // The rows and changes up to the last change's key are in the output, and no later ones are.
     invariant is_merged(rows, at, changes, done, old output, output)
-    invariant done == 0 or every i in 0..at { rows.keys()[i] <= changes[done - 1].key }
     invariant done == 0 or every i in at..rows.size() { rows.keys()[i] > changes[done - 1].key }
     invariant if done == 0 { at == 0 and output.size() == first }
     invariant done == 0
@@ -42,8 +42,6 @@ fn merge(rows: Rows, changes: [Change], edit output: Rows) {
 
     while at < rows.size() and rows.key(at) <= change.key {
       invariant is_merged(rows, at, changes, done, old output, output)
-      invariant every i in 0..at { rows.keys()[i] <= change.key }
-      invariant done == 0 or every i in at..rows.size() { rows.keys()[i] > changes[done - 1].key }
       invariant every i in first..output.size() { output.keys()[i] < change.key }
 
       if rows.key(at) != change.key { output.push(rows.key(at), rows.value(at)) }

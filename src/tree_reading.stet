@@ -111,7 +111,6 @@ pub fn Tree.seek(edit self, start: [u8]) -> Cursor {
 
   var target = copy start
   loop {
-    invariant start <= target
     invariant every contents: Contents {
       if holds(contents) {
         every key in contents.keys { key < start or target <= key }

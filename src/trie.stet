@@ -94,7 +94,6 @@ fn split_path(path: Str) -> List<Text> {
   }
 
   words = path.split(' ').map(word => Text(word))
-  prove words == path.bytes.parts(' ')
   proof parts_spell(path.bytes, words)
   prove every other: List<Text> {
     if are_words(other) and spelled(other) == path.bytes + [' '] { words == other }

@@ -110,11 +110,7 @@ fn first_exclusions(matches: [WordSet]) -> Map<Text, WordSet> {
   claim every campaign: Text { result.get(campaign) == first_exclusion(campaign, matches) }
 
   var exclusions = Map<Text, WordSet>()
-  for at, set in matches {
-    invariant every campaign: Text {
-      exclusions.get(campaign) == first_exclusion(campaign, matches[..at])
-    }
-
+  for set in matches {
     if set.kind == :exclusion and not exclusions.has(set.campaign) {
       exclusions[set.campaign] = set
     }

@@ -44,10 +44,8 @@ pub fn set_of(text: Str) -> List<Text> {
     piece.is_empty() or any word in words { word == piece }
   }
 
-  spec unsorted = words
   words.sort()
   words.dedup()
-  prove every word in unsorted { words.has(word) }
   words
 }
 

@@ -25,8 +25,6 @@ spec fn owner_of(set: WordSet) -> [u8] {
 
 proof fn prefix_keeps_order(prefix: [u8], a: [u8], b: [u8]) {
   claim (prefix + a < prefix + b) == (a < b)
-
-  less_past(prefix + a, prefix + b, prefix.size)
 }
 
 proof fn between_has_prefix(prefix: [u8], a: [u8], b: [u8], key: [u8]) {
@@ -34,15 +32,7 @@ proof fn between_has_prefix(prefix: [u8], a: [u8], b: [u8], key: [u8]) {
   claim prefix.is_prefix_of(key)
   decreases prefix.size
 
-  if prefix.size > 0 {
-    less_past(prefix + a, key, 0)
-    less_past(key, prefix + b, 0)
-    prove key.size > 0 and key[0] == prefix[0]
-    prefix_keeps_order([key[0]], key[1..], prefix[1..] + a)
-    prefix_keeps_order([key[0]], key[1..], prefix[1..] + b)
-    prove key == [key[0]] + key[1..] and prefix == [key[0]] + prefix[1..]
-    between_has_prefix(prefix[1..], a, b, key[1..])
-  }
+  if prefix.size > 0 { between_has_prefix(prefix[1..], a, b, key[1..]) }
 }
 
 // The keys from one that has a prefix up to `just_after` it all have that prefix.
@@ -53,15 +43,9 @@ proof fn stays_in_branch(prefix: [u8], landed: [u8], key: [u8]) {
   claim if landed <= key < just_after(prefix) { prefix.is_prefix_of(key) }
 
   end = prefix.size - 1
-  less_past(landed, just_after(prefix), end)
   if landed <= key < just_after(prefix) {
-    prove landed == prefix[..end] + landed[end..]
     between_has_prefix(prefix[..end], landed[end..], [prefix[end] + 1], key)
-    less_past(landed, key, end)
     less_past(key, just_after(prefix), end)
-    prove key.size > end
-    if key[end] == prefix[end] + 1 { less_past(key, just_after(prefix), end + 1) }
-    prove key[end] == prefix[end]
   }
 }
 
@@ -73,11 +57,6 @@ proof fn words_order_branches(word: [u8], later: [u8], rest: [u8], later_rest: [
 
   if word.size > 0 and word[0] == later[0] {
     words_order_branches(word[1..], later[1..], rest, later_rest)
-    prefix_keeps_order([word[0]], word[1..] + [' '] + rest, later[1..] + later_rest)
-    prove word + [' '] + rest == [word[0]] + (word[1..] + [' '] + rest)
-    prove later + later_rest == [word[0]] + (later[1..] + later_rest)
-  } else {
-    less_past(word + [' '] + rest, later + later_rest, 0)
   }
 }
 
@@ -91,8 +70,6 @@ proof fn key_at_depth(set: WordSet, depth: Int) {
     spelled(set.words[depth..]) + owner_of(set)
       == set.words[depth].bytes + [' '] + (spelled(set.words[depth + 1..]) + owner_of(set))
   }
-
-  prove set.words == set.words[..depth] + set.words[depth..]
 }
 
 // A key that's in a branch has that branch's words first.
@@ -105,14 +82,7 @@ proof fn spelling_names_words(path: [Text], words: [Text], owner: [u8]) {
   if path.size > 0 {
     key = spelled(words) + owner
     prove spelled(path) == path[0].bytes + [' '] + spelled(path[1..])
-    prove key[0] == path[0].bytes[0]
-    prove words.size > 0
     prove key == words[0].bytes + [' '] + (spelled(words[1..]) + owner)
-    prove key[path[0].size] == ' ' and key[words[0].size] == ' '
-    prove every i in 0..path[0].size { key[i] > ' ' }
-    prove path[0].size == words[0].size
-    prove path[0] == words[0]
-    prove spelled(path[1..]).is_prefix_of(spelled(words[1..]) + owner)
     spelling_names_words(path[1..], words[1..], owner)
   }
 }
@@ -134,10 +104,6 @@ pub proof fn same_key_same_set(a: WordSet, b: WordSet) {
   prove spelled(b.words) + owner_of(b) == key_for(b)[1..]
 
   spelling_names_words(a.words, b.words, owner_of(b))
-  spelling_names_words(b.words, a.words, owner_of(a))
-  prove a.words == b.words
-  prove owner_of(a) == owner_of(b)
-  prove owner_of(a)[1] == owner_of(b)[1] and a.campaign.bytes == owner_of(a)[2..]
 }
 
 // Among the keys below one node, a later one is on the same branch or on a later word's.
@@ -149,10 +115,7 @@ proof fn later_in_node(landed: WordSet, depth: Int, set: WordSet) {
   claim set.words[..depth] == landed.words[..depth]
 
   path = landed.words[..depth]
-  prove spelled(set.words) + owner_of(set) == key_for(set)[1..]
-  prove spelled(path).is_prefix_of(spelled(set.words) + owner_of(set))
   spelling_names_words(path, set.words, owner_of(set))
-  prove set.words[..depth] == path
   key_at_depth(landed, depth)
   key_at_depth(set, depth)
   landed_rest = spelled(landed.words[depth..]) + owner_of(landed)
@@ -203,11 +166,9 @@ proof fn turn_skips_no_match(landed: WordSet, depth: Int, next: Text, phrase: Ph
     between_has_prefix(branch, rest, next.bytes, key_for(set))
     later_in_node(landed, depth, set)
     prove phrase.words.has(set.words[depth])
-    prove next <= set.words[depth]
     key_at_depth(set, depth)
     set_rest = spelled(set.words[depth..]) + owner_of(set)
     less_past(set_rest, set.words[depth].bytes, set.words[depth].size)
-    prefix_keeps_order(branch, set_rest, next.bytes)
   }
 }
 
@@ -227,9 +188,6 @@ proof fn back_out_skips_no_match(landed: WordSet, depth: Int, phrase: Phrase) {
     every set: WordSet { key_for(set) < just_after(branch) }
   }
 
-  prove just_after(start.bytes) == "t".bytes
-  is_past_every_set("t".bytes)
-  key_at_depth(landed, depth)
   spelling_is_text(landed.words[..depth])
   stays_in_branch(branch, key_for(landed), [])
   prove every set: WordSet {
@@ -245,8 +203,5 @@ proof fn back_out_skips_no_match(landed: WordSet, depth: Int, phrase: Phrase) {
 
 pub proof fn is_past_every_set(key: [u8]) {
   require start.bytes <= key, not key.starts_with(start)
-  claim every set: WordSet { key_for(set) < key } by {
-    less_past(key, start.bytes, 0)
-    less_past(key_for(set), key, 0)
-  }
+  claim every set: WordSet { key_for(set) < key }
 }

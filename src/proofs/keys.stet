@@ -10,7 +10,6 @@ proof fn parts_spell(text: [u8], path: [Text]) {
   claim spelled(path) == text + [' ']
 
   end = text.find_or_end(' ')
-  prove spelled(path) == path[0].bytes + [' '] + spelled(path[1..])
   if end < text.size { parts_spell(text[end + 1..], path[1..]) }
 }
 
@@ -21,13 +20,9 @@ proof fn spelling_splits(path: [Text], text: [u8]) {
 
   prove spelled(path) == path[0].bytes + [' '] + spelled(path[1..])
 
-  if path.size == 1 {
-    parts_one(text, ' ')
-  } else {
+  if path.size > 1 {
     rest = text[path[0].size + 1..]
-    prove text == path[0].bytes + [' '] + rest
     spelling_splits(path[1..], rest)
-    parts_join(path[0].bytes, ' ', rest)
   }
 }
 
@@ -39,9 +34,7 @@ proof fn spelling_is_text(path: [Text]) {
   if path.size > 0 {
     spelling_is_text(path[1..])
     prove spelled(path) == path[0].bytes + [' '] + spelled(path[1..])
-    utf8_ascii([' '])
     utf8_join(path[0].bytes, [' '])
-    utf8_join(path[0].bytes + [' '], spelled(path[1..]))
   }
 }
 
@@ -59,9 +52,5 @@ proof fn key_has_parts(set: WordSet) {
   claim has_parts_of(key_for(set), set)
 
   spelling_is_text(set.words)
-  owner = ['\t', if set.kind is :keyword { u8('k') } else { 'x' }]
-  utf8_ascii(owner)
   utf8_join(start.bytes, spelled(set.words))
-  utf8_join(branch_for(set.words), owner)
-  utf8_join(branch_for(set.words) + owner, set.campaign.bytes)
 }

@@ -27,8 +27,6 @@ spec fn carry_out(changes: [Change], moves: [Move]) -> Bool {
 proof fn same_as_same(a: WordSet, b: WordSet, c: WordSet) {
   claim a.is_same_as(b) == b.is_same_as(a)
   claim if a.is_same_as(b) and b.is_same_as(c) { a.is_same_as(c) }
-
-  permutation_transitive(a.words, b.words, c.words)
 }
 
 // The set that this one was before the moves.
@@ -89,7 +87,6 @@ proof fn moves_keep_each_set(keys: [[u8]], changes: [Change], moves: [Move]) {
     }
   } by {
     has_destination(keys, changes, moves, before)
-    same_as_same(destination(before, moves), before, set)
   }
 
   prove every set: WordSet {
@@ -100,8 +97,6 @@ proof fn moves_keep_each_set(keys: [[u8]], changes: [Change], moves: [Move]) {
     }
   } by {
     has_origin(keys, changes, moves, after)
-    same_as_same(after, origin(after, moves), set)
-    same_as_same(origin(after, moves), after, set)
   }
 
   prove every a: WordSet {
@@ -116,7 +111,6 @@ proof fn moves_keep_each_set(keys: [[u8]], changes: [Change], moves: [Move]) {
   } by {
     has_origin(keys, changes, moves, a)
     has_origin(keys, changes, moves, b)
-    same_as_same(a, origin(a, moves), b)
     same_as_same(origin(a, moves), a, b)
     same_as_same(origin(a, moves), b, origin(b, moves))
     prove origin(a, moves) == origin(b, moves)
@@ -126,15 +120,6 @@ proof fn moves_keep_each_set(keys: [[u8]], changes: [Change], moves: [Move]) {
 proof fn same_set_is_named(key: [u8], set: WordSet, keys: [[u8]]) {
   require is_key_for(key, set), has_set(keys, set)
   claim names_set_in(key, keys)
-
-  prove every filed: WordSet {
-    every named: WordSet {
-      if filed.is_same_as(set) and named.is_same_as(set) { named.is_same_as(filed) }
-    }
-  } by {
-    same_as_same(filed, set, set)
-    same_as_same(named, set, filed)
-  }
 }
 
 proof fn named_key_names_set(set: WordSet, keys: [[u8]]) {
@@ -159,11 +144,6 @@ proof fn filed_set_is_kept(set: WordSet, filed: [[u8]], keys: [[u8]], changes: [
     }
   } by {
     named_key_names_set(other, keys)
-    prove every stored: WordSet {
-      if stored.is_same_as(other) { stored.is_same_as(set) }
-    } by {
-      same_as_same(stored, other, set)
-    }
   }
 }
 

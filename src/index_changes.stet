@@ -174,6 +174,8 @@ fn Index.count(edit self, set: WordSet, change: Int, edit vocabulary: Vocabulary
 
 // Commits changes to sets along with the counts, and returns how many sets changed.
 fn Index.commit_counted(edit self, take changes: List<Change>, vocabulary: Vocabulary) -> Size {
+  claim Tree.commit.calls.size <= 1
+  claim if succeeds { result == changes.size }
   claim if succeeds and changes.size > 0 {
     any Tree.commit(_, all) returned _ { changes.is_prefix_of(all) }
   }

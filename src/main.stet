@@ -9,6 +9,7 @@ import ./index { Batch, BatchSize }
 import ./pages { Damaged, NoIndex }
 import ./refiling
 import ./sets
+import ./tree
 import ./trie
 import ./verdicts
 import ./words { Phrase }
@@ -16,6 +17,14 @@ import ./words { Phrase }
 // Pages are overwritten or cut off only by the two functions that have claims about the journal.
 claim never uses io.File.write_at except [pages.open, pages.PageFile.commit]
 claim never uses io.File.resize except [pages.open]
+
+// The tree is changed only by the functions that have claims about which sets they touch.
+claim never uses tree.Tree.commit except [
+  index.Index.add,
+  index.Index.remove,
+  index.Index.start_refiling,
+  index.Index.refile_batch,
+]
 
 // Both kinds of search get their answers from the function that has a claim about them.
 claim never uses verdicts.answer except [answer_for]

@@ -52,23 +52,61 @@ input that's too large for yours.
 
 ## What's proved
 
-- A search returns no set that has a word which the phrase lacks. At a node of the trie, the branch
-  that it picks next never passes over a word of the phrase. Turning that choice into a jump through
-  the pages is only tested, and so it's only tested that no match is missed.
-- Of the sets that a search found, each keyword gets one verdict, which is "blocked" exactly when
-  an exclusion of its campaign was found too. Sorting and printing the answer are only tested.
+A proof can't know what's in a file. So the statements marked † hold if the pages that were read
+form a sound tree (`holds`, in src/tree_reading.stet). That every commit leaves a sound tree is only
+tested, and `kwindex check` tests it of yours.
+
+**Searching**
+- A search finds exactly the stored sets whose words are all in the phrase, in whatever order
+  they're filed, so halfway through re-filing too.† That covers each jump, the order of the keys
+  that it relies on, and the way down through the tree. The cache of nodes is only tested.
+- If each set is stored once, a search finds each once.†
+- The answer's text is one line for each keyword that was found, and nothing else. The line says
+  `blocked` exactly when an exclusion of its campaign was found too. The order of the lines is only
+  tested, and so is `search-lines`' reading of phrases and printing of answers.
+- A set or a phrase has exactly the words of its text, each once. Folding their case and accents,
+  and reading a campaign's name, are only tested.
+
+**Changing and re-filing.** These are about the changes that are handed to the tree. Nothing else
+changes it.
+- A set's key gives the same set back, and no two sets share a key.
+- A batch of re-filing is one commit. It loses no set and adds none, and if each set was stored
+  once, it still is.† Beginning a round changes no set.
+- `add` removes no set and adds only those that it was given. Each of those is in its commit, unless
+  it was stored already.† `remove` adds no set and removes only those that it was given.
+- It's only tested that they find a stored set on either of its two paths, and so that `add` never
+  stores a set twice and `remove` misses none.
 - Putting a set's words in filing order loses, adds and repeats none, and sorts them by the ranks
-  that it's given. Keeping the ranks right is only tested.
-- A commit overwrites no page until its journal is saved, and the journal isn't removed until the
-  pages have been synced. That the journal has the right contents is only tested.
+  that it's given. Keeping the ranks right, and that a round reaches every set, are only tested.
+
+**Storing**
+- Changing a leaf keeps its other rows, and loses, makes up and repeats none. Rows are packed into
+  nodes with none left out. A node, a page and the header each decode to what was encoded. Sending
+  each change to its leaf, linking the nodes, and chaining and freeing pages are only tested.
+- A change is at most one journal. If it changes any set, `added N` or `removed N` is printed only
+  once that journal has been saved and its pages synced.
+- No page is overwritten until the journal is saved, and the journal isn't removed until each of its
+  pages has been written in its place and synced. Recovery cuts off only pages that the journal has.
+  That the journal's file has the right contents, and what a crash leaves, are only tested.
+
+## What's checked as it runs
+
+Each of these is tested on every use, and a failure is reported as damage.
+- A page from the file or the journal has the right checksum. That can't notice a whole page or
+  journal that was put back from an older copy, so back up and restore the folder as a whole, while
+  nothing is writing.
+- A node's keys rise, and a leaf's stay below the next leaf's, so a search meets no key twice.
+- A set's key is well formed.
+- A page that's taken from the free list holds nothing.
 
 ## What's only tested
 
 - Answers equal those of a plain list, after any mix of changes and half-finished re-filing, so each
-  keyword is reported once. `refile` leaves every set rarest word first.
-- A simulated kill, power cut or disk failure at each file operation leaves all of a change or none,
-  and changes no answer during re-filing. Commands that run together lose nothing.
-- test/large.py kills real re-filing of a million sets, and slow/millions.sh of five million.
-
-Each page's checksum is checked when it's read. That can't notice a whole page or journal that was
-put back from an older copy, so back up and restore the folder as a whole, while nothing is writing.
+  keyword is reported once. `refile` leaves every set rarest word first. One model tries every
+  phrase of four words. Another has hundreds of words, nine campaigns and a tree of at least three
+  levels, and adds and removes sets halfway through a round.
+- On both, a simulated kill, power cut or disk failure at each file operation leaves all of a change
+  or none, and changes no answer during re-filing. On the small one, commands that run together lose
+  nothing.
+- test/large.py changes a million sets halfway through a round and kills real re-filing, and
+  slow/millions.sh does so with five million.

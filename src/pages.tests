@@ -1,4 +1,5 @@
 import system { FakeDisk }
+import tasks
 
 with Fs, Disk, FileInfo, FileControl = FakeDisk.new()
 
@@ -100,4 +101,23 @@ test "a new index doesn't adopt a lost one's journal" {
   stop_after_journal()
   io.remove("index/pages")
   expect create("index", []) fails Damaged { .. }
+}
+
+test "all of the searches that are waiting get a turn before the next batch" {
+  create("index", [])
+  fill_pages(0)
+  (_, marks) = tasks.all(
+    () => for batch in 1..=9 {
+      var pages = open("index", :writing)
+      _ = tasks.sleep(2s)
+      for number in 0..3 { pages.write(number, [u8(batch); body_size]) }
+      pages.commit()
+    },
+    () => tasks.map_index(8, at => {
+      _ = tasks.sleep(100ms * (at + 1))
+      stored_mark(:reading)
+    }),
+  )
+
+  expect marks == [1; 8]
 }

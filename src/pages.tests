@@ -121,3 +121,44 @@ test "all of the searches that are waiting get a turn before the next batch" {
 
   expect marks == [1; 8]
 }
+
+type Tenths = Int where 0 <= it <= 12
+type TurnCount = Int where 1 <= it <= 3
+
+// A run asks for its next turn as soon as one ends, as re-filing does.
+data Run { access: Access, delay: Tenths, length: Tenths, turn_count: TurnCount }
+type Runs = List<Run> where it.size <= 8
+
+data Turn { access: Access, asked: MonotonicTime, began: MonotonicTime, ended: MonotonicTime }
+
+fn take_turns(run: Run) -> List<Turn> {
+  _ = tasks.sleep(100ms * run.delay)
+  List.filled_by(run.turn_count, _ => {
+    asked = Clock.monotonic()
+    _pages = open("index", run.access)
+    began = Clock.monotonic()
+    _ = tasks.sleep(100ms * (run.length + 1))
+    Turn { access: run.access, asked, began, ended: Clock.monotonic() }
+  })
+}
+
+test "a run waits only for those that asked before it, and only readers share a turn" (runs: Runs) {
+  // Runs that ask this close together may go in either order, and noticing a turn takes this long.
+  moment = 90ms
+  create("index", [])
+  turns = tasks.map(runs, run => take_turns(run)).flat_map(each_run => each_run)
+  for at, turn in turns {
+    var due = turn.asked
+    for other_at, other in turns {
+      if other_at == at or (turn.access is :reading and other.access is :reading) { continue }
+      is_ahead = other.ended <= turn.began
+      expect is_ahead or turn.ended <= other.began
+      if is_ahead {
+        expect other.asked <= turn.asked + moment
+        due = max(due, other.ended)
+      }
+    }
+
+    expect turn.began <= due + moment
+  }
+}

@@ -32,5 +32,6 @@
   They also finish any re-filing that was left unfinished. `--no-refile` turns off both.
 - `added N` or `removed N` means that the change is durable, even if re-filing then fails. A change
   that fails on the disk before printing that may still have been saved, as a whole.
-- A search waits while a change or one batch of re-filing is being made, with no time limit.
+- Runs get their turns in the order that they ask, with no time limit, and searches share a turn.
+  So a search waits for the changes ahead of it, and for one batch of each run that's re-filing.
 - The file never shrinks. The pages of removed sets are used again.

@@ -42,8 +42,8 @@ damaged index. Any command is safe to kill and to run again, and several can run
 Each set is filed under its path, rarest word first (src/trie.stet). The paths are kept sorted in a
 B+ tree of 4 KB pages, so a branch of the trie is one run of keys, and a search jumps over the
 branches that its words rule out. Re-filing goes through the trie in batches (src/index.stet), and
-searches and changes get a turn between them. Every batch or change is one commit through a journal
-(src/pages.stet).
+the searches and changes that are waiting all get a turn between them (src/turns.stet). Every batch
+or change is one commit through a journal (src/pages.stet).
 
 In one trial, five million sets took 23 s and 1.1 GB of memory to add, and 214 MB of disk. A search
 took about 0.1 ms plus the time to print its matches, or 1 ms as a command of its own. Re-filing a
@@ -108,5 +108,6 @@ Each of these is tested on every use, and a failure is reported as damage.
 - On both, a simulated kill, power cut or disk failure at each file operation leaves all of a change
   or none, and changes no answer during re-filing. On the small one, commands that run together lose
   nothing.
+- Runs get their turns in the order that they asked, and only readers share one.
 - test/large.py changes a million sets halfway through a round and kills real re-filing, and
   slow/millions.sh does so with five million.

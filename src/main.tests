@@ -1,7 +1,7 @@
 // These tests run the real main on a simulated machine.
 import server/scenarios {
-  CommandResult, check_all_or_nothing, check_concurrent, power_loss, read_file_bytes, run_command,
-  start_command, write_file,
+  CommandResult, check_all_or_nothing, check_concurrent, power_loss, read_file_bytes, remove_file,
+  run_command, start_command, write_file,
 }
 import ./catalog { Catalog, Listing }
 
@@ -122,6 +122,14 @@ test "a missing index or file is reported" with scenarios {
     expect run_command("add typo shop.tsv")
       == refusal(2, "there's no index in typo (`init` creates one)")
     expect run_command("add ads typo.tsv") == refusal(2, `"typo.tsv": no such file or folder`)
+  })
+}
+
+test "an index works without its queue, which the next change makes again" with scenarios {
+  with_index(() => {
+    remove_file("ads/queue")
+    expect output("search ads shoes") == "" and read_file_bytes("ads/queue") is none
+    expect output("add ads shop.tsv") == "added 4\n" and read_file_bytes("ads/queue") is not none
   })
 }
 

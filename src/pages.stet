@@ -1,8 +1,9 @@
 // A file of numbered pages, in which any number of pages can be changed all or nothing.
 //
-// An index's folder has the file `pages`, and while a change is being made, `journal`. A commit
-// saves the new pages as the journal, in one atomic step. Only then does it write them in place,
-// and remove the journal. If a run finds a journal, its pages replace those in the file.
+// An index's folder has the files `pages` and `queue` (src/turns.stet), and while a change is being
+// made, `journal`. A commit saves the new pages as the journal, in one atomic step. Only then does
+// it write them in place, and remove the journal. If a run finds a journal, its pages replace those
+// in the file.
 //
 //   page     a CRC-32C of the page's number and body (4 bytes), and then the body
 //   journal  how many pages it has (8 bytes), and then each one's number (8 bytes) and the page
@@ -10,6 +11,7 @@
 // Numbers are little-endian.
 import crc
 import io
+import ./turns
 
 const page_size = 4096
 const checksum_size = 4
@@ -37,9 +39,10 @@ fn journal_path(folder: Path) -> Path { "{folder}/journal" }
 // Creates a file whose only page is `first_body`, unless the folder has one already.
 pub fn create(folder: Path, first_body: [u8]) {
   io.make_folders(folder)
-  _gate = io.lock("{folder}/")
+  _lock = io.lock("{folder}/")
   if io.exists(pages_path(folder)) { return io.sync_parent(pages_path(folder)) }
   if io.exists(journal_path(folder)) { fail Damaged { what: "there's a journal but no pages" } }
+  turns.create(folder)
   io.save(pages_path(folder), seal(0, first_body))
 }
 
@@ -74,14 +77,14 @@ pub fn open(folder: Path, access: Access) -> PageFile {
 }
 
 fn open_locked(folder: Path, access: Access) -> io.File {
-  // Whoever waits for the file holds this gate. So a stream of searches can't keep a writer out,
-  // and re-filing can't start its next batch ahead of a search that's waiting.
-  _gate = io.lock("{folder}/")
   file = match access {
     :reading => io.open(pages_path(folder))
     :writing => io.open_to_write(pages_path(folder), create: false)
   }
 
+  // Only the front of the queue waits for the file. So a stream of searches can't keep a writer
+  // out, and re-filing can't start its next batch ahead of any run that's waiting.
+  _place = turns.wait(folder, access)
   file.lock(shared: access is :reading)
   file
 }

@@ -1,0 +1,54 @@
+// A queue that gives runs their turns in the order that they ask. A plain lock doesn't: its waiters
+// poll, so one that has just had a turn tends to win the next.
+//
+// The queue is an empty file. A run takes its place by locking one byte, whose offset is the time,
+// and is at the front once it can lock all the bytes before that. Readers' locks are shared, so
+// they don't wait for each other. A run that's killed loses its locks, and so its place.
+//
+// This only decides the order. If the clock is set back or the file is removed, some runs go early.
+import io
+import system
+import tasks
+import ./pages { Access }
+
+const poll_interval = 2ms
+
+fn queue_path(folder: Path) -> Path { "{folder}/queue" }
+
+// Making it along with the index gives it the same owner and permissions.
+pub fn create(folder: Path) { _ = io.open_to_write(queue_path(folder)) }
+
+// Waits for the front of the queue, and stays there until the result is dropped. A reader may not
+// be allowed to create the file, so it gets none if that's missing.
+pub fn wait(folder: Path, access: Access) -> io.File? {
+  (queue, mode) = match access {
+    :reading => (
+      io.open(queue_path(folder)) catch io.Error { reason: :missing, .. } { return none },
+      system.Lock.shared,
+    )
+    :writing => (io.open_to_write(queue_path(folder), durable: false), system.Lock.exclusive)
+  }
+
+  var place = place_for_now()
+  while not try_lock(queue, place, 1, mode) {
+    pause(queue)
+    place = place_for_now()
+  }
+
+  while not try_lock(queue, 0, place, mode) { pause(queue) }
+  queue
+}
+
+fn place_for_now() -> Int { max(Clock.now().micros(), 1) }
+
+fn try_lock(queue: io.File, start: Int, count: Int, mode: system.Lock) -> Bool {
+  match system.Disk.lock(queue.handle, start, count, mode) {
+    :done => true
+    :failed(:busy) => false
+    :failed(reason) => fail queue.error(reason)
+  }
+}
+
+fn pause(queue: io.File) {
+  if tasks.sleep(poll_interval) is not :woke { fail queue.error(:canceled) }
+}

@@ -15,21 +15,47 @@ def keywords(phrases):
     return "".join(f"keyword\tshop\t{phrase}\n" for phrase in phrases)
 
 
-def cpu_seconds(*arguments, input):
+def cpu_seconds(*arguments, input=""):
     before = resource.getrusage(resource.RUSAGE_CHILDREN).ru_utime
     subprocess.run([PROGRAM, *arguments], input=input, text=True, stdout=subprocess.PIPE, check=True)
     return resource.getrusage(resource.RUSAGE_CHILDREN).ru_utime - before
 
 
 stored, added = keywords(random_phrases(20_000)), keywords(random_phrases(40_000))
+phrases = "\n".join(random_phrases(10_000))
 
 
-def add_cost(long_lines):
+def costs(long_lines):
     shutil.rmtree("ads", ignore_errors=True)
-    cpu_seconds("init", "ads", input="")
+    cpu_seconds("init", "ads")
     cpu_seconds("add", "ads", input=stored + long_lines)
-    return cpu_seconds("add", "ads", "--no-refile", input=added)
+    return {
+        "search-lines": cpu_seconds("search-lines", "ads", input=phrases),
+        "add": cpu_seconds("add", "ads", "--no-refile", input=added),
+        "refile": cpu_seconds("refile", "ads"),
+        "check": cpu_seconds("check", "ads"),
+        "remove": cpu_seconds("remove", "ads", "--no-refile", input=added),
+    }
 
 
-plain, cost = add_cost(""), add_cost(keywords(["z" * 2_000_000]))
-assert cost < 3 * plain + 0.5, f"add took {cost:.2f} s, and {plain:.2f} s without the long set"
+def long_sets(start):
+    """Each way to be long, filed where `start` sorts."""
+    word = start + "x" * 2_000_000
+    return {
+        "a long word": keywords([word]),
+        "many words": keywords([" ".join(f"{start}{number:0200}" for number in range(10_000))]),
+        "a long campaign": f"keyword\t{word}\t{start}\n",
+        "long words that begin alike": keywords(f"{word}{end}" for end in "ab"),
+    }
+
+
+# A command may read and write a long set a few times, but not once for each short one.
+plain = costs("")
+slow = [
+    f"{command} took {cost:.2f} s with {shape} at {start!r}, and {plain[command]:.2f} s without"
+    for start in ["a", "w5!", "z"]
+    for shape, lines in long_sets(start).items()
+    for command, cost in costs(lines).items()
+    if cost > 5 * plain[command] + 0.5
+]
+assert not slow, "\n".join(slow)

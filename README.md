@@ -48,7 +48,8 @@ or change is one commit through a journal (src/pages.stet).
 In one trial, five million sets took 23 s and 1.1 GB of memory to add, and 214 MB of disk. A search
 took about 0.1 ms plus the time to print its matches, or 1 ms as a command of its own. Re-filing a
 seventh of six million sets took 23 s. A change and `list` hold their work in memory, so split an
-input that's too large for yours.
+input that's too large for yours. A set of several megabytes adds some milliseconds to every command,
+and to each phrase that has a word that's filed next to it.
 
 ## What's proved
 
@@ -111,3 +112,4 @@ Each of these is tested on every use, and a failure is reported as damage.
 - Runs get their turns in the order that they asked, and only readers share one.
 - test/large.py changes a million sets halfway through a round and kills real re-filing, and
   slow/millions.sh does so with five million.
+- test/long_sets.py times each command on short sets, with and without a very long one beside them.

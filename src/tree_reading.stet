@@ -5,9 +5,19 @@ part of tree
 pub type Cursor { leaf: Leaf?, at: Size }
   claim if @leaf is some(leaf) { @at < leaf.node.rows.size() }
 
-// `limit` is the first key of the next leaf, if there is one.
-type Leaf { node: Frozen<Node>, limit: List<u8>? }
-  claim every key in @node.rows.keys() { is_below(key, @limit) }
+// `limit` has the first key of the next leaf, if there is one.
+type Leaf { node: Frozen<Node>, limit: Row? }
+  claim every key in @node.rows.keys() { is_below(key, key_in(@limit)) }
+
+// A key can be of any length, so a lookup refers to one that it passes, and doesn't copy it.
+type Row { node: Frozen<Node>, at: Size }
+  claim @at < @node.rows.size()
+
+fn Row.key(self) -> [u8] { @node.rows.key(@at) }
+
+spec fn key_in(row: Row?) -> List<u8>? {
+  if row is some(found) { found.node.rows.keys()[found.at] } else { none }
+}
 
 // What a tree has in it, for claims: its keys, and the range of them that each node is for.
 pub spec data Contents { keys: List<List<u8>>, ranges: SpecMap<Link, KeyRange> }
@@ -57,7 +67,7 @@ spec fn has_keys_in(keys: [[u8]], range: KeyRange, contents: Contents) -> Bool {
 
 // The leaf has all of the keys from `low` up to its limit, and none that isn't stored.
 spec fn Leaf.covers(self, low: [u8], contents: Contents) -> Bool {
-  has_keys_in(@node.rows.keys(), KeyRange { low, high: @limit }, contents)
+  has_keys_in(@node.rows.keys(), KeyRange { low, high: key_in(@limit) }, contents)
 }
 
 pub spec fn Cursor.is_in(self, contents: Contents) -> Bool {
@@ -120,7 +130,8 @@ pub fn Tree.seek(edit self, start: [u8]) -> Cursor {
     leaf = @leaf_for(target) else return Cursor { leaf: none, at: 0 }
     at = leaf.node.rows.count_below(target)
     if at < leaf.node.rows.size() { return Cursor { leaf, at } }
-    target = leaf.limit else return Cursor { leaf: none, at: 0 }
+    limit = leaf.limit else return Cursor { leaf: none, at: 0 }
+    target = copy limit.key()
   }
 }
 
@@ -139,7 +150,7 @@ pub fn Tree.advance(edit self, edit cursor: Cursor) {
   if cursor.at + 1 < leaf.node.rows.size() {
     cursor.at += 1
   } else if leaf.limit is some(limit) {
-    cursor = @seek(limit)
+    cursor = @seek(limit.key())
   } else {
     cursor = Cursor { leaf: none, at: 0 }
   }
@@ -164,7 +175,7 @@ pub fn Tree.skip_to(edit self, edit cursor: Cursor, target: [u8]) {
 
 // Returns the leaf that would hold the key, or none if the tree is empty.
 fn Tree.leaf_for(edit self, key: [u8]) -> Leaf? {
-  claim if succeeds and result is some(leaf) { is_below(key, leaf.limit) }
+  claim if succeeds and result is some(leaf) { is_below(key, key_in(leaf.limit)) }
   claim every contents: Contents {
     if succeeds and holds(contents) {
       if result is some(leaf) { leaf.covers(key, contents) } else { contents.keys.is_empty() }
@@ -172,17 +183,19 @@ fn Tree.leaf_for(edit self, key: [u8]) -> Leaf? {
   }
 
   root = try @store.root()
-  var node = @cached(root), limit: List<u8>? = none
+  var node = @cached(root), limit: Row? = none
   spec var low = List<u8>()
   while node.level > 0 {
-    invariant low <= key and is_below(key, limit)
+    invariant low <= key and is_below(key, key_in(limit))
     invariant every contents: Contents {
-      if holds(contents) { is_node_for(node, KeyRange { low, high: limit }, contents) }
+      if holds(contents) {
+        is_node_for(node, KeyRange { low, high: key_in(limit) }, contents)
+      }
     }
 
     // A key that's below all the others belongs to the first child.
     next = max(node.rows.count_up_to(key), 1)
-    if next < node.rows.size() { limit = copy node.rows.key(next) }
+    if next < node.rows.size() { limit = Row { node, at: next } }
     spec low = if next > 1 { node.rows.keys()[next - 1] } else { low }
     child = @cached(child_page(node.rows, next - 1))
     check_level(child.value, node.level)
@@ -190,7 +203,7 @@ fn Tree.leaf_for(edit self, key: [u8]) -> Leaf? {
   }
 
   // So a cursor never meets a key twice, whatever the file holds.
-  if limit is some(high) and node.rows.key(node.rows.size() - 1) >= high {
+  if limit is some(high) and node.rows.key(node.rows.size() - 1) >= high.key() {
     fail Damaged { what: "a leaf's keys are out of place" }
   }
 

@@ -154,7 +154,9 @@ pub fn search(edit tree: Tree, phrase: Phrase) -> List<WordSet> {
   // It only gives up if a node can't be read or a key is malformed.
   claim if fails { Tree.leaf_for failed _ or set_at failed _ }
 
-  var found = List<WordSet>(), cursor = tree.seek(start)
+  first_word = phrase.words.first() else return []
+  proof no_match_is_before(first_word, phrase)
+  var found = List<WordSet>(), cursor = tree.seek(concat([start, first_word]))
   while cursor.key() is some(key) and key.starts_with(start) {
     invariant have_rising_keys(found)
     invariant every set in found {

@@ -137,6 +137,19 @@ proof fn later_in_node(landed: WordSet, depth: Int, set: WordSet) {
 
 // ## Jumps
 
+proof fn no_match_is_before(first_word: Text, phrase: Phrase) {
+  require every word in phrase.words { first_word <= word }
+  claim every set: WordSet {
+    if set.is_valid() and is_match(set, phrase) { start.bytes + first_word.bytes <= key_for(set) }
+  } by {
+    prove phrase.words.has(set.words[0])
+    key_at_depth(set, 0)
+    rest = spelled(set.words) + owner_of(set)
+    less_past(rest, set.words[0].bytes, set.words[0].size)
+    prefix_keeps_order(start.bytes, rest, first_word.bytes)
+  }
+}
+
 proof fn turn_skips_no_match(landed: WordSet, depth: Int, next: Text, phrase: Phrase) {
   require landed.is_valid(), 0 <= depth < landed.words.size
   require is_word(next), landed.words[depth] < next

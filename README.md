@@ -89,6 +89,8 @@ changes it.
 - No page is overwritten until the journal is saved, and the journal isn't removed until each of its
   pages has been written in its place and synced. Recovery cuts off only pages that the journal has.
   That the journal's file has the right contents, and what a crash leaves, are only tested.
+- A writer takes the file's lock for itself before it looks for a journal, and a reader keeps all of
+  a journal's pages. `init` saves a new index only if it found none.
 
 ## What's checked as it runs
 

@@ -18,7 +18,14 @@ import ./words { Phrase }
 claim never uses io.File.write_at except [pages.open, pages.PageFile.commit]
 claim never uses io.File.resize except [pages.open]
 
+// Nothing but applying the journal removes it, and nothing but `create` and a commit saves a file.
+claim never uses io.remove except [pages.PageFile.apply_journal]
+claim never uses io.save except [pages.create]
+claim never uses io.save_with except [pages.PageFile.commit]
+
 // The tree is changed only by the functions that have claims about which sets they touch.
+claim never uses pages.PageFile.commit except [tree.Tree.commit]
+
 claim never uses tree.Tree.commit except [
   index.Index.add,
   index.Index.remove,

@@ -38,6 +38,11 @@ fn journal_path(folder: Path) -> Path { "{folder}/journal" }
 
 // Creates a file whose only page is `first_body`, unless the folder has one already.
 pub fn create(folder: Path, first_body: [u8]) {
+  // It never replaces an index.
+  claim before io.save(path, _, _) {
+    any io.exists(checked) returned false { checked.display() == path.display() }
+  }
+
   io.make_folders(folder)
   _lock = io.lock("{folder}/")
   if io.exists(pages_path(folder)) { return io.sync_parent(pages_path(folder)) }
@@ -55,6 +60,16 @@ pub fn open(folder: Path, access: Access) -> PageFile {
 
   claim before io.File.resize(_, _) {
     access is :writing and decode_journal returned _ and io.sync_parent returned _
+  }
+
+  // A writer has the file to itself, from before it looks for a journal.
+  claim before io.read(_, _) {
+    any io.File.lock(shared: is_shared) returned _ { access is :reading or not is_shared }
+  }
+
+  // A reader sees all of a change that's in the journal.
+  claim if succeeds and access is :reading {
+    every decode_journal(_) returned saved { result.pending == saved }
   }
 
   file = open_locked(folder, access) catch io.Error { reason: :missing, .. } {
@@ -118,8 +133,9 @@ pub fn PageFile.write(edit self, number: PageNumber, body: [u8]) {
 }
 
 pub fn PageFile.commit(edit self) {
-  // No page is overwritten until the journal is saved.
+  // No page is overwritten until the journal is saved, so that it would survive a power cut.
   claim before io.File.write_at(_, _, _) { io.save_with returned _ }
+  claim before io.save_with(durable: is_durable) { is_durable }
   claim if succeeds { io.save_with returned _ and io.File.sync returned _ }
 
   io.save_with(journal_path(@folder), add => {

@@ -63,13 +63,16 @@ tested, and `kwindex check` tests it of yours.
   that it relies on, and the way down through the tree. The cache of nodes is only tested.
 - If each set is stored once, a search finds each once.†
 - The answer's text is one line for each keyword that was found, and nothing else. The line says
-  `blocked` exactly when an exclusion of its campaign was found too. The order of the lines is only
-  tested, and so is `search-lines`' reading of phrases and printing of answers.
+  `blocked` exactly when an exclusion of its campaign was found too. `search` prints just that text,
+  for the whole of its phrase. The order of the lines is only tested, and so are joining `search`'s
+  arguments, and `search-lines`' reading of phrases and printing of answers.
 - A set or a phrase has exactly the words of its text, each once. Folding their case and accents,
   and reading a campaign's name, are only tested.
 
 **Changing and re-filing.** These are about the changes that are handed to the tree. Nothing else
 changes it.
+- Each line that's parsed goes into the batch to add or remove. That every line is read is only
+  tested.
 - A set's key gives the same set back, and no two sets share a key.
 - A batch of re-filing is one commit. It loses no set and adds none, and if each set was stored
   once, it still is.† Beginning a round changes no set.

@@ -39,7 +39,11 @@ pub type BatchSize = Int where it >= 1
 pub fn Batch.new() -> Batch { Batch {} }
 
 // The set has to be one that `sets.parse` could return.
-pub fn Batch.push(edit self, set: WordSet) { @keys.push(trie.key_of(set)) }
+pub fn Batch.push(edit self, set: WordSet) {
+  claim @keys == old @keys + [key_for(set)]
+
+  @keys.push(trie.key_of(set))
+}
 
 // Creates an empty index, unless the folder has an index already.
 pub fn create(folder: Path) { tree.create(folder) }

@@ -107,6 +107,9 @@ fn run(command: Command) {
 fn print(text: Str) { io.with_stdout(write => write(text)) }
 
 fn read_batch(file: Path?) -> Batch {
+  // Each set that's read goes into the batch.
+  claim after sets.parse(_) returned set { Batch.push(_, set) called }
+
   var batch = Batch.new(), number = 0
   io.reader_or_stdin(file).each_line(line => {
     number += 1
@@ -140,6 +143,12 @@ fn refile_if_drifted(folder: Path, options: Edit) {
 }
 
 fn search(folder: Path, argument: Str) {
+  // It prints the answer for the whole of its argument, and nothing else.
+  claim before answer_for(_, asked) { asked.bytes == system.raw_name_bytes(argument) }
+  claim if succeeds {
+    any answer_for(_, _) returned text { io.printed() == text.bytes }
+  }
+
   claim before print(text) { answer_for returned text }
 
   phrase = system.raw_name_bytes(argument).into_text() else fail not_utf8(1)

@@ -72,6 +72,14 @@ test "an exclusion blocks only if all of its words appear" with scenarios {
   })
 }
 
+test "a bad line's number counts all of the lines that were answered before it" with scenarios {
+  with_index(() => {
+    input = concat(["{"hats ".repeat(100)}\n".repeat(400), [u8(0xff)]])
+    expect run_command("search-lines ads", input: input)
+      == CommandResult { ..refusal(1, "line 401: it isn't UTF-8"), stdout: "\n".repeat(400) }
+  })
+}
+
 test "each line is answered, up to one that isn't UTF-8" with scenarios {
   with_index(() => {
     _ = output("add ads shop.tsv")

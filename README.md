@@ -78,15 +78,17 @@ changes it.
   once, it still is.† Beginning a round changes no set.
 - `add` removes no set and adds only those that it was given. Each of those is in its commit, unless
   it was stored already.† `remove` adds no set and removes only those that it was given.
-- It's only tested that they find a stored set on either of its two paths, and so that `add` never
-  stores a set twice and `remove` misses none.
+- `remove` looks for each set that it was given, and removes each that it finds. A look finds a set
+  that's on its path, or during a round, on its old path.† It's only tested that a stored set is
+  always on one of those, and so that `remove` misses none and `add` never stores a set twice.
 - Putting a set's words in filing order loses, adds and repeats none, and sorts them by the ranks
   that it's given. Keeping the ranks right, and that a round reaches every set, are only tested.
 
 **Storing**
 - Changing a leaf keeps its other rows, and loses, makes up and repeats none. Rows are packed into
   nodes with none left out. A node, a page and the header each decode to what was encoded. Sending
-  each change to its leaf, linking the nodes, and chaining and freeing pages are only tested.
+  each change to its leaf, storing and linking the nodes, and chaining and freeing pages are only
+  tested.
 - A change is at most one journal. If it changes any set, `added N` or `removed N` is printed only
   once that journal has been saved and its pages synced.
 - No page is overwritten until the journal is saved, and the journal isn't removed until each of its

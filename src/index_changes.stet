@@ -56,8 +56,33 @@ pub fn Index.remove(edit self, take batch: Batch) -> Size {
   claim if succeeds and result > 0 { Tree.commit returned _ }
   claim before Tree.commit(_, changes) { only_changes(changes, batch.keys, is_adding: false) }
 
+  // It looks for each of the batch's sets, and each one that it finds is removed by that commit.
+  claim if succeeds {
+    every set: WordSet {
+      if is_stored(set, batch.keys) {
+        any Index.find(_, key, _, _) returned _ { is_key_for(key, set) }
+      }
+    }
+  }
+
+  claim if succeeds {
+    after Index.find(_, _, _, _) returned some(key) {
+      any Tree.commit(_, changes) returned _ { removes(changes, key) }
+    }
+  }
+
   var vocabulary = Vocabulary.new(), changes = List<Change>()
-  for key in take @filed_keys(batch, edit vocabulary) {
+  keys = @filed_keys(batch, edit vocabulary)
+  spec filed = keys
+  for at, key in take keys {
+    invariant every done in filed[..at] {
+      any Index.find(_, sought, _, _) returned _ { sought == done }
+    }
+
+    invariant every Index.find(_, _, _, _) returned found {
+      if found is some(stored) { removes(changes, stored) }
+    }
+
     invariant every change in changes {
       change.value is none and names_set_in(change.key, (old batch).keys)
     }
@@ -154,6 +179,14 @@ fn Index.find(edit self, key: [u8], set: WordSet, vocabulary: Vocabulary) -> Lis
   claim if succeeds and result is some(stored_key) { is_key_for(stored_key, set) }
   claim every contents: Contents {
     if succeeds and holds(contents) and result is some(stored_key) { contents.keys.has(stored_key) }
+  }
+
+  // It misses the set only if it's on neither of its two paths.
+  claim every contents: Contents {
+    if succeeds and holds(contents) and result is none {
+      not contents.keys.has(key)
+        and if @is_refiling() { not contents.keys.has(old_key(set, vocabulary)) }
+    }
   }
 
   if @tree.get(key) is not none { return copy key }

@@ -133,6 +133,12 @@ test "a missing index or file is reported" with scenarios {
   })
 }
 
+test "init doesn't take some other file for an index" with scenarios {
+  scenarios.run(main, autostart: false, files: [("site/pages", "Home, About")], () => {
+    expect run_command("init site") == refusal(3, "the index is damaged: page 0 is missing")
+  })
+}
+
 test "an index works without its queue, which the next change makes again" with scenarios {
   with_index(() => {
     remove_file("ads/queue")

@@ -46,7 +46,14 @@ pub fn Batch.push(edit self, set: WordSet) {
 }
 
 // Creates an empty index, unless the folder has an index already.
-pub fn create(folder: Path) { tree.create(folder) }
+pub fn create(folder: Path) {
+  // Whatever was in the folder, success means that it now has an index that opens.
+  claim if succeeds {
+    any open(opened, _) returned _ { opened == folder }
+  }
+
+  tree.create(folder)
+}
 
 pub fn open(folder: Path, access: Access) -> Index {
   var stored = tree.open(folder, access)

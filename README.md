@@ -95,7 +95,8 @@ changes it.
   pages has been written in its place and synced. Recovery cuts off only pages that the journal has.
   That the journal's file has the right contents, and what a crash leaves, are only tested.
 - A writer takes the file's lock for itself before it looks for a journal, and a reader keeps all of
-  a journal's pages. `init` saves a new index only if it found none.
+  a journal's pages. `init` saves a new index only if it found none, and succeeds only once the
+  index has been opened.
 
 ## What's checked as it runs
 

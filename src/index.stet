@@ -53,6 +53,7 @@ pub fn create(folder: Path) {
   }
 
   tree.create(folder)
+  _ = open(folder, :reading)
 }
 
 pub fn open(folder: Path, access: Access) -> Index {

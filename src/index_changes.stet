@@ -83,13 +83,8 @@ pub fn Index.remove(edit self, take batch: Batch) -> Size {
       if found is some(stored) { removes(changes, stored) }
     }
 
-    invariant every change in changes {
-      change.value is none and names_set_in(change.key, (old batch).keys)
-    }
-
     set = trie.set_at(key)
     stored_key = @find(key, set, vocabulary) else continue
-    proof named_key_names_set(set, (old batch).keys)
     proof same_set_is_named(stored_key, set, (old batch).keys)
     @count(set, -1, edit vocabulary)
     changes.push(Change { key: stored_key, value: none })

@@ -142,11 +142,7 @@ proof fn no_match_is_before(first_word: Text, phrase: Phrase) {
   claim every set: WordSet {
     if set.is_valid() and is_match(set, phrase) { start.bytes + first_word.bytes <= key_for(set) }
   } by {
-    prove phrase.words.has(set.words[0])
     key_at_depth(set, 0)
-    rest = spelled(set.words) + owner_of(set)
-    less_past(rest, set.words[0].bytes, set.words[0].size)
-    prefix_keeps_order(start.bytes, rest, first_word.bytes)
   }
 }
 
@@ -201,7 +197,6 @@ proof fn back_out_skips_no_match(landed: WordSet, depth: Int, phrase: Phrase) {
     every set: WordSet { key_for(set) < just_after(branch) }
   }
 
-  spelling_is_text(landed.words[..depth])
   stays_in_branch(branch, key_for(landed), [])
   prove every set: WordSet {
     if set.is_valid() and is_match(set, phrase) and key_for(landed) <= key_for(set) {

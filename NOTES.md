@@ -3,7 +3,17 @@
 ## Open questions
 - **Is punctuation part of a word?** SPEC.md doesn't say. It's kept, so `c++` isn't `c`. But then
   the exclusion `free` doesn't match the phrase `free, shoes`, and a caller who wants it to has to
-  strip the punctuation first. There's no stemming either.
+  strip the punctuation first. Nor does it match `free` with a zero-width space after it, or in
+  full-width letters, and `IŞIK` doesn't match the Turkish `ışık`. There's no stemming either. The
+  alternative is to drop or fold those, which would merge some keywords, and need every index to be
+  loaded again.
+- **Should a search notice a page that's from an older version of the index?** It doesn't. If the
+  disk loses a write, or a backup is taken during a change, a search can miss an exclusion and exit
+  with 0, so run `check` after a restore. A backup that's copied over a leftover `journal` is damaged
+  by it, so restore into an empty folder. The alternative is a new format, in which each link has
+  its child's checksum, and a journal names the version that it follows.
+- **Should a set's size be limited?** It isn't, so a huge one costs every command some time (see
+  README.md). The alternative is to refuse a line above some size.
 - **Does a keyword have an id of its own?** SPEC.md gives none. So a keyword is its campaign and its
   set of words, and the same words in two campaigns are two keywords.
 

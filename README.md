@@ -35,7 +35,8 @@ it. With no FILE, a command reads standard input.
 | `stats FOLDER`, `check FOLDER` | Prints the totals, or reads the whole index for damage |
 
 It exits with 1 for a bad line, 2 for a wrong command or a file that can't be used, and 3 for a
-damaged index. Any command is safe to kill and to run again, and several can run at once.
+damaged index. If its output is closed early, as by `head`, it exits with 141. Any command is safe to
+kill and to run again, and several can run at once.
 
 ## How it works
 
@@ -102,8 +103,8 @@ changes it.
 
 Each of these is tested on every use, and a failure is reported as damage.
 - A page from the file or the journal has the right checksum. That can't notice a whole page or
-  journal that was put back from an older copy, so back up and restore the folder as a whole, while
-  nothing is writing.
+  journal that was put back from an older copy, so back up the whole folder while nothing is
+  writing, and restore it into an empty one.
 - A node's keys rise, and a leaf's stay below the next leaf's, so a search meets no key twice.
 - A set's key is well formed.
 - A page that's taken from the free list holds nothing.

@@ -53,11 +53,36 @@ fn fold(text: Str) -> Text {
   if text.is_ascii() { text.lower_ascii() } else { unicode.name_key(text) }
 }
 
-// The text with a space for each whitespace or control character.
+fn is_blank(c: Char) -> Bool { c.is_space() or c.is_unsafe_to_print() }
+fn is_word_char(c: Char) -> Bool { not is_blank(c) and not unicode.is_punctuation_or_symbol(c) }
+
+// The text with a space for each character that's no part of a word.
 spec fn with_plain_spaces(text: Str) -> [u8] {
-  text.char_list().flat_map(c => {
-    if c.is_space() or c.is_unsafe_to_print() { [u8(' ')] } else { utf8_of(Int(c)) }
+  chars = text.char_list()
+  range_list(0, chars.size).flat_map(at => {
+    if is_in_word(chars, at) { utf8_of(Int(chars[at])) } else { [u8(' ')] }
   })
+}
+
+spec fn is_in_word(chars: [Char], at: Int) -> Bool {
+  is_inside = 0 < at < chars.size - 1
+  match chars[at] {
+    '\'' | '&' => is_inside and is_word_char(chars[at - 1]) and is_word_char(chars[at + 1])
+    '.' | ',' | '/' =>
+      is_inside and unicode.is_digit(chars[at - 1]) and unicode.is_digit(chars[at + 1])
+    '+' | '#' => any start in 1..=at {
+      any end in at + 1..=chars.size { is_suffix(chars, start, end) }
+    }
+    else => is_word_char(chars[at])
+  }
+}
+
+// This is a whole run of + and #, with a word character just before it and none just after.
+spec fn is_suffix(chars: [Char], start: Int, end: Int) -> Bool {
+  0 < start <= end <= chars.size
+    and is_word_char(chars[start - 1])
+    and (every i in start..end { chars[i] is '+' | '#' })
+    and (end == chars.size or not (chars[end] is '+' | '#' or is_word_char(chars[end])))
 }
 
 fn blank_separators(text: Str) -> Text {
@@ -67,7 +92,7 @@ fn blank_separators(text: Str) -> Text {
   var spaced = ""
   spaced.reserve(text.size)
   for c in text.chars {
-    spaced.push_char(if c.is_space() or c.is_unsafe_to_print() { ' ' } else { c })
+    spaced.push_char(if is_blank(c) { ' ' } else { c })
   }
 
   spaced

@@ -1,12 +1,10 @@
 # Notes
 
 ## Open questions
-- **Is punctuation part of a word?** SPEC.md doesn't say. It's kept, so `c++` isn't `c`. But then
-  the exclusion `free` doesn't match the phrase `free, shoes`, and a caller who wants it to has to
-  strip the punctuation first. Nor does it match `free` with a zero-width space after it, or in
-  full-width letters, and `IŞIK` doesn't match the Turkish `ışık`. There's no stemming either. The
-  alternative is to drop or fold those, which would merge some keywords, and need every index to be
-  loaded again.
+- **Should an accent with no letter under it be part of a word?** By the rule for words it is, since
+  it's neither punctuation nor a symbol. The keycap emoji `#️⃣` ends in one, and so do a few musical
+  notes once they're folded. So the exclusion `free` doesn't match `#️⃣free`, though it does match
+  `#️⃣ free`. The alternative is to drop such an accent, which would need a reload.
 - **Should a search notice a page that's from an older version of the index?** It doesn't. If the
   disk loses a write, or a backup is taken during a change, a search can miss an exclusion and exit
   with 0, so run `check` after a restore. A backup that's copied over a leftover `journal` is damaged
@@ -20,14 +18,16 @@
 ## What must always hold
 1. A search finds exactly the stored sets whose words are all in the phrase, whatever their order.
 2. Each keyword is reported once, even halfway through re-filing or after a kill.
-3. A matching exclusion blocks every matching keyword of its campaign, and none of another's.
+3. An exclusion blocks its campaign's keywords whenever the phrase has its words, by README.md's rule
+   for words, and never blocks another campaign's.
 4. A change is saved whole or not at all, and one that was reported as done survives a power cut.
 5. A finished `refile` leaves every set rarest word first, by the counts when its last round began.
 6. A page that is corrupt or cut off gives an error, and never a wrong answer.
+7. A line that `list` prints gives the same set when it's added or removed.
+8. Plain words are answered about as fast as if there were no rule for punctuation.
 
 ## Other rules
-- Words are split at whitespace and control characters. Their case doesn't matter, nor whether an
-  accent was typed as one character or two, but the accent does. A repeated word counts once.
+- A repeated word counts once.
 - A campaign's name is compared exactly, case included, once whitespace is trimmed from its ends. It
   can't be blank or have a control character.
 - A set needs at least one word. There's no limit on their number or length. Blank lines are skipped.

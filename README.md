@@ -38,6 +38,23 @@ It exits with 1 for a bad line, 2 for a wrong command or a file that can't be us
 damaged index. If its output is closed early, as by `head`, it exits with 141. Any command is safe to
 kill and to run again, and several can run at once.
 
+### Words
+
+Keywords, exclusions and phrases are split by one rule. Answers and `list` show the resulting words.
+
+1. A full-width character (U+FF01 to U+FF5E) counts as its ASCII twin, `’` as `'`, and a zero-width
+   space as a space. Other invisible characters (Unicode's default ignorable ones, such as the soft
+   hyphen) are dropped, except for the marks that change the direction of text.
+2. Case doesn't matter, nor whether an accent was typed as one character or two, but the accent does.
+   There's no stemming, and no special rule for Turkish capitals, so `IŞIK` isn't `ışık`.
+3. Whitespace, control characters, direction marks, punctuation and symbols (Unicode's categories P
+   and S) separate words. Anything else is a word character. Only these signs stay in a word:
+   - `'` or `&` between two word characters: `men's`, `at&t`.
+   - `.`, `,` or `/` between two decimal digits: `10.5`, `1/2`.
+   - A whole run of `+` and `#`, with a word character just before it and none just after: `c++`, `c#`.
+
+A line that's left with no words is a bad line.
+
 ## How it works
 
 Each set is filed under its path, rarest word first (src/trie.stet). The paths are kept sorted in a
@@ -67,8 +84,9 @@ tested, and `kwindex check` tests it of yours.
   `blocked` exactly when an exclusion of its campaign was found too. `search` prints just that text,
   for the whole of its phrase. The order of the lines is only tested, and so are joining `search`'s
   arguments, and `search-lines`' reading of phrases and printing of answers.
-- A set or a phrase has exactly the words of its text, each once. Folding their case and accents,
-  and reading a campaign's name, are only tested.
+- A set or a phrase has exactly the words of its text, each once, split as step 3 of "Words" says.
+  Steps 1 and 2, which characters are separators or digits, and reading a campaign's name, are only
+  tested.
 
 **Changing and re-filing.** These are about the changes that are handed to the tree. Nothing else
 changes it.
@@ -118,6 +136,9 @@ Each of these is tested on every use, and a failure is reported as damage.
 - On both, a simulated kill, power cut or disk failure at each file operation leaves all of a change
   or none, and changes no answer during re-filing. On the small one, commands that run together lose
   nothing.
+- Words equal those of a slow model of the rule, and give the same set again in any order, as they
+  must for a line from `list`. That's tried on every short text of nine characters, on mixes of
+  tricky ones, and on some 90,000 characters in each position.
 - Runs get their turns in the order that they asked, and only readers share one.
 - test/large.py changes a million sets halfway through a round and kills real re-filing, and
   slow/millions.sh does so with five million.

@@ -18,8 +18,8 @@ pub fn Catalog.new(seed: u64) -> Catalog { Catalog { rng: random.new(seed) } }
 
 pub fn Catalog.below(edit self, limit: Int) -> Int { @rng.below(limit) }
 
-// Each word begins the next three, and "!" is the lowest byte that a word can have.
-fn word(number: Int) -> Text { "w{number / 4}{["", "!", "!a", "!aé"][number % 4]}" }
+// Each word begins the next three, and "#" is the lowest byte that a word can have.
+fn word(number: Int) -> Text { "w{number / 4}{["", "&é", "&é#", "&é#+"][number % 4]}" }
 
 // Long names leave room for only a few keys in a page, so a hundred sets make a tall tree.
 fn campaign(number: Int) -> Text { "{number}{"c".repeat(200 * number)}" }

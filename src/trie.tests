@@ -33,8 +33,8 @@ test "a key with an empty word, or a control character in one, is refused" {
   ) fails Damaged { .. }
 }
 
-// Some of these begin with others, and "!" is the lowest byte that a word can have.
-const tricky: List<Text> = ["!", "a", "a!", "ab", "é"]
+// Some of these begin with others, and "#" is the lowest byte that a word can have.
+const tricky: List<Text> = ["0", "a", "a#", "ab", "é"]
 
 fn subset(mask: Int) -> List<Text> {
   tricky.filter(word => (mask >> (tricky.find(word) else 0)) & 1 == 1)

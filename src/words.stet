@@ -49,19 +49,44 @@ pub fn set_of(text: Str) -> List<Text> {
   words
 }
 
+// Invisible characters go first, since one could keep an accent apart from its letter.
 fn fold(text: Str) -> Text {
-  if text.is_ascii() { text.lower_ascii() } else { unicode.name_key(text) }
+  if text.is_ascii() { return text.lower_ascii() }
+
+  var plain = ""
+  plain.reserve(text.size)
+  for c in text.chars {
+    if plain_form(c) is some(twin) { plain.push_char(twin) }
+  }
+
+  unicode.name_key(plain)
+}
+
+// Returns the character that `c` counts as, or none if it's dropped.
+fn plain_form(c: Char) -> Char? {
+  match c {
+    '！'..='～' => Char(u8(Int(c) - Int('！') + Int('!')))  // These are the full-width forms.
+    '’' => '\''
+    '\u{200b}' => ' '  // This is the zero-width space.
+    else => if unicode.is_default_ignorable(c) and not is_blank(c) { none } else { c }
+  }
 }
 
 fn is_blank(c: Char) -> Bool { c.is_space() or c.is_unsafe_to_print() }
-fn is_word_char(c: Char) -> Bool { not is_blank(c) and not unicode.is_punctuation_or_symbol(c) }
+
+fn is_word_char(c: Char) -> Bool {
+  if c is 'a'..='z' | '0'..='9' { return true }  // This saves looking up the commonest ones.
+  not is_blank(c) and not unicode.is_punctuation_or_symbol(c)
+}
 
 // The text with a space for each character that's no part of a word.
 spec fn with_plain_spaces(text: Str) -> [u8] {
   chars = text.char_list()
-  range_list(0, chars.size).flat_map(at => {
-    if is_in_word(chars, at) { utf8_of(Int(chars[at])) } else { [u8(' ')] }
-  })
+  range_list(0, chars.size).flat_map(at => plain_piece(chars, at))
+}
+
+spec fn plain_piece(chars: [Char], at: Int) -> [u8] {
+  if 0 <= at < chars.size and is_in_word(chars, at) { utf8_of(Int(chars[at])) } else { [u8(' ')] }
 }
 
 spec fn is_in_word(chars: [Char], at: Int) -> Bool {
@@ -81,6 +106,7 @@ spec fn is_in_word(chars: [Char], at: Int) -> Bool {
 spec fn is_suffix(chars: [Char], start: Int, end: Int) -> Bool {
   0 < start <= end <= chars.size
     and is_word_char(chars[start - 1])
+    and chars[start - 1] is not '+' | '#'
     and (every i in start..end { chars[i] is '+' | '#' })
     and (end == chars.size or not (chars[end] is '+' | '#' or is_word_char(chars[end])))
 }
@@ -89,13 +115,46 @@ fn blank_separators(text: Str) -> Text {
   claim result == with_plain_spaces(text)
   claim every byte in result.bytes { byte >= ' ' }
 
-  var spaced = ""
+  chars = text.char_list()
+  var spaced = "", is_kept = false
   spaced.reserve(text.size)
-  for c in text.chars {
-    spaced.push_char(if is_blank(c) { ' ' } else { c })
+  for at, c in chars {
+    invariant spaced == range_list(0, at).flat_map(i => plain_piece(chars, i))
+    invariant at == 0 or is_kept == is_in_word(chars, at - 1)
+
+    is_kept = stays(chars, at, did_previous_stay: is_kept)
+    spaced.push_char(if is_kept { c } else { ' ' })
   }
 
   spaced
+}
+
+// A run of + and # goes the way of its first, so it's read ahead only once, however long it is.
+fn stays(chars: [Char], at: Int, did_previous_stay: Bool) -> Bool {
+  proved require 0 <= at < chars.size
+  proved require at == 0 or did_previous_stay == is_in_word(chars, at - 1)
+  claim result == is_in_word(chars, at)
+
+  before = chars.get(at - 1) else ' '
+  after = chars.get(at + 1) else ' '
+  match chars[at] {
+    '\'' | '&' => is_word_char(before) and is_word_char(after)
+    '.' | ',' | '/' => unicode.is_digit(before) and unicode.is_digit(after)
+    '+' | '#' if before is '+' | '#' => did_previous_stay
+    '+' | '#' => {
+      var end = at + 1
+      while end < chars.size and chars[end] is '+' | '#' {
+        invariant at < end <= chars.size and every i in at..end { chars[i] is '+' | '#' }
+
+        end += 1
+      }
+
+      is_kept = is_word_char(before) and not is_word_char(chars.get(end) else ' ')
+      prove is_kept == is_suffix(chars, at, end)
+      is_kept
+    }
+    else => is_word_char(chars[at])
+  }
 }
 
 proof fn parts_are_words(text: [u8]) {

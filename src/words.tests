@@ -1,10 +1,12 @@
 test set_of {
-  "red shoes"                => ["red", "shoes"]
-  "  Shoes\tRED shoes "      => ["red", "shoes"]
-  ""                         => []
-  "c++ c c,"                 => ["c", "c++", "c,"]
-  "CAFÉ cafe\u{301} cafe"    => ["cafe", "café"]
-  "a\u{a0}b\u{3000}c\u{1b}d" => ["a", "b", "c", "d"]
+  "red shoes"                 => ["red", "shoes"]
+  "  Shoes\tRED shoes "       => ["red", "shoes"]
+  ""                          => []
+  "c++ c c,"                  => ["c", "c++"]
+  "c++'s a+#b #c 1,000/2."    => ["1,000/2", "a", "b", "c", "c++", "s"]
+  "e\u{ad}\u{301} a\u{200e}b" => ["a", "b", "é"]
+  "CAFÉ cafe\u{301} cafe"     => ["cafe", "café"]
+  "a\u{a0}b\u{3000}c\u{1b}d"  => ["a", "b", "c", "d"]
 }
 
 // Otherwise a set that was listed couldn't be removed by the line that listed it.

@@ -53,7 +53,7 @@ def long_sets(start):
 plain = costs("")
 slow = [
     f"{command} took {cost:.2f} s with {shape} at {start!r}, and {plain[command]:.2f} s without"
-    for start in ["a", "w5!", "z"]
+    for start in ["a", "w5&a", "z"]
     for shape, lines in long_sets(start).items()
     for command, cost in costs(lines).items()
     if cost > 5 * plain[command] + 0.5

@@ -196,6 +196,16 @@ test "a bad line stops the whole change" with scenarios {
   })
 }
 
+test "a line with a match type stops the whole change" with scenarios {
+  with_index(() => {
+    input = "keyword\tSale\tsocks\nexclusion\tShoes\t[red shoes]\n"
+    problem = "brackets or quotes around the words mark a match type, which isn't supported"
+    expect run_command(each("add ads", "remove ads"), input: input)
+      == refusal(1, "line 2: {problem}")
+    expect output("list ads") == ""
+  })
+}
+
 test "a missing index or file is reported" with scenarios {
   with_index(() => {
     expect run_command("add typo shop.tsv")

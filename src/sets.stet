@@ -23,6 +23,7 @@ pub table Problem | message: Str {
   wrong_columns   | "expected a kind, a campaign and words, with tabs between them"
   unknown_kind    | "the kind has to be keyword or exclusion"
   bad_campaign    | "the campaign is blank or has a control character"
+  match_type      | "brackets or quotes around the words mark a match type, which isn't supported"
   no_words        | "there are no words"
 }
 
@@ -47,9 +48,16 @@ pub fn parse(line: [u8]) -> WordSet {
     fail Problem.bad_campaign
   }
 
+  if marks_match_type(unicode.trim(phrase)) { fail Problem.match_type }
   members = words.set_of(phrase)
   if members.is_empty() { fail Problem.no_words }
   WordSet { kind, campaign, words: members }
+}
+
+// Elsewhere, [red shoes] and "red shoes" ask for narrower matches than a set of words gives.
+fn marks_match_type(typed: Str) -> Bool {
+  (typed.starts_with("[") and typed.ends_with("]"))
+    or (typed.starts_with(`"`) and typed.ends_with(`"`))
 }
 
 pub fn WordSet.line(self) -> Text { "{@kind.name}\t{@campaign}\t{@words.join(" ")}" }

@@ -15,6 +15,30 @@ test "a line that isn't a set is refused" {
   expect parse("exclusion\tsale\t \u{a0}") fails :no_words
 }
 
+test "words in brackets or quotes are refused as a match type" (kind: Kind, inside: Text) {
+  (opening, closing) = each(("[", "]"), (`"`, `"`))
+  space = each("", " \u{3000}")
+  typed = "{space}{opening}{inside.replace("\t", " ")}{closing}{space}"
+  expect parse("{kind.name}\tsale\t{typed}") fails :match_type
+}
+
+test "other brackets and quotes only separate words" {
+  typed = each(
+    "[red] shoes",
+    "red [shoes]",
+    `"red" shoes`,
+    `red "shoes"`,
+    `[red shoes"`,
+    `"red shoes]`,
+    "shoes] [red",
+    "［red shoes］",
+    "“red shoes”",
+    "[red shoes]\u{200b}",
+  )
+  expect parse("keyword\t[Sale]\t{typed}")
+    == WordSet { kind: :keyword, campaign: "[Sale]", words: ["red", "shoes"] }
+}
+
 test "a set's line gives the same set" (kind: Kind, campaign: Text, phrase: Text) {
   set = parse("{kind.name}\t{campaign}\t{phrase}") catch _ { return }
   expect parse(set.line()) == set

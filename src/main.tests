@@ -72,6 +72,16 @@ test "an exclusion blocks only if all of its words appear" with scenarios {
   })
 }
 
+test "campaigns whose names differ only at the end are kept apart" with scenarios {
+  with_index(() => {
+    name = "N".repeat(each(1, 5000, 70_000))
+    input = "keyword\t{name}a\tsocks\nkeyword\t{name}b\tsocks\nexclusion\t{name}a\twool\n"
+    expect output("add ads --no-refile", input) == "added 3\n"
+    expect output("search ads wool socks")
+      == "blocked\t{name}a\tsocks\twool\nmatch\t{name}b\tsocks\n"
+  })
+}
+
 const punctuated = """
   keyword\tShoes\tred shoes
   keyword\tShoes\tShoes, red!

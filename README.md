@@ -87,8 +87,8 @@ tested, and `kwindex check` tests it of yours.
   for the whole of its phrase. The order of the lines is only tested, and so are joining `search`'s
   arguments, and `search-lines`' reading of phrases and printing of answers.
 - A set or a phrase has exactly the words of its text, each once, split as step 3 of "Words" says.
-  Steps 1 and 2, which characters are separators or digits, and reading a campaign's name, are only
-  tested.
+  Steps 1 and 2, which characters are separators or digits, and refusing match types are only tested.
+- A line's campaign is the whole of its second column, however long, but for whitespace at the ends.
 
 **Changing and re-filing.** These are about the changes that are handed to the tree. Nothing else
 changes it.

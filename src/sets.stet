@@ -31,12 +31,22 @@ pub table Problem | message: Str {
 pub fn parse(line: [u8]) -> WordSet {
   claim if succeeds { result.is_valid() }
 
-  // The kind and the words are those of the line's first and third columns.
+  // The set is the whole of the line's three columns, but for whitespace around the campaign.
   claim if succeeds {
-    line.parts('\t') is [kind_name, _, phrase]
+    line.parts('\t') is [kind_name, campaign_name, phrase]
       and kind_name == result.kind.name
+      and campaign_name.utf8() is some(name)
+      and result.campaign == unicode.trim(name)
       and phrase.utf8() is some(text)
       and result.words == words.set_of(text)
+  }
+
+  // A name is refused only for being blank or having a control character, and never for its length.
+  claim if fails Problem.bad_campaign {
+    line.parts('\t') is [_, campaign_name, _]
+      and campaign_name.utf8() is some(name)
+      and (unicode.trim(name).is_empty()
+        or unicode.trim(name).char_list().any(c => c.is_unsafe_to_print()))
   }
 
   text = line.utf8() else fail Problem.not_utf8

@@ -23,7 +23,7 @@
 4. A change is saved whole or not at all, and one that was reported as done survives a power cut.
 5. A finished `refile` leaves every set rarest word first, by the counts when its last round began.
 6. A page that is corrupt or cut off gives an error, and never a wrong answer.
-7. A line that `list` prints gives the same set when it's added or removed.
+7. A line that `list` prints of a new index gives the same set when it's added or removed.
 8. Plain words are answered about as fast as if there were no rule for punctuation.
 
 ## Other rules
@@ -44,4 +44,7 @@
   that fails on the disk before printing that may still have been saved, as a whole.
 - Runs get their turns in the order that they ask, with no time limit, and searches share a turn.
   So a search waits for the changes ahead of it, and for one batch of each run that's re-filing.
+- An old index is refused even if it's empty or has only plain words, and ahead of any bad line. Its
+  `pages` and any `journal` stay as they are, though it may gain an empty `queue`. An old kwindex
+  reports a new index as damaged, and so can't put its kind of words in one.
 - The file never shrinks. The pages of removed sets are used again.

@@ -34,9 +34,9 @@ it. With no FILE, a command reads standard input.
 | `list FOLDER` | Prints every set as a line of input, with its words in the order that they're filed in |
 | `stats FOLDER`, `check FOLDER` | Prints the totals, or reads the whole index for damage |
 
-It exits with 1 for a bad line, 2 for a wrong command or a file that can't be used, and 3 for a
-damaged index. If its output is closed early, as by `head`, it exits with 141. Any command is safe to
-kill and to run again, and several can run at once.
+It exits with 1 for a bad line, 2 for a wrong command, a file that can't be used or an old index, and
+3 for a damaged index. If its output is closed early, as by `head`, it exits with 141. Any command is
+safe to kill and to run again, and several can run at once.
 
 ### Words
 
@@ -56,6 +56,24 @@ Keywords, exclusions and phrases are split by one rule. Answers and `list` show 
 A line that's left with no words is a bad line. So is one whose words, as typed but for whitespace at
 the ends, begin with `[` and end with `]`, or begin and end with `"`. Those mark match types that
 kwindex doesn't have. A phrase may have them.
+
+### Loading an old index into a new one
+
+An index that was made before this rule may hold words that no phrase can now have. `list` prints it
+as it is, and every other command refuses it and changes none of its data. Stop any old kwindex that
+writes to it, and then:
+
+    $ kwindex list ads > sets.tsv
+    $ cut -f3 sets.tsv | grep -nE '[]["]|^[^[:alnum:]]*$'
+    $ kwindex init new-ads
+    $ kwindex add new-ads sets.tsv
+    $ mv ads old-ads && mv new-ads ads
+
+The `grep` shows the lines to mend or delete in sets.tsv before you go on: those with brackets or
+quotes, and those with no letter or digit. Don't leave it to `add` to find the match types, since
+`list` prints words in the order that they're filed in, and `shoes] [red` loads as `red shoes`. If
+`add` finds a bad line, it names it and adds nothing. Sets that now have the same words become one,
+so it may add fewer than were listed.
 
 ## How it works
 
@@ -118,6 +136,8 @@ changes it.
 - A writer takes the file's lock for itself before it looks for a journal, and a reader keeps all of
   a journal's pages. `init` saves a new index only if it found none, and succeeds only once the
   index has been opened.
+- Only `list` opens an index of the old format, and only to read it. That it's listed as before, and
+  that a refused command leaves its files alone, are only tested.
 
 ## What's checked as it runs
 

@@ -56,8 +56,9 @@ pub fn create(folder: Path) {
   _ = open(folder, :reading)
 }
 
-pub fn open(folder: Path, access: Access) -> Index {
-  var stored = tree.open(folder, access)
+// An index from before the rule for punctuation is refused, unless `may_be_old` is set to list it.
+pub fn open(folder: Path, access: Access, may_be_old: Bool = false) -> Index {
+  var stored = tree.open(folder, access, may_be_old)
   value = stored.get(state_key) else return Index { tree: stored, state: State {} }
   state = bytes.try_decode<State>(value) else fail Damaged { what: "its totals are malformed" }
   Index { tree: stored, state }

@@ -9,6 +9,7 @@ import ./index { Batch, BatchSize }
 import ./pages { Damaged, NoIndex }
 import ./refiling
 import ./sets
+import ./store { OldIndex }
 import ./tree
 import ./trie
 import ./verdicts
@@ -78,6 +79,10 @@ fn main() -> u8 {
     return match failure {
       BadLine(line) => report(1, "line {line.number}: {line.problem.message}")
       NoIndex(missing) => report(2, "there's no index in {missing.folder} (`init` creates one)")
+      OldIndex(found) => report(
+        2,
+        "{found.folder} was made by an older kwindex, so `list` it and load it into a new index",
+      )
       io.Error(error) => report(2, "{error}")
       Damaged(damage) => report(3, "the index is damaged: {damage.what}")
     }
@@ -91,10 +96,15 @@ fn report(exit_code: u8, message: Str) -> u8 {
 }
 
 fn run(command: Command) {
+  // Only `list` accepts an old index.
+  claim before store.open(_, _, may_be_old) { not may_be_old or command is :list(_) }
+
   match command {
     :init(folder) => index.create(folder.path())
-    :add(folder, file, options) => add(folder.path(), read_batch(file?.path()), options)
-    :remove(folder, file, options) => remove(folder.path(), read_batch(file?.path()), options)
+    :add(folder, file, options) =>
+      add(folder.path(), read_batch(folder.path(), file?.path()), options)
+    :remove(folder, file, options) =>
+      remove(folder.path(), read_batch(folder.path(), file?.path()), options)
     :search(folder, phrase) => search(folder.path(), phrase.join(" "))
     :search_lines(folder, file) => search_lines(folder.path(), file?.path())
     :refile(folder, options) => refile(folder.path(), options)
@@ -106,7 +116,7 @@ fn run(command: Command) {
 
 fn print(text: Str) { io.with_stdout(write => write(text)) }
 
-fn read_batch(file: Path?) -> Batch {
+fn read_batch(folder: Path, file: Path?) -> Batch {
   // Each set that's read goes into the batch.
   claim after sets.parse(_) returned set { Batch.push(_, set) called }
 
@@ -114,10 +124,24 @@ fn read_batch(file: Path?) -> Batch {
   io.reader_or_stdin(file).each_line(line => {
     number += 1
     if line.trim().is_empty() { return }
-    batch.push(sets.parse(line) catch problem { fail BadLine { number, problem } })
+    set = sets.parse(line) catch problem {
+      refuse_if_old(folder)
+      fail BadLine { number, problem }
+    }
+
+    batch.push(set)
   })
 
   batch
+}
+
+// Bad input is reported ahead of any trouble with the index, unless that's old: the input may have
+// been fine for it, and mending it wouldn't help.
+fn refuse_if_old(folder: Path) {
+  _ = index.open(folder, :reading) catch failure {
+    if failure is OldIndex(found) { fail found }
+    return
+  }
 }
 
 fn add(folder: Path, take batch: Batch, options: Edit) {
@@ -151,7 +175,11 @@ fn search(folder: Path, argument: Str) {
 
   claim before print(text) { answer_for returned text }
 
-  phrase = system.raw_name_bytes(argument).into_text() else fail not_utf8(1)
+  phrase = system.raw_name_bytes(argument).into_text() else {
+    refuse_if_old(folder)
+    fail not_utf8(1)
+  }
+
   var opened = index.open(folder, :reading)
   text = answer_for(edit opened, phrase)
   _ = take opened
@@ -209,7 +237,7 @@ fn refile(folder: Path, options: Refile) {
 
 fn listing(folder: Path) -> Text {
   var text = ""
-  index.open(folder, :reading).each_set(set => text.add("{set.line()}\n"))
+  index.open(folder, :reading, may_be_old: true).each_set(set => text.add("{set.line()}\n"))
   text
 }
 

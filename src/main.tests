@@ -1,4 +1,5 @@
 // These tests run the real main on a simulated machine.
+import codec
 import server/scenarios {
   CommandResult, check_all_or_nothing, check_concurrent, power_loss, read_file_bytes, remove_file,
   run_command, start_command, write_file,
@@ -247,6 +248,67 @@ test "a damaged index is reported" with scenarios {
     write_file("ads/pages", file)
     expect run_command(each("check ads", "list ads", "search ads shoes", "add ads shop.tsv"))
       == refusal(3, "the index is damaged: page 1 has a wrong checksum")
+  })
+}
+
+// The last kwindex before the rule for punctuation wrote these pages. Their final zeros are left
+// off.
+const old_empty_header = "f0fa623f6b77696e6465783101"
+const old_header = "c0d6ad2b6b77696e646578310200000000000000000000000000000001"
+
+const old_leaf = "2454b6ba00000000000000008d00000001230d84a27bb98523c029e1020100e00014735b72656420"
+  + "73686f65735d20096b53686f657300010d667265652c20097853686f657300010d73686f657320096b53686f6573"
+  + "000005775b7265640a83bc3245e485fb0101010105667265652c0a83bc3245e485fb010101010573686f65730a83"
+  + "bc3245e485fb01010106015d0a83bc3245e485fb010101"
+
+fn old_page(hex: Str) -> List<u8> {
+  var page = codec.from_hex(hex) else panic("it isn't hex")
+  page.grow_to(4096, 0)
+  page
+}
+
+// Runs a test with an old index in `old`. If `was_killed`, its sets are still in a journal.
+fn with_old_index(was_killed: Bool, scene: fn()) {
+  with_index(() => {
+    (header, leaf) = (old_page(old_header), old_page(old_leaf))
+    write_file("old/pages", if was_killed { old_page(old_empty_header) } else { header + leaf })
+    if was_killed {
+      journal = concat([u64(2).le_bytes(), u64(1).le_bytes(), leaf, u64(0).le_bytes(), header])
+      write_file("old/journal", journal)
+    }
+
+    scene()
+  })
+}
+
+test "an old index is listed as before, and can be loaded into a new one" with scenarios {
+  with_old_index(each(false, true), () => {
+    listed = output("list old")
+    expect listed == "keyword\tShoes\t[red shoes]\nexclusion\tShoes\tfree,\nkeyword\tShoes\tshoes\n"
+    expect output("add ads", listed.replace("[red shoes]", "red shoes")) == "added 3\n"
+    expect output("search ads free shoes") == "blocked\tShoes\tshoes\tfree\n"
+  })
+}
+
+test "every other command refuses an old index, and leaves it as it was" with scenarios {
+  with_old_index(each(false, true), () => {
+    before = (read_file_bytes("old/pages"), read_file_bytes("old/journal"))
+    message = "old was made by an older kwindex, so `list` it and load it into a new index"
+    for command in ["init", "add", "remove", "search-lines", "refile", "stats", "check"] {
+      for input in ["", shop, "keyword\tShoes\t[red shoes]"] {
+        expect run_command("{command} old", input: input) == refusal(2, message)
+      }
+    }
+
+    expect run_command("search old free, shoes") == refusal(2, message)
+    expect (read_file_bytes("old/pages"), read_file_bytes("old/journal")) == before
+  })
+}
+
+test "a bad line is reported ahead of a missing index" with scenarios {
+  with_index(() => {
+    expect run_command("add typo", input: "keyword\tShoes\t?")
+      == refusal(1, "line 1: there are no words")
   })
 }
 

@@ -52,7 +52,8 @@ pub fn create(folder: Path, first_body: [u8]) {
 }
 
 // Waits for this run's turn, which lasts until the result is dropped. Readers share a turn.
-pub fn open(folder: Path, access: Access) -> PageFile {
+// If page 0 doesn't begin with `magic`, even a writer leaves a journal as it is.
+pub fn open(folder: Path, access: Access, magic: [u8] = "") -> PageFile {
   // A reader overwrites no page, and a writer does so only from a journal that's durable.
   claim before io.File.write_at(_, _, _) {
     access is :writing and decode_journal returned _ and io.sync_parent returned _
@@ -61,6 +62,10 @@ pub fn open(folder: Path, access: Access) -> PageFile {
   claim before io.File.resize(_, _) {
     access is :writing and decode_journal returned _ and io.sync_parent returned _
   }
+
+  // A file of another format isn't changed.
+  claim before PageFile.cut_off_added_pages(_) { PageFile.begins_with(_, magic) returned true }
+  claim before PageFile.apply_journal(_) { PageFile.begins_with(_, magic) returned true }
 
   // A writer has the file to itself, from before it looks for a journal.
   claim before io.read(_, _) {
@@ -81,7 +86,7 @@ pub fn open(folder: Path, access: Access) -> PageFile {
   }
 
   var pages = PageFile { folder, file, pending: decode_journal(journal) }
-  if access is :writing {
+  if access is :writing and pages.begins_with(magic) {
     // Whoever saved the journal may have been killed before its name was durable.
     io.sync_parent(journal_path(folder))
     pages.cut_off_added_pages()
@@ -103,6 +108,8 @@ fn open_locked(folder: Path, access: Access) -> io.File {
   file.lock(shared: access is :reading)
   file
 }
+
+fn PageFile.begins_with(self, magic: [u8]) -> Bool { @read(0).starts_with(magic) }
 
 // Returns a page's body, with any change that hasn't been committed yet.
 pub fn PageFile.read(self, number: PageNumber) -> List<u8> {

@@ -8,7 +8,11 @@
 // The free pages form one more chain. Page 0 is in no chain, so a link of 0 stands for none.
 import ./pages { Access, Damaged, PageFile, PageNumber }
 
-const magic = "kwindex1"
+const magic = "kwindex2"
+
+// This has the same layout, but its words were split only at spaces, so a search could miss them.
+const old_magic = "kwindex1"
+
 const link_size = 10
 
 // The most bytes that fit in one page.
@@ -16,13 +20,25 @@ pub const capacity = pages.body_size - link_size
 
 data Header { page_count: PageNumber = 1, first_free: PageNumber = 0, root: PageNumber = 0 }
 
+pub data OldIndex { folder: Text }
+
 pub type Store { file: PageFile, header: Header }
 
 pub fn create(folder: Path) { pages.create(folder, Header {}.encode()) }
 
-pub fn open(folder: Path, access: Access) -> Store {
-  file = pages.open(folder, access)
-  header = decode_header(file.read(0)) else fail Damaged { what: "its format is unknown" }
+pub fn open(folder: Path, access: Access, may_be_old: Bool = false) -> Store {
+  // Only a reader that asks for it gets a store of the old format.
+  claim if succeeds and not (may_be_old and access is :reading) {
+    any PageFile.read(_, number) returned body { number == 0 and body.starts_with(magic) }
+  }
+
+  file = pages.open(folder, access, magic)
+  body = file.read(0)
+  if body.starts_with(old_magic) and not (may_be_old and access is :reading) {
+    fail OldIndex { folder: folder.display() }
+  }
+
+  header = decode_header(body) else fail Damaged { what: "its format is unknown" }
   Store { file, header }
 }
 
@@ -140,7 +156,7 @@ fn Header.encode(self) -> List<u8> {
 }
 
 fn decode_header(body: [u8]) -> Header? {
-  numbers = try body.strip_prefix(magic)
+  numbers = try (body.strip_prefix(magic) else body.strip_prefix(old_magic))
   Header {
     page_count: try pages.number_at(numbers, 0),
     first_free: try pages.number_at(numbers, 8),

@@ -58,6 +58,6 @@ test "a page that says it holds more than fits is refused" {
 }
 
 test "a file of another format is refused" {
-  pages.create("index", "kwindex2")
+  pages.create("index", "kwindex3")
   expect open("index", :reading) fails Damaged { what: "its format is unknown" }
 }

@@ -20,9 +20,9 @@ pub data Change { key: List<u8>, value: List<u8>? }
 
 pub fn create(folder: Path) { store.create(folder) }
 
-pub fn open(folder: Path, access: Access) -> Tree {
+pub fn open(folder: Path, access: Access, may_be_old: Bool = false) -> Tree {
   Tree {
-    store: store.open(folder, access),
+    store: store.open(folder, access, may_be_old),
     cache: lru.Lru.new(max_entries: Int.max_value(), max_weight: cache_bytes),
   }
 }

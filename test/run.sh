@@ -43,3 +43,11 @@ expect "$(printf '%s\n' "$many_words $long_word" | "$PROGRAM" search-lines ads |
 expect "$(printf '%s\n' "${many_words#1 }" | "$PROGRAM" search-lines ads)" ''
 expect "$("$PROGRAM" remove ads long.tsv)" 'removed 2'
 expect "$("$PROGRAM" check ads)" ok
+
+# Nor on how long a run of signs is. These would take hours if each sign read the whole run.
+signs=$(head -c 5000000 /dev/zero | tr '\0' +)
+printf 'keyword\tSigns\t%s\n' "c$signs" "d${signs}e" > signs.tsv
+expect "$("$PROGRAM" add ads signs.tsv --no-refile)" 'added 2'
+expect "$(printf '%s\n' "c$signs é${signs}d,e" | "$PROGRAM" search-lines ads | grep -c Signs)" 2
+expect "$(printf '%s\n' "c${signs}d" | "$PROGRAM" search-lines ads)" ''
+expect "$("$PROGRAM" remove ads signs.tsv --no-refile)" 'removed 2'

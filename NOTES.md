@@ -5,15 +5,6 @@
   it's neither punctuation nor a symbol. The keycap emoji `#️⃣` ends in one, and so do a few musical
   notes once they're folded. So the exclusion `free` doesn't match `#️⃣free`, though it does match
   `#️⃣ free`. The alternative is to drop such an accent, which would need a reload.
-- **Should a search notice a page that's from an older version of the index?** It doesn't. If the
-  disk loses a write, or a backup is taken during a change, a search can miss an exclusion and exit
-  with 0, so run `check` after a restore. A backup that's copied over a leftover `journal` is damaged
-  by it, so restore into an empty folder. The alternative is a new format, in which each link has
-  its child's checksum, and a journal names the version that it follows.
-- **Should a set's size be limited?** It isn't, so a huge one costs every command some time (see
-  README.md). The alternative is to refuse a line above some size.
-- **Does a keyword have an id of its own?** SPEC.md gives none. So a keyword is its campaign and its
-  set of words, and the same words in two campaigns are two keywords.
 
 ## What must always hold
 1. A search finds exactly the stored sets whose words are all in the phrase, whatever their order.
@@ -27,10 +18,12 @@
 8. Plain words are answered about as fast as if there were no rule for punctuation.
 
 ## Other rules
-- A repeated word counts once.
+- A keyword is its campaign and its set of words, with no id. So the same words in two campaigns are
+  two keywords, and a repeated word counts once.
 - A campaign's name is compared exactly, case included, once whitespace is trimmed from its ends. It
   can't be blank or have a control character.
-- A set needs at least one word. There's no limit on their number or length. Blank lines are skipped.
+- A set needs at least one word. There's no limit on their number or length, though a huge set costs
+  every command some time. Blank lines are skipped.
 - Adding a set that's stored, or removing one that isn't, does nothing and isn't counted.
 - An answer is sorted by campaign and then by words, and each set's words are sorted too. If several
   exclusions block a keyword, it names the first.
@@ -44,6 +37,8 @@
   that fails on the disk before printing that may still have been saved, as a whole.
 - Runs get their turns in the order that they ask, with no time limit, and searches share a turn.
   So a search waits for the changes ahead of it, and for one batch of each run that's re-filing.
+- A search needn't notice a page or a journal from another version of the index, and can then miss an
+  exclusion and exit with 0. So restore a backup into an empty folder, and run `check`.
 - An old index is refused even if it's empty or has only plain words, and ahead of any bad line. Its
   `pages` and any `journal` stay as they are, though it may gain an empty `queue`. An old kwindex
   reports a new index as damaged, and so can't put its kind of words in one.

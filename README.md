@@ -144,7 +144,7 @@ changes it.
 Each of these is tested on every use, and a failure is reported as damage.
 - A page from the file or the journal has the right checksum. That can't notice a whole page or
   journal that was put back from an older copy, so back up the whole folder while nothing is
-  writing, and restore it into an empty one.
+  writing, restore it into an empty one, and run `check`.
 - A node's keys rise, and a leaf's stay below the next leaf's, so a search meets no key twice.
 - A set's key is well formed.
 - A page that's taken from the free list holds nothing.
@@ -159,8 +159,8 @@ Each of these is tested on every use, and a failure is reported as damage.
   or none, and changes no answer during re-filing. On the small one, commands that run together lose
   nothing.
 - Words equal those of a slow model of the rule, and give the same set again in any order, as they
-  must for a line from `list`. That's tried on every short text of nine characters, on mixes of
-  tricky ones, and on some 90,000 characters in each position.
+  must for a line from `list`. That's tried on every short text from a small alphabet, on mixes of
+  tricky characters, and on some 90,000 characters in each position.
 - Runs get their turns in the order that they asked, and only readers share one.
 - test/large.py changes a million sets halfway through a round and kills real re-filing, and
   slow/millions.sh does so with five million.

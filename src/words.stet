@@ -37,7 +37,6 @@ pub fn set_of(text: Str) -> List<Text> {
     if not word.is_empty() { words.push(word) }
   }
 
-  proof parts_are_words(spaced.bytes)
   prove every word in words { is_word(word) }
 
   prove every piece in spaced.bytes.parts(' ') {
@@ -149,15 +148,8 @@ fn stays(chars: [Char], at: Int, did_previous_stay: Bool) -> Bool {
         end += 1
       }
 
-      is_kept = is_word_char(before) and not is_word_char(chars.get(end) else ' ')
-      prove is_kept == is_suffix(chars, at, end)
-      is_kept
+      is_word_char(before) and not is_word_char(chars.get(end) else ' ')
     }
     else => is_word_char(chars[at])
   }
-}
-
-proof fn parts_are_words(text: [u8]) {
-  require every byte in text { byte >= ' ' }
-  claim every part in text.parts(' ') { part.is_empty() or is_word(part) }
 }

@@ -1,35 +1,39 @@
 # Notes
 
 ## Open questions
-- **Should an accent with no letter under it be part of a word?** By the rule for words it is, since
-  it's neither punctuation nor a symbol. The keycap emoji `#️⃣` ends in one, and so do a few musical
-  notes once they're folded. So the exclusion `free` doesn't match `#️⃣free`, though it does match
-  `#️⃣ free`. The alternative is to drop such an accent, which would need a reload.
+None.
 
 ## What must always hold
-1. A search finds exactly the stored sets whose words are all in the phrase, whatever their order.
+1. A search finds exactly the stored sets that match the phrase by their types. The phrase has a broad
+   set's words in any order, a quoted set's in order with none between, or just an exact set's, in order.
 2. Each keyword is reported once, even halfway through re-filing or after a kill.
-3. An exclusion blocks its campaign's keywords whenever the phrase has its words, by README.md's rule
-   for words, and never blocks another campaign's.
+3. A matching keyword of any type is blocked exactly when an exclusion of its own campaign matches by
+   the exclusion's type, and by README.md's rule for words.
 4. A change is saved whole or not at all, and one that was reported as done survives a power cut.
 5. A finished `refile` leaves every set rarest word first, by the counts when its last round began.
 6. A page that is corrupt or cut off gives an error, and never a wrong answer.
-7. A line that `list` prints of a new index gives the same set when it's added or removed.
-8. Plain words are answered about as fast as if there were no rule for punctuation.
+7. A line that `list` prints gives the same set, type and order included, when it's added or removed.
+   That leaves out an old index, which is one from before the rule for punctuation.
+8. Plain words and broad sets are answered about as fast as with no punctuation rule or match types.
+9. Any other index from before match types works as it is, even halfway through re-filing or after a
+   kill, and its sets are broad. The kwindex that made it never takes a marked set for a broad one.
 
 ## Other rules
-- A keyword is its campaign and its set of words, with no id. So the same words in two campaigns are
-  two keywords, and a repeated word counts once.
+- A keyword is its campaign, its match type and its words, with no id. So the same words in two
+  campaigns are two keywords. Order and repeats count only in a marked (quoted or exact) set.
+- A lone `"` is a mark with no partner, and `""` and `[]` have no words. Each is a bad line.
 - A campaign's name is compared exactly, case included, once whitespace is trimmed from its ends. It
   can't be blank or have a control character.
 - A set needs at least one word. There's no limit on their number or length, though a huge set costs
   every command some time. Blank lines are skipped.
 - Adding a set that's stored, or removing one that isn't, does nothing and isn't counted.
-- An answer is sorted by campaign and then by words, and each set's words are sorted too. If several
-  exclusions block a keyword, it names the first.
+- An answer is sorted by campaign, then broad before quoted before exact, then word by word as shown,
+  without the marks. A broad set's words are sorted too. If several exclusions block a keyword, it
+  names the first in that order.
 - `search-lines` stops at a line that isn't UTF-8, after answering the lines before it. Each answer
   comes from one version of the index, but a later line may see a later version.
-- A word's frequency is how many stored sets have it, exclusions included. Ties go by their bytes.
+- A word's frequency is how many stored sets have it, exclusions and marked sets included. A set that
+  repeats it counts once. Ties go by their bytes.
 - A word has drifted once its frequency has doubled or halved since it was ranked, and its drift is
   the difference. `add` and `remove` re-file when the total reaches a tenth of the number of sets.
   They also finish any re-filing that was left unfinished. `--no-refile` turns off both.

@@ -53,6 +53,9 @@ Keywords, exclusions and phrases are split by one rule. Answers and `list` show 
    - `.`, `,` or `/` between two decimal digits: `10.5`, `1/2`.
    - A whole run of `+` and `#`, with a word character just before it and none just after: `c++`, `c#`.
 
+One limit is that an accent with no letter under it is a word character. The keycap emoji `#️⃣` ends
+in one, and so do a few musical notes. So the exclusion `free` matches `#️⃣ free`, but not `#️⃣free`.
+
 A line that's left with no words is a bad line. So is one whose words, as typed but for whitespace at
 the ends, begin with `[` and end with `]`, or begin and end with `"`. Those mark match types that
 kwindex doesn't have. A phrase may have them.

@@ -12,7 +12,7 @@ part proofs/jumps, proofs/keys
 import ./pages { Damaged }
 import ./sets { WordSet }
 import ./tree { Contents, Tree, holds }
-import ./words { Phrase, is_word }
+import ./words { Phrase, are_words, is_word, spelled }
 
 // No set's key is below this.
 pub const start = "s"
@@ -23,7 +23,6 @@ pub spec fn key_for(set: WordSet) -> [u8] {
 }
 
 spec fn branch_for(path: [Text]) -> [u8] { start.bytes + spelled(path) }
-spec fn spelled(path: [Text]) -> [u8] { path.flat_map(word => word.bytes + [' ']) }
 
 // Returns the key that files the set along its words, in the order that they're in.
 pub fn key_of(set: WordSet) -> List<u8> {

@@ -1,21 +1,58 @@
-// Turns text into a set of words. Stored sets and shoppers' phrases both come through here, so they
-// always agree on what a word is.
+// Turns text into words. Stored sets and shoppers' phrases both come through here, so they always
+// agree on what a word is.
 import unicode
 
 // What a shopper searched for.
-pub type Phrase { pub readonly words: List<Text> }
+pub type Phrase {
+  pub readonly words: List<Text>,     // Its different words.
+  pub readonly sequence: List<Text>,  // Its words in their own order, with any repeats.
+  spaced: Text,
+}
   claim @words.is_sorted()
   claim every word in @words { is_word(word) }
+  claim every word in @sequence { @words.has(word) }
+  claim @spaced == [' '] + spelled(@sequence)
 
 pub fn Phrase.of(text: Str) -> Phrase {
-  claim result.words == set_of(text)
+  claim result.words == set_of(text) and result.sequence == sequence_of(text)
 
-  Phrase { words: set_of(text) }
+  sequence = sequence_of(text)
+  Phrase { words: distinct(sequence), spaced: between_spaces(sequence), sequence }
 }
+
+// Whether the phrase has these words in order, with no other between them.
+pub fn Phrase.has_run(self, run: [Text]) -> Bool {
+  claim if are_words(run) { result == is_run_in(run, @sequence) }
+
+  // A search of the text takes linear time, however often the words repeat.
+  @spaced.contains(between_spaces(run))
+}
+
+pub spec fn is_run_in(run: [Text], sequence: [Text]) -> Bool {
+  any start in 0..=sequence.size { run.is_prefix_of(sequence[start..]) }
+}
+
+fn between_spaces(words: [Text]) -> Text {
+  claim result == [' '] + spelled(words)
+
+  var text = " "
+  for word in words {
+    text.add(word)
+    text.push(' ')
+  }
+
+  text
+}
+
+pub spec fn spelled(words: [Text]) -> [u8] { words.flat_map(word => word.bytes + [' ']) }
 
 // The order of the trie's keys relies on every byte of a word being above the space.
 pub spec fn is_word(bytes: [u8]) -> Bool {
   bytes.size > 0 and every byte in bytes { byte > ' ' }
+}
+
+pub spec fn are_words(words: [Text]) -> Bool {
+  every word in words { is_word(word) }
 }
 
 // Returns the words of `text` in lower case, sorted and with no repeats.
@@ -31,21 +68,35 @@ pub fn set_of(text: Str) -> List<Text> {
 
   claim every word in result { pieces.has(word) }
 
+  distinct(sequence_of(text))
+}
+
+// Returns the words of `text` in lower case, in their own order and with any repeats.
+pub fn sequence_of(text: Str) -> List<Text> {
+  claim are_words(result)
+  claim result == with_plain_spaces(fold(text)).parts(' ').filter(piece => not piece.is_empty())
+
   spaced = blank_separators(fold(text))
   var words = List<Text>()
   for word in spaced.split(' ') {
     if not word.is_empty() { words.push(word) }
   }
 
-  prove every word in words { is_word(word) }
+  words
+}
 
-  prove every piece in spaced.bytes.parts(' ') {
-    piece.is_empty() or any word in words { word == piece }
-  }
+pub fn distinct(take words: List<Text>) -> List<Text> {
+  claim every i in 1..result.size { result[i - 1] < result[i] }
+  claim have_same_words(result, words)
 
   words.sort()
   words.dedup()
   words
+}
+
+// Neither has a word that the other lacks.
+pub spec fn have_same_words(a: [Text], b: [Text]) -> Bool {
+  (every word in a { b.has(word) }) and every word in b { a.has(word) }
 }
 
 // Invisible characters go first, since one could keep an accent apart from its letter.

@@ -9,6 +9,23 @@ test set_of {
   "a\u{a0}b\u{3000}c\u{1b}d"  => ["a", "b", "c", "d"]
 }
 
+test sequence_of {
+  "Bora  Bora, hotels!" => ["bora", "bora", "hotels"]
+  "paris-to-london"     => ["paris", "to", "london"]
+  "?"                   => []
+}
+
+test "a run is made of whole words, in order and with none between" {
+  phrase = Phrase.of("Tabora bora, bora hotels")
+  for run in ["tabora", "bora bora hotels", "tabora bora bora hotels"] {
+    expect phrase.has_run(sequence_of(run))
+  }
+
+  for run in ["bora bora bora", "bora hotel", "hotels bora", "tabora hotels"] {
+    expect not phrase.has_run(sequence_of(run))
+  }
+}
+
 // Otherwise a set that was listed couldn't be removed by the line that listed it.
 test "a set's own words give the same set" (text: Text) {
   words = set_of(text)
@@ -78,17 +95,18 @@ fn model_words(text: Str) -> List<Text> {
     if at < chars.size - 1 and model_stays(chars, at) {
       word.push_char(chars[at])
     } else if not word.is_empty() {
-      words.push_unique(replace(edit word, ""))
+      words.push(replace(edit word, ""))
     }
   }
 
-  words.sorted()
+  words
 }
 
 // The words also have to give themselves again in any order, since `list` prints them as filed.
 fn expect_model_words(text: Str) {
-  words = set_of(text)
-  expect (text, words) == (text, model_words(text))
+  (words, sequence) = (set_of(text), model_words(text))
+  expect (text, sequence_of(text)) == (text, sequence)
+  expect (text, words) == (text, Set.of(sequence).keys().sorted())
   expect set_of(words.join(" ")) == words and set_of(words.reversed().join(" ")) == words
 }
 

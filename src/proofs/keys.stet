@@ -1,10 +1,6 @@
 // Why a key can be taken apart again.
 part of trie
 
-spec fn are_words(path: [Text]) -> Bool {
-  every word in path { is_word(word) }
-}
-
 proof fn parts_spell(text: [u8], path: [Text]) {
   require path == text.parts(' ')
   claim spelled(path) == text + [' ']

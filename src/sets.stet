@@ -6,16 +6,30 @@ import ./words
 
 pub type Kind = keyword | exclusion
 
-// The order of the words isn't part of a set's identity.
-pub data WordSet { kind: Kind, campaign: Text, words: List<Text> }
+// Quoted and exact sets are *marked*. Each has a sequence: its words in their own order, with any
+// repeats.
+pub type MatchType = broad | quoted(List<Text>) | exact(List<Text>)
+
+// `words` has each of the set's words once. Their order there isn't part of its identity.
+pub data WordSet { kind: Kind, campaign: Text, match_type: MatchType, words: List<Text> }
 
 // A set with no words would match every phrase.
 pub spec fn WordSet.is_valid(self) -> Bool {
-  @words.size > 0 and every word in @words { words.is_word(word) }
+  @words.size > 0 and words.are_words(@words) and @match_type.fits(@words)
+}
+
+pub spec fn MatchType.fits(self, members: [Text]) -> Bool {
+  match self {
+    :broad => true
+    :quoted(sequence) | :exact(sequence) => words.have_same_words(sequence, members)
+  }
 }
 
 pub spec fn WordSet.is_same_as(self, other: WordSet) -> Bool {
-  @kind == other.kind and @campaign == other.campaign and is_permutation(@words, other.words)
+  @kind == other.kind
+    and @campaign == other.campaign
+    and @match_type == other.match_type
+    and is_permutation(@words, other.words)
 }
 
 pub table Problem | message: Str {
@@ -61,7 +75,7 @@ pub fn parse(line: [u8]) -> WordSet {
   if marks_match_type(unicode.trim(phrase)) { fail Problem.match_type }
   members = words.set_of(phrase)
   if members.is_empty() { fail Problem.no_words }
-  WordSet { kind, campaign, words: members }
+  WordSet { kind, campaign, match_type: :broad, words: members }
 }
 
 // Elsewhere, [red shoes] and "red shoes" ask for narrower matches than a set of words gives.
@@ -70,4 +84,13 @@ fn marks_match_type(typed: Str) -> Bool {
     or (typed.starts_with(`"`) and typed.ends_with(`"`))
 }
 
-pub fn WordSet.line(self) -> Text { "{@kind.name}\t{@campaign}\t{@words.join(" ")}" }
+pub fn WordSet.line(self) -> Text { "{@kind.name}\t{@campaign}\t{@wording()}" }
+
+// The words as they're shown, with the marks of their match type.
+pub fn WordSet.wording(self) -> Text {
+  match @match_type {
+    :broad => @words.join(" ")
+    :quoted(sequence) => "\"{sequence.join(" ")}\""
+    :exact(sequence) => "[{sequence.join(" ")}]"
+  }
+}

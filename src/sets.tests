@@ -1,6 +1,12 @@
 test "a line gives a kind, a campaign and a set of words" {
   set = parse("keyword\t Summer Sale \tShoes red shoes")
-  expect set == WordSet { kind: :keyword, campaign: "Summer Sale", words: ["red", "shoes"] }
+  expect set == WordSet {
+    kind: :keyword,
+    campaign: "Summer Sale",
+    match_type: :broad,
+    words: ["red", "shoes"],
+  }
+
   expect set.line() == "keyword\tSummer Sale\tred shoes"
   expect parse("exclusion\tSale\tfree").kind == :exclusion
 }
@@ -36,7 +42,7 @@ test "other brackets and quotes only separate words" {
     "[red shoes]\u{200b}",
   )
   expect parse("keyword\t[Sale]\t{typed}")
-    == WordSet { kind: :keyword, campaign: "[Sale]", words: ["red", "shoes"] }
+    == WordSet { kind: :keyword, campaign: "[Sale]", match_type: :broad, words: ["red", "shoes"] }
 }
 
 test "a set's line gives the same set" (kind: Kind, campaign: Text, phrase: Text) {

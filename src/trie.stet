@@ -1,6 +1,10 @@
 // The trie of word sets. Each set is one key of the tree, which spells out the set's path:
 //
-//   "s", each word and a space, a tab, "k" or "x" for its kind, and the campaign
+//   "s", each word and a space, a tab, its marking, "k" or "x" for its kind, and the campaign
+//
+// A broad set's marking is empty, so its key is as it was before match types. A marked set's is "q"
+// or "e", each word of its sequence and a space, and a tab. A kwindex from before match types takes
+// only "k" or "x" there, so it refuses such a key and can't mistake the set for a broad one.
 //
 // A tab sorts before a space, and a space before any byte of a word. So the sets that end at a node
 // come first, and then each of its branches is one run of keys, in the order of their words.
@@ -10,7 +14,7 @@
 part proofs/jumps, proofs/keys
 
 import ./pages { Damaged }
-import ./sets { WordSet }
+import ./sets { MatchType, WordSet }
 import ./tree { Contents, Tree, holds }
 import ./words { Phrase, are_words, is_word, spelled }
 
@@ -19,7 +23,19 @@ pub const start = "s"
 
 // The layout of a key, for claims.
 pub spec fn key_for(set: WordSet) -> [u8] {
-  branch_for(set.words) + ['\t', if set.kind is :keyword { 'k' } else { 'x' }] + set.campaign.bytes
+  branch_for(set.words) + ['\t'] + marking_for(set.match_type) + owner_for(set)
+}
+
+spec fn marking_for(match_type: MatchType) -> [u8] {
+  match match_type {
+    :broad => []
+    :quoted(sequence) => ['q'] + spelled(sequence) + ['\t']
+    :exact(sequence) => ['e'] + spelled(sequence) + ['\t']
+  }
+}
+
+spec fn owner_for(set: WordSet) -> [u8] {
+  [if set.kind is :keyword { u8('k') } else { 'x' }] + set.campaign.bytes
 }
 
 spec fn branch_for(path: [Text]) -> [u8] { start.bytes + spelled(path) }
@@ -29,9 +45,16 @@ pub fn key_of(set: WordSet) -> List<u8> {
   claim result == key_for(set)
 
   var key = branch_of(set.words)
-  key.extend(match set.kind {
-    :keyword => "\tk"
-    :exclusion => "\tx"
+  key.push('\t')
+  if set.match_type is :quoted(sequence) | :exact(sequence) {
+    key.push(if set.match_type is :quoted(_) { 'q' } else { 'e' })
+    spell(sequence, edit key)
+    key.push('\t')
+  }
+
+  key.push(match set.kind {
+    :keyword => 'k'
+    :exclusion => 'x'
   })
 
   key.extend(set.campaign)
@@ -43,12 +66,17 @@ fn branch_of(path: [Text]) -> List<u8> {
   claim result == branch_for(path)
 
   var key = copy start.bytes
-  for word in path {
+  spell(path, edit key)
+  key
+}
+
+fn spell(words: [Text], edit key: List<u8>) {
+  claim key == old key + spelled(words)
+
+  for word in words {
     key.extend(word)
     key.push(' ')
   }
-
-  key
 }
 
 // Returns the set with its words in the order that they're filed in.
@@ -76,14 +104,30 @@ fn decode(key: [u8]) -> WordSet? {
     key_has_parts(set)
   }
 
-  (path, some(owner)) = (try (try key.utf8()).strip_prefix(start)).cut('\t') else return none
-  words = split_path(try path.strip_suffix(" "))
-  if not words.all(word => word.size > 0 and word.bytes.all(byte => byte > ' ')) { return none }
+  (words, rest) = try read_words(try (try key.utf8()).strip_prefix(start))
+  (match_type, owner) = try read_marking(rest, words)
   if owner.strip_prefix("k") is some(campaign) {
-    return WordSet { kind: :keyword, campaign, words }
+    return WordSet { kind: :keyword, campaign, match_type, words }
   }
 
-  WordSet { kind: :exclusion, campaign: try owner.strip_prefix("x"), words }
+  WordSet { kind: :exclusion, campaign: try owner.strip_prefix("x"), match_type, words }
+}
+
+// Returns the match type of a set that's filed on this path, and the text after its marking.
+fn read_marking(text: Str, path: [Text]) -> (MatchType, Str)? {
+  is_quoted = text.starts_with("q")
+  marked = text.strip_prefix(if is_quoted { "q" } else { "e" }) else return (:broad, text)
+  (sequence, rest) = try read_words(marked)
+  if Set.of(sequence) != Set.of(path) { return none }
+  (if is_quoted { :quoted(sequence) } else { :exact(sequence) }, rest)
+}
+
+// Returns the words before the first tab, and the text after it.
+fn read_words(text: Str) -> (List<Text>, Str)? {
+  (spelling, some(rest)) = text.cut('\t') else return none
+  words = split_path(try spelling.strip_suffix(" "))
+  if not words.all(word => word.size > 0 and word.bytes.all(byte => byte > ' ')) { return none }
+  (words, rest)
 }
 
 fn split_path(path: Str) -> List<Text> {

@@ -18,11 +18,12 @@ fn found_for(phrase: [Text]) -> List<WordSet> {
 }
 
 fn keyword(words: List<Text>, campaign: Str = "shop") -> WordSet {
-  WordSet { kind: :keyword, campaign, words }
+  WordSet { kind: :keyword, campaign, match_type: :broad, words }
 }
 
 test "a key gives back its set" (kind: Kind) {
-  set = WordSet { kind, campaign: "x k", words: ["é", "a"] }
+  match_type: MatchType = each(:broad, :quoted(["a", "é"]), :exact(["é", "a", "é"]))
+  set = WordSet { kind, campaign: "x k", match_type, words: ["é", "a"] }
   expect set_at(key_of(set)) == set
   expect set_at(each("", "s\tkshop", "sa \t", "sa \tqshop", "wa \tkshop")) fails Damaged { .. }
 }
@@ -31,6 +32,19 @@ test "a key with an empty word, or a control character in one, is refused" {
   expect set_at(
     each("s \tkshop", "sa  b \tkshop", "sa\nb \tkshop", "sa\tb \tkshop")
   ) fails Damaged { .. }
+}
+
+// A kwindex from before match types reads the first of these, and refuses any key that doesn't have
+// "k" or "x" after its first tab.
+test "only a broad set's key has its kind right after its path" {
+  types: List<MatchType> = [:broad, :quoted(["x", "k", "x"]), :exact(["k", "x"])]
+  expect types.map(match_type => key_of(WordSet { ..keyword(["k", "x"]), match_type }).utf8_lossy())
+    == ["sk x \tkshop", "sk x \tqx k x \tkshop", "sk x \tek x \tkshop"]
+}
+
+test "a marked set's key is refused unless its sequence has just the words of its path" {
+  marking = each("q", "q\t", "qa \t", "ea b c \t", "ea  b \t", "qa b\t", "za b \t")
+  expect set_at("sa b \t{marking}kshop") fails Damaged { .. }
 }
 
 // Some of these begin with others, and "#" is the lowest byte that a word can have.
@@ -48,7 +62,7 @@ test "every phrase finds exactly its subsets, in whatever order they're filed" (
     var words = subset(1 + mask % 31)
     words.rotate_left(Int(turns) % words.size)
     if turns % 2 == 1 { words.reverse() }
-    all.push_unique(WordSet { kind, campaign: "shop", words })
+    all.push_unique(WordSet { kind, campaign: "shop", match_type: :broad, words })
   }
 
   file_sets(all)

@@ -17,9 +17,7 @@ spec fn just_after(prefix: [u8]) -> [u8] {
 }
 
 // What follows the path in a key.
-spec fn owner_of(set: WordSet) -> [u8] {
-  ['\t', if set.kind is :keyword { u8('k') } else { 'x' }] + set.campaign.bytes
-}
+spec fn tail_of(set: WordSet) -> [u8] { ['\t'] + marking_for(set.match_type) + owner_for(set) }
 
 // ## Strings
 
@@ -65,25 +63,25 @@ proof fn words_order_branches(word: [u8], later: [u8], rest: [u8], later_rest: [
 proof fn key_at_depth(set: WordSet, depth: Int) {
   require 0 <= depth <= set.words.size
   claim key_for(set)
-    == branch_for(set.words[..depth]) + (spelled(set.words[depth..]) + owner_of(set))
+    == branch_for(set.words[..depth]) + (spelled(set.words[depth..]) + tail_of(set))
   claim if depth < set.words.size {
-    spelled(set.words[depth..]) + owner_of(set)
-      == set.words[depth].bytes + [' '] + (spelled(set.words[depth + 1..]) + owner_of(set))
+    spelled(set.words[depth..]) + tail_of(set)
+      == set.words[depth].bytes + [' '] + (spelled(set.words[depth + 1..]) + tail_of(set))
   }
 }
 
 // A key that's in a branch has that branch's words first.
-proof fn spelling_names_words(path: [Text], words: [Text], owner: [u8]) {
-  require are_words(path), are_words(words), owner.first() == '\t'
-  require spelled(path).is_prefix_of(spelled(words) + owner)
+proof fn spelling_names_words(path: [Text], words: [Text], tail: [u8]) {
+  require are_words(path), are_words(words), tail.first() == '\t'
+  require spelled(path).is_prefix_of(spelled(words) + tail)
   claim path.is_prefix_of(words)
   decreases path.size
 
   if path.size > 0 {
-    key = spelled(words) + owner
+    key = spelled(words) + tail
     prove spelled(path) == path[0].bytes + [' '] + spelled(path[1..])
-    prove key == words[0].bytes + [' '] + (spelled(words[1..]) + owner)
-    spelling_names_words(path[1..], words[1..], owner)
+    prove key == words[0].bytes + [' '] + (spelled(words[1..]) + tail)
+    spelling_names_words(path[1..], words[1..], tail)
   }
 }
 
@@ -100,10 +98,10 @@ pub proof fn same_key_same_set(a: WordSet, b: WordSet) {
   require a.is_valid(), b.is_valid(), key_for(a) == key_for(b)
   claim a == b
 
-  prove spelled(a.words) + owner_of(a) == key_for(a)[1..]
-  prove spelled(b.words) + owner_of(b) == key_for(b)[1..]
+  prove spelled(a.words) + tail_of(a) == key_for(a)[1..]
+  prove spelled(b.words) + tail_of(b) == key_for(b)[1..]
 
-  spelling_names_words(a.words, b.words, owner_of(b))
+  spelling_names_words(a.words, b.words, tail_of(b))
 }
 
 // Among the keys below one node, a later one is on the same branch or on a later word's.
@@ -115,11 +113,11 @@ proof fn later_in_node(landed: WordSet, depth: Int, set: WordSet) {
   claim set.words[..depth] == landed.words[..depth]
 
   path = landed.words[..depth]
-  spelling_names_words(path, set.words, owner_of(set))
+  spelling_names_words(path, set.words, tail_of(set))
   key_at_depth(landed, depth)
   key_at_depth(set, depth)
-  landed_rest = spelled(landed.words[depth..]) + owner_of(landed)
-  rest = spelled(set.words[depth..]) + owner_of(set)
+  landed_rest = spelled(landed.words[depth..]) + tail_of(landed)
+  rest = spelled(set.words[depth..]) + tail_of(set)
   prefix_keeps_order(branch_for(path), rest, landed_rest)
   prove not rest < landed_rest
   if depth == set.words.size {
@@ -129,8 +127,8 @@ proof fn later_in_node(landed: WordSet, depth: Int, set: WordSet) {
     words_order_branches(
       set.words[depth].bytes,
       landed.words[depth].bytes,
-      spelled(set.words[depth + 1..]) + owner_of(set),
-      [' '] + spelled(landed.words[depth + 1..]) + owner_of(landed),
+      spelled(set.words[depth + 1..]) + tail_of(set),
+      [' '] + spelled(landed.words[depth + 1..]) + tail_of(landed),
     )
   }
 }
@@ -158,12 +156,12 @@ proof fn turn_skips_no_match(landed: WordSet, depth: Int, next: Text, phrase: Ph
   }
 
   branch = branch_for(landed.words[..depth])
-  rest = spelled(landed.words[depth..]) + owner_of(landed)
+  rest = spelled(landed.words[depth..]) + tail_of(landed)
   key_at_depth(landed, depth)
   words_order_branches(
     landed.words[depth].bytes,
     next.bytes,
-    spelled(landed.words[depth + 1..]) + owner_of(landed),
+    spelled(landed.words[depth + 1..]) + tail_of(landed),
     [],
   )
   prefix_keeps_order(branch, rest, next.bytes)
@@ -176,7 +174,7 @@ proof fn turn_skips_no_match(landed: WordSet, depth: Int, next: Text, phrase: Ph
     later_in_node(landed, depth, set)
     prove phrase.words.has(set.words[depth])
     key_at_depth(set, depth)
-    set_rest = spelled(set.words[depth..]) + owner_of(set)
+    set_rest = spelled(set.words[depth..]) + tail_of(set)
     less_past(set_rest, set.words[depth].bytes, set.words[depth].size)
   }
 }

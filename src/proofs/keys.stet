@@ -39,7 +39,7 @@ spec fn has_parts_of(key: [u8], set: WordSet) -> Bool {
   is_utf8(key)
     and key.size > 0
     and key[1..].cut('\t').0 == spelled(set.words)
-    and key[1..].cut('\t').1 == [if set.kind is :keyword { 'k' } else { 'x' }] + set.campaign.bytes
+    and key[1..].cut('\t').1 == marking_for(set.match_type) + owner_for(set)
     and spelled(set.words).last() == ' '
 }
 

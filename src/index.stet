@@ -64,7 +64,7 @@ pub fn open(folder: Path, access: Access, may_be_old: Bool = false) -> Index {
   Index { tree: stored, state }
 }
 
-// Returns the keywords and exclusions whose words are all in the phrase.
+// Returns the keywords and exclusions that match the phrase by their types.
 pub fn Index.search(edit self, phrase: Phrase) -> List<WordSet> {
   claim if succeeds {
     any trie.search(_, asked) returned found { asked == phrase and found == result }

@@ -16,7 +16,7 @@ part proofs/jumps, proofs/keys
 import ./pages { Damaged }
 import ./sets { MatchType, WordSet }
 import ./tree { Contents, Tree, holds }
-import ./words { Phrase, are_words, is_word, spelled }
+import ./words { Phrase, are_words, is_run_in, is_word, spelled }
 
 // No set's key is below this.
 pub const start = "s"
@@ -166,10 +166,18 @@ pub spec fn has_each_set_once(keys: [[u8]]) -> Bool {
 }
 
 pub spec fn is_match(set: WordSet, phrase: Phrase) -> Bool {
+  match set.match_type {
+    :broad => has_words_of(set, phrase)
+    :quoted(sequence) => is_run_in(sequence, phrase.sequence)
+    :exact(sequence) => sequence == phrase.sequence
+  }
+}
+
+spec fn has_words_of(set: WordSet, phrase: Phrase) -> Bool {
   every word in set.words { phrase.words.has(word) }
 }
 
-// Returns every set whose words are all in the phrase.
+// Returns every set that matches the phrase by its type.
 pub fn search(edit tree: Tree, phrase: Phrase) -> List<WordSet> {
   // It finds exactly the stored sets that match, whatever order their words are filed in.
   claim every contents: Contents {
@@ -225,7 +233,7 @@ pub fn search(edit tree: Tree, phrase: Phrase) -> List<WordSet> {
     match next_step(set.words, phrase) {
       :report => {
         proof key_names_one_set(set)
-        found.push(set)
+        if is_in_order(set.match_type, phrase) { found.push(set) }
         tree.advance(edit cursor)
       }
       :turn(depth, word) => {
@@ -244,6 +252,15 @@ pub fn search(edit tree: Tree, phrase: Phrase) -> List<WordSet> {
   found
 }
 
+// Whether a phrase that has all of a set's words has them as its type asks.
+fn is_in_order(match_type: MatchType, phrase: Phrase) -> Bool {
+  match match_type {
+    :broad => true
+    :quoted(sequence) => phrase.has_run(sequence)
+    :exact(sequence) => phrase.sequence == sequence
+  }
+}
+
 // Returns a key that's above all of a branch's, and below the next branch's.
 fn after_branch(path: [Text]) -> List<u8> {
   claim result == just_after(branch_for(path))
@@ -255,7 +272,7 @@ fn after_branch(path: [Text]) -> List<u8> {
 
 // What a search does when it lands on a path. `depth` is where the path leaves the phrase.
 type Step =
-  | report                         // The set matches.
+  | report                         // The phrase has the whole path.
   | turn(depth: Size, word: Text)  // Go on to the branch for this word, at the same node.
   | back_out(depth: Size)          // The phrase allows none of the node's later branches.
 

@@ -73,6 +73,17 @@ test "every phrase finds exactly its subsets, in whatever order they're filed" (
   }
 }
 
+test "a marked set matches by its own order, whatever order it's filed in" {
+  broad = keyword(each(["a", "b"], ["b", "a"]))
+  quoted = WordSet { ..broad, match_type: :quoted(["a", "a", "b"]) }
+  exact = WordSet { ..broad, match_type: :exact(["a", "a", "b"]) }
+  file_sets([broad, quoted, exact])
+  expect found_for(["a", "a", "b"]) == [exact, broad, quoted]
+  expect found_for(["a", "a", "a", "b", "c"]) == [broad, quoted]
+  expect found_for(["a", "a", "c", "b"]) == [broad] and found_for(["b", "a", "a"]) == [broad]
+  expect found_for(["a", "b"]) == [broad] and found_for(["a", "a"]) == []
+}
+
 test "a search doesn't read the branches that its words rule out" {
   campaign = "c".repeat(200)
   var all = List<WordSet>()

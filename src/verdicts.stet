@@ -36,10 +36,18 @@ pub fn answer(take matches: List<WordSet>) -> Text {
 }
 
 spec fn line_for(keyword: WordSet, matches: [WordSet]) -> [u8] {
-  columns = keyword.campaign.bytes + "\t" + keyword.words.join(" ")
+  columns = keyword.campaign.bytes + "\t" + shown(keyword)
   match first_exclusion(keyword.campaign, matches) {
     none => "match\t" + columns + "\n"
-    some(exclusion) => "blocked\t" + columns + "\t" + exclusion.words.join(" ") + "\n"
+    some(exclusion) => "blocked\t" + columns + "\t" + shown(exclusion) + "\n"
+  }
+}
+
+spec fn shown(set: WordSet) -> [u8] {
+  match set.match_type {
+    :broad => set.words.join(" ")
+    :quoted(sequence) => `"` + sequence.join(" ") + `"`
+    :exact(sequence) => "[" + sequence.join(" ") + "]"
   }
 }
 
@@ -48,10 +56,10 @@ spec fn first_exclusion(campaign: Text, matches: [WordSet]) -> WordSet? {
 }
 
 fn Verdict.line(self) -> Text {
-  keyword = "{@keyword.campaign}\t{@keyword.words.join(" ")}"
+  keyword = "{@keyword.campaign}\t{@keyword.wording()}"
   match @blocked_by {
     none => "match\t{keyword}\n"
-    some(exclusion) => "blocked\t{keyword}\t{exclusion.words.join(" ")}\n"
+    some(exclusion) => "blocked\t{keyword}\t{exclusion.wording()}\n"
   }
 }
 
@@ -70,8 +78,16 @@ fn in_answer_order(take matches: List<WordSet>) -> List<WordSet> {
   }
 
   for edit set in matches { set.words.sort() }
-  matches.sort_by(set => (set.campaign[..], set.words[..]))
+  matches.sort_by(set => place_in_answer(set))
   matches
+}
+
+fn place_in_answer(set: WordSet) -> (Str, Int, [Text]) {
+  match set.match_type {
+    :broad => (set.campaign, 0, set.words)
+    :quoted(sequence) => (set.campaign, 1, sequence)
+    :exact(sequence) => (set.campaign, 2, sequence)
+  }
 }
 
 // If several exclusions block a keyword, its verdict has the first.

@@ -138,7 +138,9 @@ proof fn later_in_node(landed: WordSet, depth: Int, set: WordSet) {
 proof fn no_match_is_before(first_word: Text, phrase: Phrase) {
   require every word in phrase.words { first_word <= word }
   claim every set: WordSet {
-    if set.is_valid() and is_match(set, phrase) { start.bytes + first_word.bytes <= key_for(set) }
+    if set.is_valid() and has_words_of(set, phrase) {
+      start.bytes + first_word.bytes <= key_for(set)
+    }
   } by {
     key_at_depth(set, 0)
   }
@@ -152,7 +154,7 @@ proof fn turn_skips_no_match(landed: WordSet, depth: Int, next: Text, phrase: Ph
   spec target = branch_for(landed.words[..depth]) + next.bytes
   claim key_for(landed) < target
   claim every set: WordSet {
-    if set.is_valid() and is_match(set, phrase) { not key_for(landed) <= key_for(set) < target }
+    if set.is_valid() and has_words_of(set, phrase) { not key_for(landed) <= key_for(set) < target }
   }
 
   branch = branch_for(landed.words[..depth])
@@ -166,7 +168,7 @@ proof fn turn_skips_no_match(landed: WordSet, depth: Int, next: Text, phrase: Ph
   )
   prefix_keeps_order(branch, rest, next.bytes)
   prove every set: WordSet {
-    if set.is_valid() and is_match(set, phrase) and key_for(landed) <= key_for(set) {
+    if set.is_valid() and has_words_of(set, phrase) and key_for(landed) <= key_for(set) {
       not key_for(set) < target
     }
   } by {
@@ -186,7 +188,7 @@ proof fn back_out_skips_no_match(landed: WordSet, depth: Int, phrase: Phrase) {
   spec branch = branch_for(landed.words[..depth])
   claim key_for(landed) < just_after(branch)
   claim every set: WordSet {
-    if set.is_valid() and is_match(set, phrase) {
+    if set.is_valid() and has_words_of(set, phrase) {
       not key_for(landed) <= key_for(set) < just_after(branch)
     }
   }
@@ -197,7 +199,7 @@ proof fn back_out_skips_no_match(landed: WordSet, depth: Int, phrase: Phrase) {
 
   stays_in_branch(branch, key_for(landed), [])
   prove every set: WordSet {
-    if set.is_valid() and is_match(set, phrase) and key_for(landed) <= key_for(set) {
+    if set.is_valid() and has_words_of(set, phrase) and key_for(landed) <= key_for(set) {
       not key_for(set) < just_after(branch)
     }
   } by {

@@ -25,6 +25,16 @@ test "sets are filed rarest word first" {
   expect index.paths() == ["boots", "red boots", "suede red boots"]
 }
 
+test "a marked set is filed rarest word first, and a word that it repeats counts once" {
+  var index = new_index()
+  expect index.add(keywords(["[hotels bora bora bora]", `"hotels"`])) == 2
+  expect index.paths() == ["bora hotels", "hotels"]
+
+  _ = index.add(keywords(["[bora]", "[bora bora]"]))
+  index.start_refiling()
+  expect index.refile_batch(9) == 1 and index.paths() == ["bora", "bora", "hotels", "hotels bora"]
+}
+
 test "a set is stored once, whatever the order of its words" {
   var index = new_index()
   expect index.add(keywords(["a b", "b a"])) == 1
@@ -90,13 +100,16 @@ test "re-filing is due when the drift reaches a tenth of the sets" {
 }
 
 // Each of these is a change that a bug might make, halfway through a round.
-table Slip        | key: Str       | is_removal: Bool | report: Str {
-  uncounted_word  | "sz \tkshop"   | false            | "a word isn't counted"
-  lost_set        | "sx \tkshop"   | true             | "a word's count is wrong"
-  on_neither_path | "sy x \tkshop" | false            | "a set is on the wrong path"
-  left_behind     | "sa x \tkshop" | false            | "a set is on the wrong path"
-  on_both_paths   | "sy a \tkshop" | false            | "a set is stored twice"
-  lost_totals     | "#"            | true             | "its totals are wrong"
+table Slip        | key: Str              | is_removal: Bool | report: Str {
+  uncounted_word  | "sz \tkshop"          | false            | "a word isn't counted"
+  lost_set        | "sx \tkshop"          | true             | "a word's count is wrong"
+  on_neither_path | "sy x \tkshop"        | false            | "a set is on the wrong path"
+  left_behind     | "sa x \tkshop"        | false            | "a set is on the wrong path"
+  on_both_paths   | "sy a \tkshop"        | false            | "a set is stored twice"
+  marked_astray   | "sy x \tex y \tkshop" | false            | "a set is on the wrong path"
+  marked_extra    | "sx y \tqy x \tkshop" | false            | "a word's count is wrong"
+  other_sequence  | "sx \tqx y \tkshop"   | false            | "a set's key is malformed"
+  lost_totals     | "#"                   | true             | "its totals are wrong"
 }
 
 test "a check notices what a slip leaves behind" {

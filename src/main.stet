@@ -43,7 +43,8 @@ const answer_bytes_per_turn = 4 << 20
 // Keeps keywords and exclusions in a folder, and finds the ones that a phrase contains.
 //
 // A line of FILE or standard input is `keyword` or `exclusion`, a campaign and some words, with
-// tabs between the three.
+// tabs between the three. A phrase has to have "quoted words" together and in order, and has to be
+// just the [exact words]. Other words match in any order.
 type Command =
   | init(folder: cli.File)  // create an empty index
   | add(folder: cli.File, file: cli.File?, Edit)  // store keywords and exclusions

@@ -37,7 +37,7 @@ pub table Problem | message: Str {
   wrong_columns   | "expected a kind, a campaign and words, with tabs between them"
   unknown_kind    | "the kind has to be keyword or exclusion"
   bad_campaign    | "the campaign is blank or has a control character"
-  match_type      | "brackets or quotes around the words mark a match type, which isn't supported"
+  unclosed_mark   | "the words begin with the mark of a match type, and don't end with its partner"
   no_words        | "there are no words"
 }
 
@@ -53,6 +53,7 @@ pub fn parse(line: [u8]) -> WordSet {
       and result.campaign == unicode.trim(name)
       and phrase.utf8() is some(text)
       and result.words == words.set_of(text)
+      and result.match_type.is_written_in(text)
   }
 
   // A name is refused only for being blank or having a control character, and never for its length.
@@ -72,16 +73,43 @@ pub fn parse(line: [u8]) -> WordSet {
     fail Problem.bad_campaign
   }
 
-  if marks_match_type(unicode.trim(phrase)) { fail Problem.match_type }
+  match_type = match_type_of(phrase)
   members = words.set_of(phrase)
   if members.is_empty() { fail Problem.no_words }
-  WordSet { kind, campaign, match_type: :broad, words: members }
+  WordSet { kind, campaign, match_type, words: members }
 }
 
-// Elsewhere, [red shoes] and "red shoes" ask for narrower matches than a set of words gives.
-fn marks_match_type(typed: Str) -> Bool {
-  (typed.starts_with("[") and typed.ends_with("]"))
-    or (typed.starts_with(`"`) and typed.ends_with(`"`))
+spec fn MatchType.is_written_in(self, text: Str) -> Bool {
+  typed = unicode.trim(text)
+  match self {
+    :broad => not typed.starts_with("[") and not starts_with_quote(typed)
+    :quoted(sequence) =>
+      starts_with_quote(typed) and ends_with_quote(typed) and sequence == words.sequence_of(text)
+    :exact(sequence) =>
+      typed.starts_with("[") and typed.ends_with("]") and sequence == words.sequence_of(text)
+  }
+}
+
+// The marks are read as they were typed, before any folding. They're separators, so they needn't be
+// cut off.
+fn match_type_of(text: Str) -> MatchType {
+  typed = unicode.trim(text)
+  if typed.starts_with("[") {
+    if not typed.ends_with("]") { fail Problem.unclosed_mark }
+    return :exact(words.sequence_of(text))
+  }
+
+  if not starts_with_quote(typed) { return :broad }
+  if not ends_with_quote(typed) or typed.char_count() == 1 { fail Problem.unclosed_mark }
+  :quoted(words.sequence_of(text))
+}
+
+fn starts_with_quote(text: Str) -> Bool {
+  text.starts_with(`"`) or text.starts_with("“") or text.starts_with("”")
+}
+
+fn ends_with_quote(text: Str) -> Bool {
+  text.ends_with(`"`) or text.ends_with("“") or text.ends_with("”")
 }
 
 pub fn WordSet.line(self) -> Text { "{@kind.name}\t{@campaign}\t{@wording()}" }

@@ -21,31 +21,56 @@ test "a line that isn't a set is refused" {
   expect parse("exclusion\tsale\t \u{a0}") fails :no_words
 }
 
-test "words in brackets or quotes are refused as a match type" (kind: Kind, inside: Text) {
-  (opening, closing) = each(("[", "]"), (`"`, `"`))
+test "brackets around the words make an exact set, and any quotes a quoted one" (kind: Kind) {
   space = each("", " \u{3000}")
-  typed = "{space}{opening}{inside.replace("\t", " ")}{closing}{space}"
-  expect parse("{kind.name}\tsale\t{typed}") fails :match_type
+  exact = parse("{kind.name}\tsale\t{space}[ Shoes,  red] [RED]{space}")
+  expect exact.match_type == :exact(["shoes", "red", "red"]) and exact.words == ["red", "shoes"]
+  expect exact.line() == "{kind.name}\tsale\t[shoes red red]"
+
+  (opening, closing) = (each(`"`, "“", "”"), each(`"`, "“", "”"))
+  quoted = parse("{kind.name}\tsale\t{space}{opening}[Shoes] red\" red{closing}{space}")
+  expect quoted == WordSet { ..exact, match_type: :quoted(["shoes", "red", "red"]) }
+  expect quoted.line() == "{kind.name}\tsale\t\"shoes red red\""
+}
+
+test "words that begin with a mark have to end with its partner" {
+  typed = each(
+    "[red shoes",
+    "[red] shoes",
+    `"red" shoes`,
+    "“red shoes",
+    "”red shoes",
+    `[red shoes"`,
+    `"red shoes]`,
+    "[red shoes]\u{200b}",
+    "[",
+    `"`,
+    "”",
+  )
+  expect parse("keyword\tsale\t{typed}") fails :unclosed_mark
+}
+
+test "marks need words between them" {
+  expect parse("keyword\tsale\t{each("[]", `""`, "[ ? ]", "“ ”")}") fails :no_words
 }
 
 test "other brackets and quotes only separate words" {
   typed = each(
-    "[red] shoes",
     "red [shoes]",
-    `"red" shoes`,
     `red "shoes"`,
-    `[red shoes"`,
-    `"red shoes]`,
+    "red shoes”",
     "shoes] [red",
+    "]red shoes[",
     "［red shoes］",
-    "“red shoes”",
-    "[red shoes]\u{200b}",
+    "\u{ff02}red shoes\u{ff02}",
+    "\u{200b}[red shoes]",
   )
   expect parse("keyword\t[Sale]\t{typed}")
     == WordSet { kind: :keyword, campaign: "[Sale]", match_type: :broad, words: ["red", "shoes"] }
 }
 
 test "a set's line gives the same set" (kind: Kind, campaign: Text, phrase: Text) {
-  set = parse("{kind.name}\t{campaign}\t{phrase}") catch _ { return }
+  (opening, closing) = each(("", ""), ("“", "”"), ("[", "]"))
+  set = parse("{kind.name}\t{campaign}\t{opening}{phrase}{closing}") catch _ { return }
   expect parse(set.line()) == set
 }

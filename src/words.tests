@@ -102,12 +102,15 @@ fn model_words(text: Str) -> List<Text> {
   words
 }
 
-// The words also have to give themselves again in any order, since `list` prints them as filed.
+// The words also have to give themselves again in any order, since `list` prints them as filed, and
+// between the marks of a match type.
 fn expect_model_words(text: Str) {
   (words, sequence) = (set_of(text), model_words(text))
   expect (text, sequence_of(text)) == (text, sequence)
   expect (text, words) == (text, Set.of(sequence).keys().sorted())
   expect set_of(words.join(" ")) == words and set_of(words.reversed().join(" ")) == words
+  shown = sequence.join(" ")
+  expect sequence_of("[{shown}]") == sequence and sequence_of("\"{shown}\"") == sequence
 }
 
 test "every short text has the model's words" {

@@ -5,8 +5,15 @@ import random
 const word_count = 400
 const campaign_count = 9
 
-// The words are sorted.
-pub data Listing { campaign: Text, words: List<Text>, is_exclusion: Bool }
+// These are in the order of an answer.
+pub table Marks | opening: Str | closing: Str {
+  broad         | ""           | ""
+  quoted        | `"`          | `"`
+  exact         | "["          | "]"
+}
+
+// A broad set's words are sorted. A marked one's are in their own order, and may repeat.
+pub data Listing { campaign: Text, marks: Marks, words: List<Text>, is_exclusion: Bool }
 
 pub type Catalog {
   pub listings: List<Listing> = [],
@@ -34,10 +41,12 @@ fn Catalog.random_word(edit self) -> Text {
 
 fn Catalog.random_listing(edit self) -> Listing {
   var words = List<Text>()
-  for _ in 0..=@below(4) { words.push_unique(@random_word()) }
+  for _ in 0..=@below(4) { words.push(@random_word()) }
+  marks = [Marks.broad, :broad, :quoted, :exact][@below(4)]
   Listing {
     campaign: campaign(@below(campaign_count)),
-    words: words.sorted(),
+    marks,
+    words: if marks is :broad { Set.of(words).keys().sorted() } else { words },
     is_exclusion: @below(5) == 0,
   }
 }
@@ -59,46 +68,65 @@ pub fn Catalog.pick_by_word(edit self) -> List<Listing> {
   @listings.filter(listing => listing.words.has(chosen))
 }
 
-// Returns phrases that each have the words of a few stored sets, and one more.
+// Returns pairs of phrases. One has the words of a few stored sets and one more, and the other has
+// just those of one set.
 pub fn Catalog.phrases(edit self, count: Int) -> List<List<Text>> {
   var phrases = List<List<Text>>()
   for _ in 0..count {
     phrases.push(@pick(3, 0).flat_map(listing => listing.words) + [@random_word()])
+    phrases.push(@pick(1, 0).flat_map(listing => listing.words))
   }
 
   phrases
 }
 
 pub fn Listing.line(self) -> Text {
-  "{if @is_exclusion { "exclusion" } else { "keyword" }}\t{@campaign}\t{@words.join(" ")}"
+  "{if @is_exclusion { "exclusion" } else { "keyword" }}\t{@campaign}\t{@shown()}"
 }
 
-// Reads what `list` prints. Each set's words are left in the order that they're filed in.
+fn Listing.shown(self) -> Text { "{@marks.opening}{@words.join(" ")}{@marks.closing}" }
+
+// Reads what `list` prints. A broad set's words are left in the order that they're filed in.
 pub fn read_paths(text: Str) -> List<Listing> {
   text.lines().map(line => {
     [kind, name, path] = line.split('\t').list() else panic("a line doesn't have three columns")
-    words = path.words().map(each_word => Text(each_word))
-    Listing { campaign: name, words, is_exclusion: kind == "exclusion" }
+    marks = [Marks.quoted, :exact].first_where(its => path.starts_with(its.opening)) else :broad
+    inside = path.trim_prefix(marks.opening).trim_suffix(marks.closing)
+    words = inside.words().map(each_word => Text(each_word))
+    Listing { campaign: name, marks, words, is_exclusion: kind == "exclusion" }
   })
 }
 
 // Two lists have the same result if they have the same sets, as many times each.
 pub fn sorted_lines(listings: [Listing]) -> List<Text> {
-  listings.map(listing => Listing { ..listing, words: listing.words.sorted() }.line()).sorted()
+  var all = copy listings
+  for edit listing in all {
+    if listing.marks is :broad { listing.words.sort() }
+  }
+
+  all.map(listing => listing.line()).sorted()
 }
 
-pub fn Catalog.answer(self, phrase: [Text]) -> Text {
-  matching = @listings
-    .filter(listing => listing.words.all(each_word => phrase.has(each_word)))
-    .sorted_by(listing => (listing.campaign, listing.words))
+fn Listing.matches(self, phrase: [Text]) -> Bool {
+  match @marks {
+    :broad => @words.all(each_word => phrase.has(each_word))
+    :quoted => List.filled_by(phrase.size, at => phrase[at..].starts_with(@words)).has(true)
+    :exact => phrase == @words
+  }
+}
+
+pub fn answer(listings: [Listing], phrase: [Text]) -> Text {
+  matching = listings
+    .filter(listing => listing.matches(phrase))
+    .sorted_by(listing => (listing.campaign, Int(listing.marks), listing.words))
   var text = ""
   for keyword in matching.filter(listing => not listing.is_exclusion) {
-    columns = "{keyword.campaign}\t{keyword.words.join(" ")}"
+    columns = "{keyword.campaign}\t{keyword.shown()}"
     blocker =
       matching.first_where(other => other.is_exclusion and other.campaign == keyword.campaign)
     text.add(match blocker {
       none => "match\t{columns}\n"
-      some(exclusion) => "blocked\t{columns}\t{exclusion.words.join(" ")}\n"
+      some(exclusion) => "blocked\t{columns}\t{exclusion.shown()}\n"
     })
   }
 
@@ -108,7 +136,7 @@ pub fn Catalog.answer(self, phrase: [Text]) -> Text {
 pub fn Catalog.word_counts(self) -> Map<Text, Int> {
   var counts = Map<Text, Int>()
   for listing in @listings {
-    for each_word in listing.words { counts.increment(each_word) }
+    for each_word in Set.of(listing.words) { counts.increment(each_word) }
   }
 
   counts

@@ -4,7 +4,7 @@ import server/scenarios {
   CommandResult, check_all_or_nothing, check_concurrent, power_loss, read_file_bytes, remove_file,
   run_command, start_command, write_file,
 }
-import ./catalog { Catalog, Listing }
+import ./catalog { Catalog, Listing, Marks }
 
 const shop = """
   keyword\tShoes\tred shoes
@@ -421,7 +421,9 @@ test "a bad line is reported ahead of a missing index" with scenarios {
 const all_words: List<Text> = ["a", "ab", "b", "c"]
 
 type WordBits = Int where 1 <= it < 16
-data ModelSet { is_exclusion: Bool, is_long_name: Bool, bits: WordBits }
+type Order = rising | falling | first_twice
+type Marking = broad | quoted(Order) | exact(Order)
+data ModelSet { is_exclusion: Bool, is_long_name: Bool, bits: WordBits, marking: Marking = :broad }
 type ModelSets = List<ModelSet> where it.size <= 12
 type SmallBatch = Int where 1 <= it <= 4
 
@@ -443,50 +445,65 @@ fn words_in(bits: Int) -> List<Text> {
   found
 }
 
+fn arranged(bits: Int, order: Order) -> List<Text> {
+  match order {
+    :rising => words_in(bits)
+    :falling => words_in(bits).reversed()
+    :first_twice => words_in(bits).first_items(1) + words_in(bits)
+  }
+}
+
 // The long name spreads a few sets over several pages.
 fn ModelSet.campaign(self) -> Text {
   if @is_long_name { "L".repeat(900) } else { "S" }
 }
 
-fn model_input(all: [ModelSet]) -> Text {
-  all
-    .map(set => {
-      kind = if set.is_exclusion { "exclusion" } else { "keyword" }
-      "{kind}\t{set.campaign()}\t{words_in(set.bits).reversed().join(" ")}\n"
-    })
-    .join("")
+fn ModelSet.listing(self) -> Listing {
+  (marks, order) = match @marking {
+    :broad => (Marks.broad, Order.rising)
+    :quoted(own) => (Marks.quoted, own)
+    :exact(own) => (Marks.exact, own)
+  }
+
+  Listing {
+    campaign: @campaign(),
+    marks,
+    words: arranged(@bits, order),
+    is_exclusion: @is_exclusion,
+  }
 }
 
-fn model_answer(model: [ModelSet], phrase_bits: Int) -> Text {
-  matching = model
-    .filter(set => set.bits & phrase_bits == set.bits)
-    .sorted_by(set => (set.campaign(), words_in(set.bits)))
-  matching
-    .filter(set => not set.is_exclusion)
-    .map(keyword => {
-      columns = "{keyword.campaign()}\t{words_in(keyword.bits).join(" ")}"
-      blocker =
-        matching.first_where(set => set.is_exclusion and set.campaign() == keyword.campaign())
-      if blocker is some(set) {
-        "blocked\t{columns}\t{words_in(set.bits).join(" ")}\n"
-      } else {
-        "match\t{columns}\n"
-      }
-    })
-    .join("")
+// A broad set's words are given in another order than they're shown in.
+fn model_input(all: [ModelSet]) -> Text {
+  var listings = all.map(set => set.listing())
+  for edit listing in listings {
+    if listing.marks is :broad { listing.words.reverse() }
+  }
+
+  input_of(listings)
+}
+
+fn model_answer(model: [ModelSet], phrase: [Text]) -> Text {
+  catalog.answer(model.map(set => set.listing()), phrase)
 }
 
 fn expect_model(model: [ModelSet]) {
-  phrases = List.filled_by(16, bits => "{words_in(bits).join(" ")} aa\n").join("")
-  expect output("search-lines ads", phrases)
-    == List.filled_by(16, bits => "{model_answer(model, bits)}\n").join("")
+  var phrases = List<List<Text>>()
+  for bits in 0..16 {
+    phrases.push(words_in(bits) + ["aa"])
+    for order in Order.all { phrases.push(arranged(bits, order)) }
+  }
+
+  expect output("search-lines ads", phrases.map(phrase => "{phrase.join(" ")}\n").join(""))
+    == phrases.map(phrase => "{model_answer(model, phrase)}\n").join("")
   expect output("check ads") == "ok\n"
 }
 
+// `list` doesn't show a marked set's path. `check` tests that it goes by the same ranks.
 fn expect_rarest_first(model: [ModelSet]) {
-  for line in output("list ads").lines() {
-    path = line.split('\t').last() else panic("a line has no columns")
-    expect path.words().map(word => model.count(set => words_in(set.bits).has(word))).is_sorted()
+  for listing in catalog.read_paths(output("list ads")) {
+    if listing.marks is not :broad { continue }
+    expect listing.words.map(word => model.count(set => words_in(set.bits).has(word))).is_sorted()
   }
 }
 
@@ -528,7 +545,12 @@ fn drifting_actions() -> List<Action> {
   })
 
   only_a = [false, true].map(is_exclusion => ModelSet { is_exclusion, is_long_name: true, bits: 1 })
-  [:add(earlier, false), :add(with_a + only_a, false), :refile_one_batch(4)]
+  quoted = [
+    ModelSet { is_exclusion: true, is_long_name: false, bits: 3, marking: :quoted(:rising) },
+    ModelSet { is_exclusion: false, is_long_name: false, bits: 12, marking: :quoted(:rising) },
+  ]
+  exact = ModelSet { is_exclusion: false, is_long_name: true, bits: 15, marking: :exact(:rising) }
+  [:add(earlier + quoted, false), :add(with_a + only_a + [exact], false), :refile_one_batch(4)]
 }
 
 test "every phrase's answer agrees with a plain list" (starts_midway: Bool, actions: Actions)
@@ -562,11 +584,13 @@ fn with_drifted_index(action_count: Int, scene: fn(List<ModelSet>)) {
 const more_sets = [
   ModelSet { is_exclusion: false, is_long_name: true, bits: 15 },
   ModelSet { is_exclusion: true, is_long_name: false, bits: 2 },
+  ModelSet { is_exclusion: false, is_long_name: false, bits: 7, marking: :quoted(:rising) },
 ]
 
 const fewer_sets = [
   ModelSet { is_exclusion: false, is_long_name: true, bits: 3 },
   ModelSet { is_exclusion: true, is_long_name: false, bits: 9 },
+  ModelSet { is_exclusion: false, is_long_name: true, bits: 15, marking: :exact(:rising) },
 ]
 
 // The first of these matches every set.
@@ -653,7 +677,7 @@ test "a damaged byte gives an error or the right answer" (position: u32, bit: u8
     write_file("ads/pages", file)
 
     search = run_command("search ads a ab b c")
-    expect search == CommandResult { stdout: model_answer(model, 15) }
+    expect search == CommandResult { stdout: model_answer(model, all_words) }
       or (search.exit_code == 3 and search.stdout == "")
     expect run_command("check ads").exit_code == 3
   })
@@ -703,7 +727,7 @@ fn expect_catalog(edit model: Catalog) {
   expect stored_lines() == catalog.sorted_lines(model.listings)
   phrases = model.phrases(6)
   expect output("search-lines ads", phrases.map(phrase => "{phrase.join(" ")}\n").join(""))
-    == phrases.map(phrase => "{model.answer(phrase)}\n").join("")
+    == phrases.map(phrase => "{catalog.answer(model.listings, phrase)}\n").join("")
   exclusions = model.listings.count(listing => listing.is_exclusion)
   expect output("stats ads")
     .starts_with("keywords {model.listings.size - exclusions}\nexclusions {exclusions}\n")
@@ -716,6 +740,7 @@ fn expect_refiled(edit model: Catalog) {
   expect_catalog(edit model)
   counts = model.word_counts()
   for listing in catalog.read_paths(output("list ads")) {
+    if listing.marks is not :broad { continue }
     expect listing.words == listing.words.sorted_by(word => (counts[word], word))
   }
 }

@@ -372,16 +372,16 @@ fn old_page(hex: Str) -> List<u8> {
   page
 }
 
+fn journal_of(header: [u8], leaf: [u8]) -> List<u8> {
+  concat([u64(2).le_bytes(), u64(1).le_bytes(), leaf, u64(0).le_bytes(), header])
+}
+
 // Runs a test with an old index in `old`. If `was_killed`, its sets are still in a journal.
 fn with_old_index(was_killed: Bool, scene: fn()) {
   with_index(() => {
     (header, leaf) = (old_page(old_header), old_page(old_leaf))
     write_file("old/pages", if was_killed { old_page(old_empty_header) } else { header + leaf })
-    if was_killed {
-      journal = concat([u64(2).le_bytes(), u64(1).le_bytes(), leaf, u64(0).le_bytes(), header])
-      write_file("old/journal", journal)
-    }
-
+    if was_killed { write_file("old/journal", journal_of(header, leaf)) }
     scene()
   })
 }
@@ -407,6 +407,51 @@ test "every other command refuses an old index, and leaves it as it was" with sc
 
     expect run_command("search old free, shoes") == refusal(2, message)
     expect (read_file_bytes("old/pages"), read_file_bytes("old/journal")) == before
+  })
+}
+
+// The last kwindex before match types wrote these halfway through a round. The second leaf is from
+// one batch later, which moved `red shoes` but not yet the exclusion `red used shoes`.
+const broad_header = "eb30fcfc6b77696e646578320200000000000000000000000000000001"
+
+const broad_leaf =
+  "c3a13fd100000000000000000b01000001231f84a27bb98523c029e106010052737265642073686f657320096b"
+    + "53686f6573001373626c75652073686f657320096b53686f657300010f636170732072656420096b4861747300"
+    + "010f686174732072656420096b4861747300010a72656420096b4861747300050d73686f657320096b53686f65"
+    + "7300010d73686f657320096b53686f657300011675736564207265642073686f657320097853686f6573000005"
+    + "77626c75650a83bc3245e485fb0101010104636170730a83bc3245e485fb0101010104686174730a83bc3245e4"
+    + "85fb01010101037265640a83bc3245e485fb050502010573686f65730a83bc3245e485fb040404010475736564"
+    + "0a83bc3245e485fb010101"
+
+const next_broad_leaf =
+  "22b0201300000000000000000501000001231b84a27bb98523c029e10601004e7373686f657320096b53686f65"
+    + "73001373626c75652073686f657320096b53686f657300010f636170732072656420096b4861747300010f6861"
+    + "74732072656420096b4861747300010a72656420096b4861747300010d73686f657320096b53686f657300070b"
+    + "72656420096b53686f657300011675736564207265642073686f657320097853686f657300000577626c75650a"
+    + "83bc3245e485fb0101010104636170730a83bc3245e485fb0101010104686174730a83bc3245e485fb01010101"
+    + "037265640a83bc3245e485fb050502010573686f65730a83bc3245e485fb0404040104757365640a83bc3245e4"
+    + "85fb010101"
+
+test "an index from before match types works as it was left, and takes marked sets" with scenarios {
+  with_index(() => {
+    write_file("ads/pages", old_page(broad_header) + old_page(broad_leaf))
+    was_killed = each(false, true)
+    if was_killed {
+      write_file("ads/journal", journal_of(old_page(broad_header), old_page(next_broad_leaf)))
+    }
+
+    broad = "match\tHats\tred\nmatch\tShoes\tred shoes\nmatch\tShoes\tshoes\n"
+    expect output("search ads shoes red") == broad and output("check ads") == "ok\n"
+
+    input = "keyword\tShoes\tred shoes\nkeyword\tShoes\t\"red shoes\"\n"
+    expect output("add ads --no-refile", input) == "added 1\n" and is_midway()
+    expect output("search ads red shoes") == "{broad}match\tShoes\t\"red shoes\"\n"
+
+    expect output("refile ads") == "moved {if was_killed { 1 } else { 2 }}\n"
+    expect output("search ads shoes red") == broad and output("check ads") == "ok\n"
+    expect output("search ads red shoes used")
+      .ends_with("blocked\tShoes\t\"red shoes\"\tred shoes used\n")
+    expect output("remove ads --no-refile", input) == "removed 2\n"
   })
 }
 

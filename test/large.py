@@ -4,14 +4,15 @@
 Sets are added and removed between the kills, and the answers always have to be those of a plain
 dictionary. The number of sets is the first argument, or a million.
 """
-import collections, itertools, os, random, subprocess, sys, time
+import collections, itertools, os, random, re, subprocess, sys, time
 
 PROGRAM = os.environ["PROGRAM"]
 SET_COUNT = int(sys.argv[1]) if len(sys.argv) > 1 else 1_000_000
 WORD_COUNT = SET_COUNT // 10
+BROAD, QUOTED, EXACT = "{}", '"{}"', "[{}]"
 
 rng = random.Random(1)
-model = collections.defaultdict(set)  # The kinds and campaigns that have each sorted set of words.
+model = collections.defaultdict(set)  # The kinds and campaigns that have each set, as it's shown.
 
 
 def run(*arguments, input=""):
@@ -28,11 +29,17 @@ def random_words(commonest):
     return [f"w{(commonest + distance) % WORD_COUNT}" for distance in distances]
 
 
+def shown(typed):
+    return typed if typed[0] in '"[' else " ".join(sorted(set(typed.split())))
+
+
 def random_lines(count, commonest):
     lines = []
     for _ in range(count):
         kind = "exclusion" if rng.random() < 0.05 else "keyword"
-        lines.append(f"{kind}\tc{rng.randrange(50)}\t{' '.join(random_words(commonest))}\n")
+        marks = rng.choice([BROAD, BROAD, BROAD, QUOTED, EXACT])
+        words = marks.format(" ".join(random_words(commonest)))
+        lines.append(f"{kind}\tc{rng.randrange(50)}\t{words}\n")
     return lines
 
 
@@ -41,7 +48,7 @@ def change(command, lines):
     is_added, changed_count = command == "add", 0
     for line in lines:
         owner, words = line.rsplit("\t", 1)
-        owners = model[" ".join(sorted(set(words.split())))]
+        owners = model[shown(words.strip())]
         changed_count += (owner in owners) != is_added
         (owners.add if is_added else owners.discard)(sys.intern(owner))
     report = run(command, "ads", "--no-refile", input="".join(lines))
@@ -49,14 +56,26 @@ def change(command, lines):
     return rng.sample(lines, min(500, len(lines)))
 
 
+def words_of(text):
+    return re.findall(r"\w+", text)
+
+
 def answer(phrase):
-    words = sorted(set(phrase.split()))
-    matches = sorted(
-        (owner.split("\t")[1], " ".join(subset), owner.startswith("exclusion"))
-        for size in range(1, len(words) + 1)
-        for subset in itertools.combinations(words, size)
-        for owner in model.get(" ".join(subset), ())
-    )
+    sequence = words_of(phrase)
+    words, sizes = sorted(set(sequence)), range(1, len(sequence) + 1)
+    subsets = [subset for size in sizes for subset in itertools.combinations(words, size)]
+    runs = {tuple(sequence[start:end]) for end in sizes for start in range(end)}
+    matching = [
+        marks.format(" ".join(choice))
+        for marks, choices in [(BROAD, subsets), (QUOTED, runs), (EXACT, [sequence])]
+        for choice in sorted(choices)
+    ]
+    matches = [
+        (owner.split("\t")[1], subset, owner.startswith("exclusion"))
+        for subset in matching
+        for owner in model.get(subset, ())
+    ]
+    matches.sort(key=lambda match: match[0])
     text = ""
     for campaign, subset, is_exclusion in matches:
         if not is_exclusion:
@@ -69,9 +88,9 @@ def answer(phrase):
 run("init", "ads")
 samples = change("add", random_lines(SET_COUNT, 0)) + change("add", random_lines(SET_COUNT // 4, 500))
 sample_words = [line.split("\t")[2].strip() for line in samples]
-phrases = [f"{words} {rng.choice(sample_words)}" for words in sample_words]
+phrases = [f"{words} {rng.choice(sample_words)}" for words in sample_words] + sample_words
 expected = "".join(map(answer, phrases))
-assert "match" in expected and "blocked" in expected
+assert all(part in expected for part in ["match", "blocked", '"', "["])
 
 
 def check_answers():
@@ -99,11 +118,14 @@ for _ in range(5):
 
 assert run("check", "ads") == "ok\n"
 run("refile", "ads")
+assert run("check", "ads") == "ok\n"
 check_answers()
 
 paths = [line.split("\t")[2] for line in run("list", "ads").splitlines()]
 assert len(paths) == sum(map(len, model.values()))
-counts = collections.Counter(word for path in paths for word in path.split())
+counts = collections.Counter(word for path in paths for word in set(words_of(path)))
 for path in paths:
+    if path[0] in '"[':
+        continue  # A marked set is listed in its own order. `check` tests its path.
     uses = [counts[word] for word in path.split()]
     assert uses == sorted(uses), f"{path} isn't filed rarest word first"

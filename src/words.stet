@@ -2,30 +2,59 @@
 // agree on what a word is.
 import unicode
 
+// A phrase with no more words than this is quicker to read through than to index.
+const short_phrase_words = 100
+
 // What a shopper searched for.
 pub type Phrase {
   pub readonly words: List<Text>,     // Its different words.
   pub readonly sequence: List<Text>,  // Its words in their own order, with any repeats.
   spaced: Text,
+  places: Map<Text, List<Size>>?,  // Where each word is in the sequence, if that's long.
 }
   claim @words.is_sorted()
   claim every word in @words { is_word(word) }
   claim every word in @sequence { @words.has(word) }
   claim @spaced == [' '] + spelled(@sequence)
+  claim if @places is some(places) { has_each_place(places, @sequence) }
 
 pub fn Phrase.of(text: Str) -> Phrase {
   claim result.words == set_of(text) and result.sequence == sequence_of(text)
 
   sequence = sequence_of(text)
-  Phrase { words: distinct(sequence), spaced: between_spaces(sequence), sequence }
+  places = if sequence.size > short_phrase_words { some(places_in(sequence)) } else { none }
+  Phrase { words: distinct(sequence), spaced: between_spaces(sequence), places, sequence }
+}
+
+fn places_in(sequence: [Text]) -> Map<Text, List<Size>> {
+  claim has_each_place(result, sequence)
+
+  var places = Map<Text, List<Size>>()
+  for at, word in sequence { places.get_or_insert(word, []).push(at) }
+  places
+}
+
+spec fn has_each_place(places: Map<Text, List<Size>>, sequence: [Text]) -> Bool {
+  every at, word in sequence { places.get(word) is some(found) and found.has(at) }
 }
 
 // Whether the phrase has these words in order, with no other between them.
 pub fn Phrase.has_run(self, run: [Text]) -> Bool {
   claim if are_words(run) { result == is_run_in(run, @sequence) }
 
+  text = between_spaces(run)
+
+  // A long phrase may have the words of very many sets, so it isn't read through for each one.
+  if @places is some(places)
+      and run.find_min_by(word => places.get(word)?.size else 0) is some(rarest) {
+    found = places.get(run[rarest]) else return false
+    if found.size <= @spaced.size / text.size {
+      return found.any(at => at >= rarest and @sequence[at - rarest..].starts_with(run))
+    }
+  }
+
   // A search of the text takes linear time, however often the words repeat.
-  @spaced.contains(between_spaces(run))
+  @spaced.contains(text)
 }
 
 pub spec fn is_run_in(run: [Text], sequence: [Text]) -> Bool {

@@ -26,6 +26,22 @@ test "a run is made of whole words, in order and with none between" {
   }
 }
 
+test "a short or a long phrase has just the runs that a plain search finds" (picks: List<u8>) {
+  vocabulary: List<Text> = ["a", "aa", "b"]
+  chosen = picks.map(pick => vocabulary[pick % 3])
+  padding = List.filled(each(0, short_phrase_words), Text(each("a", "z")))
+  sequence = if each(false, true) { chosen + padding } else { padding + chosen }
+  phrase = Phrase.of(sequence.join(" "))
+  var runs: List<List<Text>> = [[]]
+  for _ in 0..4 {
+    runs = runs.flat_map(run => vocabulary.map(word => run + [word]))
+    for run in runs {
+      is_there = List.filled_by(sequence.size, at => sequence[at..].starts_with(run)).has(true)
+      expect (run, phrase.has_run(run)) == (run, is_there)
+    }
+  }
+}
+
 // Otherwise a set that was listed couldn't be removed by the line that listed it.
 test "a set's own words give the same set" (text: Text) {
   words = set_of(text)

@@ -1,5 +1,7 @@
 #!/usr/bin/env python3
-"""Checks that one very long set doesn't slow down the work on all the others."""
+"""Checks that one very long set doesn't slow down the work on all the others, and that a
+very long phrase costs about as much with marked sets as with broad ones.
+"""
 import os, random, resource, shutil, subprocess
 
 PROGRAM = os.environ["PROGRAM"]
@@ -44,6 +46,7 @@ def long_sets(start):
     return {
         "a long word": keywords([word]),
         "many words": keywords([" ".join(f"{start}{number:0200}" for number in range(10_000))]),
+        "a word that's quoted many times": keywords(['"' + f"{start} " * 300_000 + '"']),
         "a long campaign": f"keyword\t{word}\t{start}\n",
         "long words that begin alike": keywords(f"{word}{end}" for end in "ab"),
     }
@@ -58,4 +61,23 @@ slow = [
     for command, cost in costs(lines).items()
     if cost > 5 * plain[command] + 0.5
 ]
+
+
+def search_cost(marks, sets, phrase):
+    shutil.rmtree("ads")
+    cpu_seconds("init", "ads")
+    cpu_seconds("add", "ads", input=keywords(map(marks.format, sets)))
+    return cpu_seconds("search-lines", "ads", input=phrase)
+
+
+# A search may not read the phrase once for each set, nor a set once for each of the phrase's words.
+for shape, sets, phrase in [
+    ("many sets", [f"{n} {n + 1 + n % 2}" for n in range(300_000)], " ".join(map(str, range(300_000)))),
+    ("a near miss at every word", ["a b " * 100_000 + "a a"], "a b " * 300_000),
+]:
+    broad = search_cost("{}", sets, phrase)
+    for marks in ['"{}"', "[{}]"]:
+        if (cost := search_cost(marks, sets, phrase)) > 5 * broad + 0.5:
+            slow.append(f"a search with {shape} took {cost:.2f} s for {marks}, and {broad:.2f} s if broad")
+
 assert not slow, "\n".join(slow)

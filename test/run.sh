@@ -51,3 +51,12 @@ expect "$("$PROGRAM" add ads signs.tsv --no-refile)" 'added 2'
 expect "$(printf '%s\n' "c$signs é${signs}d,e" | "$PROGRAM" search-lines ads | grep -c Signs)" 2
 expect "$(printf '%s\n' "c${signs}d" | "$PROGRAM" search-lines ads)" ''
 expect "$("$PROGRAM" remove ads signs.tsv --no-refile)" 'removed 2'
+
+# Nor on how long a marked set is.
+printf 'keyword\tMarked\t%s\n' "\"$many_words\"" "[$many_words]" "[$long_word]" > marked.tsv
+expect "$("$PROGRAM" add ads marked.tsv --no-refile)" 'added 3'
+expect "$(printf '%s\n' "$many_words" "$long_word" | "$PROGRAM" search-lines ads | grep -c Marked)" 3
+expect "$(printf '%s\n' "1 $many_words" | "$PROGRAM" search-lines ads | grep -c Marked)" 1
+expect "$(printf '%s\n' "${many_words#1 } 1" | "$PROGRAM" search-lines ads)" ''
+expect "$("$PROGRAM" check ads)" ok
+expect "$("$PROGRAM" list ads | grep Marked | "$PROGRAM" remove ads --no-refile)" 'removed 3'

@@ -192,6 +192,7 @@ fn answer_for(edit opened: index.Index, phrase: Str) -> Text {
   claim if succeeds {
     any trie.search(_, asked) returned found {
       asked.words == words.set_of(phrase)
+        and asked.sequence == words.sequence_of(phrase)
         and any verdicts.answer(matches) returned text { matches == found and text == result }
     }
   }

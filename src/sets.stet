@@ -64,6 +64,13 @@ pub fn parse(line: [u8]) -> WordSet {
         or unicode.trim(name).char_list().any(c => c.is_unsafe_to_print()))
   }
 
+  // Marks are refused only if the first has no partner at the end.
+  claim if fails Problem.unclosed_mark {
+    line.parts('\t') is [_, _, phrase]
+      and phrase.utf8() is some(text)
+      and is_unclosed(unicode.trim(text))
+  }
+
   text = line.utf8() else fail Problem.not_utf8
   [kind_name, campaign_name, phrase] = text.split('\t').list() else fail Problem.wrong_columns
   kind = Kind.from_name(kind_name) else fail Problem.unknown_kind
@@ -88,6 +95,11 @@ spec fn MatchType.is_written_in(self, text: Str) -> Bool {
     :exact(sequence) =>
       typed.starts_with("[") and typed.ends_with("]") and sequence == words.sequence_of(text)
   }
+}
+
+spec fn is_unclosed(typed: Str) -> Bool {
+  (typed.starts_with("[") and not typed.ends_with("]"))
+    or (starts_with_quote(typed) and (typed.char_count() == 1 or not ends_with_quote(typed)))
 }
 
 // The marks are read as they were typed, before any folding. They're separators, so they needn't be

@@ -115,6 +115,26 @@ fn decode(key: [u8]) -> WordSet? {
 
 // Returns the match type of a set that's filed on this path, and the text after its marking.
 fn read_marking(text: Str, path: [Text]) -> (MatchType, Str)? {
+  claim if result is some((match_type, rest)) {
+    match_type.fits(path) and text == marking_for(match_type) + rest.bytes
+  }
+
+  claim every set: WordSet {
+    if set.is_valid()
+        and path == set.words
+        and text == marking_for(set.match_type) + owner_for(set) {
+      result is some((match_type, rest)) and match_type == set.match_type and rest == owner_for(set)
+    }
+  }
+
+  prove every set: WordSet {
+    if set.is_valid() and text == marking_for(set.match_type) + owner_for(set) {
+      has_marking_of(text, set)
+    }
+  } by {
+    marking_has_parts(set)
+  }
+
   is_quoted = text.starts_with("q")
   marked = text.strip_prefix(if is_quoted { "q" } else { "e" }) else return (:broad, text)
   (sequence, rest) = try read_words(marked)
@@ -124,6 +144,24 @@ fn read_marking(text: Str, path: [Text]) -> (MatchType, Str)? {
 
 // Returns the words before the first tab, and the text after it.
 fn read_words(text: Str) -> (List<Text>, Str)? {
+  claim if result is some((words, rest)) {
+    words.size > 0 and are_words(words) and text == spelled(words) + ['\t'] + rest.bytes
+  }
+
+  claim every other: List<Text> {
+    if begins_with_words(text, other) { result is some((words, _)) and words == other }
+  }
+
+  prove every other: List<Text> {
+    if begins_with_words(text, other) {
+      text.bytes.cut('\t').0 == spelled(other)
+        and text.bytes.cut('\t').1 is not none
+        and spelled(other).last() == ' '
+    }
+  } by {
+    spelling_is_text(other)
+  }
+
   (spelling, some(rest)) = text.cut('\t') else return none
   words = split_path(try spelling.strip_suffix(" "))
   if not words.all(word => word.size > 0 and word.bytes.all(byte => byte > ' ')) { return none }
@@ -205,6 +243,7 @@ pub fn search(edit tree: Tree, phrase: Phrase) -> List<WordSet> {
   // It only gives up if a node can't be read or a key is malformed.
   claim if fails { Tree.leaf_for failed _ or set_at failed _ }
 
+  proof match_has_words(phrase)
   first_word = phrase.words.first() else return []
   proof no_match_is_before(first_word, phrase)
   var found = List<WordSet>(), cursor = tree.seek(concat([start, first_word]))
@@ -233,7 +272,7 @@ pub fn search(edit tree: Tree, phrase: Phrase) -> List<WordSet> {
     match next_step(set.words, phrase) {
       :report => {
         proof key_names_one_set(set)
-        if is_in_order(set.match_type, phrase) { found.push(set) }
+        if is_in_order(set, phrase) { found.push(set) }
         tree.advance(edit cursor)
       }
       :turn(depth, word) => {
@@ -253,8 +292,11 @@ pub fn search(edit tree: Tree, phrase: Phrase) -> List<WordSet> {
 }
 
 // Whether a phrase that has all of a set's words has them as its type asks.
-fn is_in_order(match_type: MatchType, phrase: Phrase) -> Bool {
-  match match_type {
+fn is_in_order(set: WordSet, phrase: Phrase) -> Bool {
+  proved require set.is_valid() and has_words_of(set, phrase)
+  claim result == is_match(set, phrase)
+
+  match set.match_type {
     :broad => true
     :quoted(sequence) => phrase.has_run(sequence)
     :exact(sequence) => phrase.sequence == sequence

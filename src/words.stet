@@ -1,5 +1,7 @@
 // Turns text into words. Stored sets and shoppers' phrases both come through here, so they always
 // agree on what a word is.
+part proofs/runs
+
 import unicode
 
 // A phrase with no more words than this is quicker to read through than to index.
@@ -15,7 +17,7 @@ pub type Phrase {
   claim @words.is_sorted()
   claim every word in @words { is_word(word) }
   claim every word in @sequence { @words.has(word) }
-  claim @spaced == [' '] + spelled(@sequence)
+  claim @spaced == framed(@sequence)
   claim if @places is some(places) { has_each_place(places, @sequence) }
 
 pub fn Phrase.of(text: Str) -> Phrase {
@@ -49,12 +51,32 @@ pub fn Phrase.has_run(self, run: [Text]) -> Bool {
       and run.find_min_by(word => places.get(word)?.size else 0) is some(rarest) {
     found = places.get(run[rarest]) else return false
     if found.size <= @spaced.size / text.size {
-      return found.any(at => at >= rarest and @sequence[at - rarest..].starts_with(run))
+      return is_run_at_any(found, run, rarest, @sequence)
     }
   }
 
+  proof if are_words(run) { text_has_just_runs(run, @sequence) }
+
   // A search of the text takes linear time, however often the words repeat.
   @spaced.contains(text)
+}
+
+// Looks only where the run's word at `anchor` would be in one of these places.
+fn is_run_at_any(places: [Size], run: [Text], anchor: Size, sequence: [Text]) -> Bool {
+  proved require anchor < run.size
+  proved require every at, word in sequence {
+    if word == run[anchor] { places.has(at) }
+  }
+
+  claim result == is_run_in(run, sequence)
+
+  prove every start in 0..=sequence.size {
+    if run.is_prefix_of(sequence[start..]) { places.has(start + anchor) }
+  } by {
+    prove sequence[start + anchor] == run[anchor]
+  }
+
+  places.any(at => at >= anchor and sequence[at - anchor..].starts_with(run))
 }
 
 pub spec fn is_run_in(run: [Text], sequence: [Text]) -> Bool {
@@ -62,7 +84,7 @@ pub spec fn is_run_in(run: [Text], sequence: [Text]) -> Bool {
 }
 
 fn between_spaces(words: [Text]) -> Text {
-  claim result == [' '] + spelled(words)
+  claim result == framed(words)
 
   var text = " "
   for word in words {

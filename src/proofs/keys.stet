@@ -34,13 +34,16 @@ proof fn spelling_is_text(path: [Text]) {
   }
 }
 
-// The key is text, and its first tab comes right after the space that ends the path.
+spec fn begins_with_words(text: [u8], words: [Text]) -> Bool {
+  words.size > 0 and are_words(words) and (spelled(words) + ['\t']).is_prefix_of(text)
+}
+
+// The key is text, and its path comes first.
 spec fn has_parts_of(key: [u8], set: WordSet) -> Bool {
   is_utf8(key)
     and key.size > 0
-    and key[1..].cut('\t').0 == spelled(set.words)
-    and key[1..].cut('\t').1 == marking_for(set.match_type) + owner_for(set)
-    and spelled(set.words).last() == ' '
+    and begins_with_words(key[1..], set.words)
+    and key[1..] == spelled(set.words) + ['\t'] + (marking_for(set.match_type) + owner_for(set))
 }
 
 proof fn key_has_parts(set: WordSet) {
@@ -48,5 +51,33 @@ proof fn key_has_parts(set: WordSet) {
   claim has_parts_of(key_for(set), set)
 
   spelling_is_text(set.words)
+  marking_has_parts(set)
   utf8_join(start.bytes, spelled(set.words))
+  utf8_join(branch_for(set.words), ['\t'])
+  utf8_join(branch_for(set.words) + ['\t'], marking_for(set.match_type))
+  utf8_join(owner_for(set)[..1], set.campaign.bytes)
+  utf8_join(branch_for(set.words) + ['\t'] + marking_for(set.match_type), owner_for(set))
+}
+
+// The first letter gives the match type, and any sequence comes next.
+spec fn has_marking_of(text: [u8], set: WordSet) -> Bool {
+  match set.match_type {
+    :broad => text.first() == 'k' or text.first() == 'x'
+    :quoted(sequence) => text.first() == 'q' and begins_with_words(text[1..], sequence)
+    :exact(sequence) => text.first() == 'e' and begins_with_words(text[1..], sequence)
+  }
+}
+
+proof fn marking_has_parts(set: WordSet) {
+  require set.is_valid()
+  claim has_marking_of(marking_for(set.match_type) + owner_for(set), set)
+  claim is_utf8(marking_for(set.match_type))
+
+  if set.match_type is :quoted(sequence) | :exact(sequence) {
+    prove sequence.has(set.words[0])
+    spelling_is_text(sequence)
+    letter = [if set.match_type is :quoted(_) { u8('q') } else { 'e' }]
+    utf8_join(letter, spelled(sequence))
+    utf8_join(letter + spelled(sequence), ['\t'])
+  }
 }

@@ -131,8 +131,6 @@ fn read_marking(text: Str, path: [Text]) -> (MatchType, Str)? {
     if set.is_valid() and text == marking_for(set.match_type) + owner_for(set) {
       has_marking_of(text, set)
     }
-  } by {
-    marking_has_parts(set)
   }
 
   is_quoted = text.starts_with("q")
@@ -158,8 +156,6 @@ fn read_words(text: Str) -> (List<Text>, Str)? {
         and text.bytes.cut('\t').1 is not none
         and spelled(other).last() == ' '
     }
-  } by {
-    spelling_is_text(other)
   }
 
   (spelling, some(rest)) = text.cut('\t') else return none

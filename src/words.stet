@@ -70,12 +70,6 @@ fn is_run_at_any(places: [Size], run: [Text], anchor: Size, sequence: [Text]) ->
 
   claim result == is_run_in(run, sequence)
 
-  prove every start in 0..=sequence.size {
-    if run.is_prefix_of(sequence[start..]) { places.has(start + anchor) }
-  } by {
-    prove sequence[start + anchor] == run[anchor]
-  }
-
   places.any(at => at >= anchor and sequence[at - anchor..].starts_with(run))
 }
 

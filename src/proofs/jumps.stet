@@ -102,10 +102,7 @@ pub proof fn same_key_same_set(a: WordSet, b: WordSet) {
   prove spelled(b.words) + tail_of(b) == key_for(b)[1..]
 
   spelling_names_words(a.words, b.words, tail_of(b))
-  spelling_names_words(b.words, a.words, tail_of(a))
-  prove a.words == b.words
   same_tail_same_type(a, b)
-  prove owner_for(a) == owner_for(b)
 }
 
 proof fn same_tail_same_type(a: WordSet, b: WordSet) {
@@ -113,12 +110,8 @@ proof fn same_tail_same_type(a: WordSet, b: WordSet) {
   claim a.match_type == b.match_type
 
   marking_has_parts(a)
-  marking_has_parts(b)
-  prove tail_of(a)[1] == tail_of(b)[1]
   if a.match_type is :quoted(first) | :exact(first)
       and b.match_type is :quoted(second) | :exact(second) {
-    prove tail_of(a)[2..] == spelled(first) + (['\t'] + owner_for(a))
-    prove tail_of(b)[2..] == spelled(second) + (['\t'] + owner_for(b))
     spelling_names_words(first, second, ['\t'] + owner_for(b))
     spelling_names_words(second, first, ['\t'] + owner_for(a))
   }
@@ -159,10 +152,6 @@ proof fn later_in_node(landed: WordSet, depth: Int, set: WordSet) {
 proof fn match_has_words(phrase: Phrase) {
   claim every set: WordSet {
     if set.is_valid() and is_match(set, phrase) { has_words_of(set, phrase) }
-  } by {
-    if set.match_type is :quoted(sequence) {
-      words.run_has_no_other_word(sequence, phrase.sequence)
-    }
   }
 }
 

@@ -53,10 +53,6 @@ proof fn key_has_parts(set: WordSet) {
   spelling_is_text(set.words)
   marking_has_parts(set)
   utf8_join(start.bytes, spelled(set.words))
-  utf8_join(branch_for(set.words), ['\t'])
-  utf8_join(branch_for(set.words) + ['\t'], marking_for(set.match_type))
-  utf8_join(owner_for(set)[..1], set.campaign.bytes)
-  utf8_join(branch_for(set.words) + ['\t'] + marking_for(set.match_type), owner_for(set))
 }
 
 // The first letter gives the match type, and any sequence comes next.
@@ -74,10 +70,8 @@ proof fn marking_has_parts(set: WordSet) {
   claim is_utf8(marking_for(set.match_type))
 
   if set.match_type is :quoted(sequence) | :exact(sequence) {
-    prove sequence.has(set.words[0])
     spelling_is_text(sequence)
     letter = [if set.match_type is :quoted(_) { u8('q') } else { 'e' }]
     utf8_join(letter, spelled(sequence))
-    utf8_join(letter + spelled(sequence), ['\t'])
   }
 }

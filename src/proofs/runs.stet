@@ -26,37 +26,20 @@ proof fn run_is_in_text(run: [Text], sequence: [Text], start: Int) {
 
   before = sequence[..start]
   after = sequence[start + run.size..]
-  prove sequence == before + run + after
   prove framed(sequence) == framed(before) + spelled(run) + spelled(after)
-  if start > 0 {
-    prove spelled(before) == spelled(before[..start - 1]) + before[start - 1].bytes + [' ']
-  }
-
-  prove framed(before).last() == ' '
-  prove appears_at(framed(sequence), framed(run), spelled(before).size)
 }
 
-// The run's text begins with a space, so it can't be found inside the first word.
 proof fn text_is_run(run: [Text], sequence: [Text], at: Int) {
   require are_words(run), are_words(sequence), appears_at(framed(sequence), framed(run), at)
   claim is_run_in(run, sequence)
   decreases sequence.size
 
   if at == 0 {
-    prove framed(run).is_prefix_of(framed(sequence))
     spelling_starts_words(run, sequence)
-    prove run.is_prefix_of(sequence[0..])
   } else {
-    prove sequence.size > 0
-    prove framed(sequence) == [' '] + sequence[0].bytes + framed(sequence[1..])
-    prove framed(sequence)[at] == framed(run)[0]
+    // The run's text begins with a space, so it can't be found inside the first word.
     prove at > sequence[0].size
     text_is_run(run, sequence[1..], at - sequence[0].size - 1)
-    prove every start in 0..sequence.size {
-      if run.is_prefix_of(sequence[1..][start..]) { is_run_in(run, sequence) }
-    } by {
-      prove run.is_prefix_of(sequence[start + 1..])
-    }
   }
 }
 
@@ -70,9 +53,4 @@ proof fn spelling_starts_words(run: [Text], sequence: [Text]) {
     prove spelled(sequence) == sequence[0].bytes + [' '] + spelled(sequence[1..])
     spelling_starts_words(run[1..], sequence[1..])
   }
-}
-
-pub proof fn run_has_no_other_word(run: [Text], sequence: [Text]) {
-  require is_run_in(run, sequence)
-  claim every word in run { sequence.has(word) }
 }

@@ -1,7 +1,10 @@
 # Notes
 
 ## Open questions
-None.
+- **Should an invisible character before a mark hide it?** Marks are read as typed, so a zero-width
+  space or a direction mark that's pasted before `[running shoes]` makes it a broad set, with no
+  error. So do full-width brackets. As an exclusion, it then blocks more than was meant. The
+  alternative is to read the marks after step 1 of README.md's rule for words.
 
 ## What must always hold
 1. A search finds exactly the stored sets that match the phrase by their types. The phrase has a broad

@@ -1,8 +1,8 @@
 # kwindex
 
 A storage engine for paid search keywords, with a command that drives it. It keeps millions of word
-sets on disk, and given a phrase, lists the keywords whose words all appear in it, and which of them
-are blocked by an exclusion of their campaign.
+sets on disk, and given a phrase, lists the keywords that match it, and which of them are blocked by
+an exclusion of their campaign.
 
 ## Using it
 
@@ -31,12 +31,35 @@ it. With no FILE, a command reads standard input.
 | `search FOLDER WORDS...` | Answers one phrase. Put `--` first if a word may begin with a dash |
 | `search-lines FOLDER [FILE]` | Answers each line as it arrives, and ends each answer with a blank line |
 | `refile FOLDER` | Puts every set on its rarest-first path now. `--batch-size N` is how many sets a batch looks at. After `--max-batches N` it stops, and prints `unfinished` if there's more to do |
-| `list FOLDER` | Prints every set as a line of input, with its words in the order that they're filed in |
+| `list FOLDER` | Prints every set as a line of input. A broad set's words are in the order that they're filed in |
 | `stats FOLDER`, `check FOLDER` | Prints the totals, or reads the whole index for damage |
 
 It exits with 1 for a bad line, 2 for a wrong command, a file that can't be used or an old index, and
 3 for a damaged index. If its output is closed early, as by `head`, it exits with 141. Any command is
 safe to kill and to run again, and several can run at once.
+
+### Match types
+
+A keyword or an exclusion has one of three types, by the marks around its words.
+
+| Type | Written | It matches a phrase that has its words |
+|-|-|-|
+| Broad | `red shoes` | in any order, as `shoes in red` does |
+| Quoted | `"red shoes"` | in order, with no other between them, as `cheap red shoes` does |
+| Exact | `[red shoes]` | in order, and no more, as `Red, shoes!` does |
+
+An exclusion that matches by its own type blocks its campaign's matching keywords of every type. The
+type is part of what a set is, and so are the order and repeats of a marked (quoted or exact) set. So
+`[red shoes]`, `[shoes red]` and `[red red shoes]` are three keywords. Answers and `list` show a marked
+set's words in their own order, inside brackets or straight quotes.
+
+The marks are read as typed, but for whitespace at the ends, and `“` and `”` each count as `"`. Words
+that begin with a mark and don't end with its partner are a bad line. Other brackets and quotes just
+separate words, as in `monitor 27"`, and so do all of those in a phrase.
+
+An index from before match types works as it is, unless it's also from before the rule for words
+below. Its sets are all broad, even any that were typed in curly quotes, so remove those without the
+quotes. The kwindex that made it reports it as damaged whenever it comes to a marked set.
 
 ### Words
 
@@ -56,9 +79,7 @@ Keywords, exclusions and phrases are split by one rule. Answers and `list` show 
 One limit is that an accent with no letter under it is a word character. The keycap emoji `#️⃣` ends
 in one, and so do a few musical notes. So the exclusion `free` matches `#️⃣ free`, but not `#️⃣free`.
 
-A line that's left with no words is a bad line. So is one whose words, as typed but for whitespace at
-the ends, begin with `[` and end with `]`, or begin and end with `"`. Those mark match types that
-kwindex doesn't have. A phrase may have them.
+A line that's left with no words is a bad line.
 
 ### Loading an old index into a new one
 
@@ -67,27 +88,30 @@ as it is, and every other command refuses it and changes none of its data. Stop 
 writes to it, and then:
 
     $ kwindex list ads > sets.tsv
-    $ cut -f3 sets.tsv | grep -nE '[]["]|^[^[:alnum:]]*$'
+    $ cut -f3 sets.tsv | grep -nE '[]["]|“|”|^[^[:alnum:]]*$'
     $ kwindex init new-ads
     $ kwindex add new-ads sets.tsv
     $ mv ads old-ads && mv new-ads ads
 
 The `grep` shows the lines to mend or delete in sets.tsv before you go on: those with brackets or
-quotes, and those with no letter or digit. Don't leave it to `add` to find the match types, since
-`list` prints words in the order that they're filed in, and `shoes] [red` loads as `red shoes`. If
-`add` finds a bad line, it names it and adds nothing. Sets that now have the same words become one,
-so it may add fewer than were listed.
+quotes, straight or curly, and those with no letter or digit. Type each marked set again from your own
+records, even if `add` would take its line. The old index kept neither order nor repeats, and `list`
+prints words in the order that they're filed in. So `[red suede dress shoes]` may come out as
+`[red dress suede shoes]`, which loads as another exact set, or as `shoes] [red dress suede`, which
+loads as a broad one. If `add` finds a bad line, it names it and adds nothing. Sets that now have the
+same type and words become one, so it may add fewer than were listed.
 
 ## How it works
 
 Each set is filed under its path, rarest word first (src/trie.stet). The paths are kept sorted in a
 B+ tree of 4 KB pages, so a branch of the trie is one run of keys, and a search jumps over the
-branches that its words rule out. Re-filing goes through the trie in batches (src/index.stet), and
-the searches and changes that are waiting all get a turn between them (src/turns.stet). Every batch
-or change is one commit through a journal (src/pages.stet).
+branches that its words rule out. A marked set is filed the same way, and its key has its own order
+after the path, for the search to compare with the phrase's. Re-filing goes through the trie in
+batches (src/index.stet), and the searches and changes that are waiting all get a turn between them
+(src/turns.stet). Every batch or change is one commit through a journal (src/pages.stet).
 
-In one trial, five million sets took 23 s and 1.1 GB of memory to add, and 214 MB of disk. A search
-took about 0.1 ms plus the time to print its matches, or 1 ms as a command of its own. Re-filing a
+In one trial, five million broad sets took 23 s and 1.1 GB of memory to add, and 214 MB of disk.
+A search took about 0.1 ms plus the time to print its matches, or 1 ms as a command of its own. Re-filing a
 seventh of six million sets took 23 s. A change and `list` hold their work in memory, so split an
 input that's too large for yours. A set of several megabytes adds some milliseconds to every command,
 and to each phrase that has a word that's filed next to it.
@@ -99,7 +123,7 @@ form a sound tree (`holds`, in src/tree_reading.stet). That every commit leaves 
 tested, and `kwindex check` tests it of yours.
 
 **Searching**
-- A search finds exactly the stored sets whose words are all in the phrase, in whatever order
+- A search finds exactly the stored sets that match the phrase by their types, in whatever order
   they're filed, so halfway through re-filing too.† That covers each jump, the order of the keys
   that it relies on, and the way down through the tree. The cache of nodes is only tested.
 - If each set is stored once, a search finds each once.†
@@ -107,15 +131,18 @@ tested, and `kwindex check` tests it of yours.
   `blocked` exactly when an exclusion of its campaign was found too. `search` prints just that text,
   for the whole of its phrase. The order of the lines is only tested, and so are joining `search`'s
   arguments, and `search-lines`' reading of phrases and printing of answers.
-- A set or a phrase has exactly the words of its text, each once, split as step 3 of "Words" says.
-  Steps 1 and 2, which characters are separators or digits, and refusing match types are only tested.
+- A set or a phrase has exactly the words of its text, split as step 3 of "Words" says, and a phrase
+  or a marked set keeps their order and repeats. Steps 1 and 2, and which characters are separators
+  or digits, are only tested.
+- A line's set has the type that its marks give, and marks are refused only for lack of a partner.
+  Which characters count as quotes is only tested.
 - A line's campaign is the whole of its second column, however long, but for whitespace at the ends.
 
 **Changing and re-filing.** These are about the changes that are handed to the tree. Nothing else
 changes it.
 - Each line that's parsed goes into the batch to add or remove. That every line is read is only
   tested.
-- A set's key gives the same set back, and no two sets share a key.
+- A set's key gives the same set back, type and order included, and no two sets share a key.
 - A batch of re-filing is one commit. It loses no set and adds none, and if each set was stored
   once, it still is.† Beginning a round changes no set.
 - `add` removes no set and adds only those that it was given. Each of those is in its commit, unless
@@ -149,22 +176,25 @@ Each of these is tested on every use, and a failure is reported as damage.
   journal that was put back from an older copy, so back up the whole folder while nothing is
   writing, restore it into an empty one, and run `check`.
 - A node's keys rise, and a leaf's stay below the next leaf's, so a search meets no key twice.
-- A set's key is well formed.
+- A set's key is well formed, and a marked set is filed under just the words that it has.
 - A page that's taken from the free list holds nothing.
 
 ## What's only tested
 
-- Answers equal those of a plain list, after any mix of changes and half-finished re-filing, so each
-  keyword is reported once. `refile` leaves every set rarest word first. One model tries every
-  phrase of four words. Another has hundreds of words, nine campaigns and a tree of at least three
-  levels, and adds and removes sets halfway through a round.
+- Answers equal those of a plain list, after any mix of types, changes and half-finished re-filing,
+  so each keyword is reported once. `refile` leaves every set rarest word first. One model tries
+  every choice of four words, in three orders. Another has hundreds of words, nine campaigns and a
+  tree of at least three levels, and adds and removes sets halfway through a round.
 - On both, a simulated kill, power cut or disk failure at each file operation leaves all of a change
   or none, and changes no answer during re-filing. On the small one, commands that run together lose
   nothing.
-- Words equal those of a slow model of the rule, and give the same set again in any order, as they
-  must for a line from `list`. That's tried on every short text from a small alphabet, on mixes of
-  tricky characters, and on some 90,000 characters in each position.
+- Words equal those of a slow model of the rule, and give the same set again in any order, or the
+  same order between marks, as they must for a line from `list`. That's tried on every short text from
+  a small alphabet, on mixes of tricky characters, and on some 90,000 characters in each position.
+- An index from before match types works and takes marked sets, when it was left halfway through a
+  round or with a journal.
 - Runs get their turns in the order that they asked, and only readers share one.
 - test/large.py changes a million sets halfway through a round and kills real re-filing, and
   slow/millions.sh does so with five million.
-- test/long_sets.py times each command on short sets, with and without a very long one beside them.
+- test/long_sets.py times each command on short sets, with and without a very long one beside them,
+  and times very long phrases against each type.

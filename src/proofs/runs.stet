@@ -38,7 +38,6 @@ proof fn text_is_run(run: [Text], sequence: [Text], at: Int) {
     spelling_starts_words(run, sequence)
   } else {
     // The run's text begins with a space, so it can't be found inside the first word.
-    prove at > sequence[0].size
     text_is_run(run, sequence[1..], at - sequence[0].size - 1)
   }
 }

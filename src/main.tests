@@ -518,6 +518,9 @@ fn ModelSet.listing(self) -> Listing {
   }
 }
 
+// One word is the same set whether it's rising or falling.
+fn ModelSet.is_among(self, all: [ModelSet]) -> Bool { all.any(set => set.listing() == @listing()) }
+
 // A broad set's words are given in another order than they're shown in.
 fn model_input(all: [ModelSet]) -> Text {
   var listings = all.map(set => set.listing())
@@ -560,11 +563,14 @@ fn take_action(action: Action, edit model: List<ModelSet>) {
   size_before = model.size
   match action {
     :add(all, may_refile) => {
-      for set in all { model.push_unique(set) }
+      for set in all {
+        if not set.is_among(model) { model.push(set) }
+      }
+
       expect edit_sets("add", all, may_refile).starts_with("added {model.size - size_before}\n")
     }
     :remove(all, may_refile) => {
-      model.retain(set => not all.has(set))
+      model.retain(set => not set.is_among(all))
       expect edit_sets("remove", all, may_refile)
         .starts_with("removed {size_before - model.size}\n")
     }

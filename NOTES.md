@@ -1,10 +1,7 @@
 # Notes
 
 ## Open questions
-- **Should an invisible character before a mark hide it?** Marks are read as typed, so a zero-width
-  space or a direction mark that's pasted before `[running shoes]` makes it a broad set, with no
-  error. So do full-width brackets. As an exclusion, it then blocks more than was meant. The
-  alternative is to read the marks after step 1 of README.md's rule for words.
+None.
 
 ## What must always hold
 1. A search finds exactly the stored sets that match the phrase by their types. The phrase has a broad
@@ -20,13 +17,22 @@
 8. Plain words and broad sets are answered about as fast as with no punctuation rule or match types.
 9. Any other index from before match types works as it is, even halfway through re-filing or after a
    kill, and its sets are broad. The kwindex that made it never takes a marked set for a broad one.
+10. A rename is one change. It leaves OLD with no sets, and NEW with just those that either had, each
+    once. Every other campaign gets the same answers as before.
 
 ## Other rules
 - A keyword is its campaign, its match type and its words, with no id. So the same words in two
   campaigns are two keywords. Order and repeats count only in a marked (quoted or exact) set.
+- Marks are read after skipping whitespace and invisible characters at both ends of the words. Any
+  other control character there still hides a mark.
 - A lone `"` is a mark with no partner, and `""` and `[]` have no words. Each is a bad line.
 - A campaign's name is compared exactly, case included, once whitespace is trimmed from its ends. It
-  can't be blank or have a control character.
+  can't be blank or have a control character or a direction mark. Any other invisible character is
+  part of the name, even at an end. `rename`'s two names go by this rule too, and have to be UTF-8.
+- A set that both campaigns have becomes one in a rename, and still counts in `renamed N`.
+- `rename` neither starts nor finishes a round of re-filing. Any drift from sets that became one waits
+  for the next `add`, `remove` or `refile`.
+- `rename` reports a bad name ahead of a missing index, and both even if the names are the same.
 - A set needs at least one word. There's no limit on their number or length, though a huge set costs
   every command some time. Blank lines are skipped.
 - Adding a set that's stored, or removing one that isn't, does nothing and isn't counted.
@@ -40,13 +46,13 @@
 - A word has drifted once its frequency has doubled or halved since it was ranked, and its drift is
   the difference. `add` and `remove` re-file when the total reaches a tenth of the number of sets.
   They also finish any re-filing that was left unfinished. `--no-refile` turns off both.
-- `added N` or `removed N` means that the change is durable, even if re-filing then fails. A change
-  that fails on the disk before printing that may still have been saved, as a whole.
+- `added N`, `removed N` or `renamed N` means that the change is durable, even if re-filing then fails.
+  A change that fails on the disk before printing that may still have been saved, as a whole.
 - Runs get their turns in the order that they ask, with no time limit, and searches share a turn.
   So a search waits for the changes ahead of it, and for one batch of each run that's re-filing.
 - A search needn't notice a page or a journal from another version of the index, and can then miss an
   exclusion and exit with 0. So restore a backup into an empty folder, and run `check`.
-- An old index is refused even if it's empty or has only plain words, and ahead of any bad line. Its
-  `pages` and any `journal` stay as they are, though it may gain an empty `queue`. An old kwindex
-  reports a new index as damaged, and so can't put its kind of words in one.
+- An old index is refused even if it's empty or has only plain words, and ahead of any bad line or
+  name. Its `pages` and any `journal` stay as they are, though it may gain an empty `queue`. An old
+  kwindex reports a new index as damaged, and so can't put its kind of words in one.
 - The file never shrinks. The pages of removed sets are used again.

@@ -53,9 +53,16 @@ type is part of what a set is, and so are the order and repeats of a marked (quo
 `[red shoes]`, `[shoes red]` and `[red red shoes]` are three keywords. Answers and `list` show a marked
 set's words in their own order, inside brackets or straight quotes.
 
-The marks are read as typed, but for whitespace at the ends, and `“` and `”` each count as `"`. Words
-that begin with a mark and don't end with its partner are a bad line. Other brackets and quotes just
-separate words, as in `monitor 27"`, and so do all of those in a phrase.
+The marks are read after skipping any mix of whitespace and invisible characters at both ends of the
+words. Those are Unicode's default ignorable ones, zero-width spaces and direction marks included. `“`
+and `”` each count as `"`. Words that begin with a mark and don't end with its partner are a bad line.
+Other brackets and quotes just separate words, as in `monitor 27"`, and so do all of those in a phrase.
+
+One limit is that full-width brackets and quotes aren't marks. So `［red shoes］` and `＂red shoes＂`
+are broad sets, with no error.
+
+Stored sets keep their types. One that an earlier kwindex stored as broad, because an invisible
+character hid its mark, is still broad. Remove it without the marks, and add it again with them.
 
 An index from before match types works as it is, unless it's also from before the rule for words
 below. Its sets are all broad, even any that were typed in curly quotes, so remove those without the

@@ -68,7 +68,7 @@ pub fn parse(line: [u8]) -> WordSet {
   claim if fails Problem.unclosed_mark {
     line.parts('\t') is [_, _, phrase]
       and phrase.utf8() is some(text)
-      and is_unclosed(unicode.trim(text))
+      and is_unclosed(trim_unseen(text))
   }
 
   text = line.utf8() else fail Problem.not_utf8
@@ -87,7 +87,7 @@ pub fn parse(line: [u8]) -> WordSet {
 }
 
 spec fn MatchType.is_written_in(self, text: Str) -> Bool {
-  typed = unicode.trim(text)
+  typed = trim_unseen(text)
   match self {
     :broad => not typed.starts_with("[") and not starts_with_quote(typed)
     :quoted(sequence) =>
@@ -105,7 +105,7 @@ spec fn is_unclosed(typed: Str) -> Bool {
 // The marks are read as they were typed, before any folding. They're separators, so they needn't be
 // cut off.
 fn match_type_of(text: Str) -> MatchType {
-  typed = unicode.trim(text)
+  typed = trim_unseen(text)
   if typed.starts_with("[") {
     if not typed.ends_with("]") { fail Problem.unclosed_mark }
     return :exact(words.sequence_of(text))
@@ -114,6 +114,11 @@ fn match_type_of(text: Str) -> MatchType {
   if not starts_with_quote(typed) { return :broad }
   if not ends_with_quote(typed) or typed.char_count() == 1 { fail Problem.unclosed_mark }
   :quoted(words.sequence_of(text))
+}
+
+// Pasted text often has invisible characters around it, which mustn't hide a mark.
+fn trim_unseen(text: Str) -> Str {
+  unicode.trim_where(text, c => c.is_space() or unicode.is_default_ignorable(c))
 }
 
 fn starts_with_quote(text: Str) -> Bool {

@@ -7,9 +7,9 @@ fn new_index() -> Index {
   open("index", :writing)
 }
 
-fn keywords(phrases: [Str]) -> Batch {
+fn keywords(phrases: [Str], campaign: Str = "shop") -> Batch {
   var batch = Batch.new()
-  for phrase in phrases { batch.push(sets.parse("keyword\tshop\t{phrase}")) }
+  for phrase in phrases { batch.push(sets.parse("keyword\t{campaign}\t{phrase}")) }
   batch
 }
 
@@ -97,6 +97,44 @@ test "re-filing is due when the drift reaches a tenth of the sets" {
   expect index.state.drift == 2 and index.has_drifted()
   _ = index.remove(keywords(["a y", "a z"]))
   expect index.state.drift == 0
+}
+
+fn Index.lines(edit self) -> List<Text> {
+  var lines = List<Text>()
+  @each_set(set => lines.push(set.line()))
+  lines
+}
+
+test "a rename makes one set of any that both campaigns have, and counts it once" {
+  var index = new_index()
+  _ = index.add(keywords(["a", "[a]"]))
+  _ = index.add(keywords(["a"], "store"))
+  _ = index.add(keywords(["a"], "workshop"))
+  expect index.rename("shop", "shop") == 0 and index.rename("hop", "store") == 0
+  expect index.rename("shop", "store") == 2 and index.state.keywords == 3
+  expect index.lines() == ["keyword\tstore\t[a]", "keyword\tstore\ta", "keyword\tworkshop\ta"]
+  index.check()
+}
+
+test "wherever a round has got to, a renamed set is stored once and isn't left behind" {
+  var index = new_index()
+  _ = index.add(keywords(["a x", "x", "x y"]))
+  _ = index.add(keywords(["a x", "a", "a b", "a c"], "store"))
+  index.start_refiling()
+  for _ in 0..each(0..7) { _ = index.refile_batch(1) }
+
+  (from, to, renamed, total) = each(
+    ("shop", "mall", 3, 7),
+    ("shop", "zoo", 3, 7),
+    ("shop", "store", 3, 6),
+    ("store", "shop", 4, 6),
+  )
+  expect index.rename(from, to) == renamed and index.is_refiling()
+  index.check()
+
+  _ = index.refile_batch(9)
+  expect index.paths().size == total and not index.paths().has("a x")
+  index.check()
 }
 
 // Each of these is a change that a bug might make, halfway through a round.

@@ -30,6 +30,7 @@ claim never uses pages.PageFile.commit except [tree.Tree.commit]
 claim never uses tree.Tree.commit except [
   index.Index.add,
   index.Index.remove,
+  index.Index.rename,
   index.Index.start_refiling,
   index.Index.refile_batch,
 ]

@@ -28,15 +28,29 @@ it. With no FILE, a command reads standard input.
 |-|-|
 | `init FOLDER` | Creates an empty index, unless there's one already |
 | `add FOLDER [FILE]`, `remove FOLDER [FILE]` | Adds or removes all of the lines or none. Then it re-files if word frequencies have drifted, unless you pass `--no-refile` |
+| `rename FOLDER OLD NEW` | Gives all of the campaign OLD's keywords and exclusions to NEW, or none. Put `--` first if a name may begin with a dash |
 | `search FOLDER WORDS...` | Answers one phrase. Put `--` first if a word may begin with a dash |
 | `search-lines FOLDER [FILE]` | Answers each line as it arrives, and ends each answer with a blank line |
 | `refile FOLDER` | Puts every set on its rarest-first path now. `--batch-size N` is how many sets a batch looks at. After `--max-batches N` it stops, and prints `unfinished` if there's more to do |
 | `list FOLDER` | Prints every set as a line of input. A broad set's words are in the order that they're filed in |
 | `stats FOLDER`, `check FOLDER` | Prints the totals, or reads the whole index for damage |
 
-It exits with 1 for a bad line, 2 for a wrong command, a file that can't be used or an old index, and
-3 for a damaged index. If its output is closed early, as by `head`, it exits with 141. Any command is
-safe to kill and to run again, and several can run at once.
+It exits with 1 for a bad line, 2 for a wrong command, a bad name, a file that can't be used or an old
+index, and 3 for a damaged index. If its output is closed early, as by `head`, it exits with 141. Any
+command is safe to kill and to run again, and several can run at once.
+
+### Renaming a campaign
+
+    $ kwindex rename ads Outlet 'Winter Sale'
+    renamed 1
+
+It prints how many sets OLD had, once the change is durable. They keep their types and words, and a
+search sees them all under one name or all under the other. If OLD has none, or the names are the same,
+it changes nothing and prints `renamed 0`. As in a line, each name is trimmed and then compared whole,
+case included, and can't be blank or have a control character.
+
+NEW may be in use already. A set that both have then becomes one, and the exclusions of each block the
+keywords of both. Renaming back doesn't part them again.
 
 ### Match types
 

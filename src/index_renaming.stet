@@ -2,7 +2,7 @@
 part of index
 
 // Gives all of one campaign's sets to another, or none, and returns how many it had. `to` has to be
-// a name that `sets.parse` could return.
+// a name that `sets.parse_campaign` could return.
 pub fn Index.rename(edit self, from: Str, to: Str) -> Size {
   if from == to { return 0 }
   keys = @campaign_keys(from)

@@ -47,9 +47,11 @@ const answer_bytes_per_turn = 4 << 20
 // tabs between the three. A phrase has to have "quoted words" together and in order, and has to be
 // just the [exact words]. Other words match in any order.
 type Command =
-  | init(folder: cli.File)  // create an empty index
-  | add(folder: cli.File, file: cli.File?, Edit)  // store keywords and exclusions
+  | init(folder: cli.File)                           // create an empty index
+  | add(folder: cli.File, file: cli.File?, Edit)     // store keywords and exclusions
   | remove(folder: cli.File, file: cli.File?, Edit)  // remove keywords and exclusions
+  // give the campaign OLD's keywords and exclusions to NEW
+  | rename(folder: cli.File, old: Text, new: Text)
   | search(folder: cli.File, words: Words)  // print a phrase's matching and blocked keywords
   // do that for each line, with a blank line after
   | search_lines(folder: cli.File, file: cli.File?)
@@ -74,12 +76,14 @@ type BatchCount = Int where it >= 1
 Command is cli.Cli
 
 data BadLine { number: Int, problem: sets.Problem }
+data BadName { operand: Text }
 
 fn main() -> u8 {
   command = cli.read<Command>("kwindex") catch e { return cli.report(e) }
   run(command) catch failure {
     return match failure {
       BadLine(line) => report(1, "line {line.number}: {line.problem.message}")
+      BadName(name) => report(2, "{name.operand}: {sets.Problem.bad_campaign.message}")
       NoIndex(missing) => report(2, "there's no index in {missing.folder} (`init` creates one)")
       OldIndex(found) => report(
         2,
@@ -107,6 +111,7 @@ fn run(command: Command) {
       add(folder.path(), read_batch(folder.path(), file?.path()), options)
     :remove(folder, file, options) =>
       remove(folder.path(), read_batch(folder.path(), file?.path()), options)
+    :rename(folder, from, to) => rename(folder.path(), from, to)
     :search(folder, phrase) => search(folder.path(), phrase.join(" "))
     :search_lines(folder, file) => search_lines(folder.path(), file?.path())
     :refile(folder, options) => refile(folder.path(), options)
@@ -166,6 +171,22 @@ fn refile_if_drifted(folder: Path, options: Edit) {
   if options.no_refile { return }
   progress = refiling.run(folder, refiling.Plan { only_if_drifted: true })
   if progress.moved > 0 { print("moved {progress.moved}\n") }
+}
+
+fn rename(folder: Path, old_name: Str, new_name: Str) {
+  claim before print(_) { index.Index.rename returned _ }
+
+  from = read_campaign(folder, "OLD", old_name)
+  to = read_campaign(folder, "NEW", new_name)
+  count = index.open(folder, :writing).rename(from, to)
+  print("renamed {count}\n")
+}
+
+// An argument's bytes that aren't UTF-8 arrive as escapes, which are refused as control characters.
+fn read_campaign(folder: Path, operand: Str, argument: Str) -> Text {
+  if sets.parse_campaign(argument) is some(campaign) { return campaign }
+  refuse_if_old(folder)
+  fail BadName { operand }
 }
 
 fn search(folder: Path, argument: Str) {

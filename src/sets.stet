@@ -74,16 +74,17 @@ pub fn parse(line: [u8]) -> WordSet {
   text = line.utf8() else fail Problem.not_utf8
   [kind_name, campaign_name, phrase] = text.split('\t').list() else fail Problem.wrong_columns
   kind = Kind.from_name(kind_name) else fail Problem.unknown_kind
-
-  campaign = unicode.trim(campaign_name)
-  if campaign.is_empty() or campaign.chars.any(c => c.is_unsafe_to_print()) {
-    fail Problem.bad_campaign
-  }
+  campaign = parse_campaign(campaign_name) else fail Problem.bad_campaign
 
   match_type = match_type_of(phrase)
   members = words.set_of(phrase)
   if members.is_empty() { fail Problem.no_words }
   WordSet { kind, campaign, match_type, words: members }
+}
+
+pub fn parse_campaign(typed: Str) -> Str? {
+  name = unicode.trim(typed)
+  if name.is_empty() or name.chars.any(c => c.is_unsafe_to_print()) { none } else { name }
 }
 
 spec fn MatchType.is_written_in(self, text: Str) -> Bool {

@@ -68,6 +68,18 @@ pub fn Catalog.pick_by_word(edit self) -> List<Listing> {
   @listings.filter(listing => listing.words.has(chosen))
 }
 
+// Returns a campaign for a rename. Only a rename gives sets to the last two.
+pub fn Catalog.pick_campaign(edit self) -> Text { campaign(@below(campaign_count + 2)) }
+
+pub fn renamed(listings: [Listing], from: Str, to: Str) -> List<Listing> {
+  var after = listings.filter(listing => listing.campaign != from)
+  for listing in listings {
+    if listing.campaign == from { after.push_unique(Listing { ..listing, campaign: to }) }
+  }
+
+  after
+}
+
 // Returns pairs of phrases. One has the words of a few stored sets and one more, and the other has
 // just those of one set.
 pub fn Catalog.phrases(edit self, count: Int) -> List<List<Text>> {

@@ -441,8 +441,9 @@ test "a damaged index is reported" with scenarios {
     var file = read_file_bytes("ads/pages") else panic("there are no pages")
     file[5000] ^= 1
     write_file("ads/pages", file)
-    expect run_command(each("check ads", "list ads", "search ads shoes", "add ads shop.tsv"))
-      == refusal(3, "the index is damaged: page 1 has a wrong checksum")
+    command =
+      each("check ads", "list ads", "search ads shoes", "add ads shop.tsv", "rename ads A B")
+    expect run_command(command) == refusal(3, "the index is damaged: page 1 has a wrong checksum")
   })
 }
 
@@ -570,6 +571,7 @@ type Action =
   | add(ModelSets, may_refile: Bool)
   | remove(ModelSets, may_refile: Bool)
   | remove_oldest
+  | rename(from_long_name: Bool, to_long_name: Bool)
   | refile_one_batch(SmallBatch)
   | refile
 
@@ -593,8 +595,8 @@ fn arranged(bits: Int, order: Order) -> List<Text> {
 }
 
 // The long name spreads a few sets over several pages.
-fn ModelSet.campaign(self) -> Text {
-  if @is_long_name { "L".repeat(900) } else { "S" }
+fn model_campaign(is_long_name: Bool) -> Text {
+  if is_long_name { "L".repeat(900) } else { "S" }
 }
 
 fn ModelSet.listing(self) -> Listing {
@@ -605,7 +607,7 @@ fn ModelSet.listing(self) -> Listing {
   }
 
   Listing {
-    campaign: @campaign(),
+    campaign: model_campaign(@is_long_name),
     marks,
     words: arranged(@bits, order),
     is_exclusion: @is_exclusion,
@@ -670,6 +672,16 @@ fn take_action(action: Action, edit model: List<ModelSet>) {
     }
     :remove_oldest => if not model.is_empty() {
       expect edit_sets("remove", [model.remove(0)], false) == "removed 1\n"
+    }
+    :rename(from, to) => {
+      moving = model.filter(set => set.is_long_name == from and from != to)
+      model.retain(set => not moving.has(set))
+      for set in moving.map(set => ModelSet { ..set, is_long_name: to }) {
+        if not set.is_among(model) { model.push(set) }
+      }
+
+      expect output("rename ads {model_campaign(from)} {model_campaign(to)}")
+        == "renamed {moving.size}\n"
     }
     :refile_one_batch(size) => _ = output("refile ads --batch-size {size} --max-batches 1")
     :refile => {
@@ -752,6 +764,13 @@ test "a kill, a power cut or a failing disk leaves all of a change or none" with
   })
 }
 
+// The two campaigns have some sets in common, on old paths and on new ones.
+const fold_campaigns = "rename ads {model_campaign(true)} {model_campaign(false)}"
+
+test "a kill, a power cut or a failing disk leaves all of a rename or none" with scenarios {
+  with_drifted_index(3, _ => check_all_or_nothing(fold_campaigns, reads: reads))
+}
+
 test "whatever fails during re-filing, the answers stay the same" with scenarios {
   with_drifted_index(2, _ => check_all_or_nothing("refile ads --batch-size 9", reads: reads))
 }
@@ -786,6 +805,25 @@ test "two commands at once act as if one ran after the other" (
   second: Concurrent,
 ) with scenarios {
   with_drifted_index(3, _ => check_concurrent(first.arguments, second.arguments, reads: reads))
+}
+
+test "a rename and another command at once act as if one ran after the other" with scenarios {
+  set_time_limit(120s)
+  other = each(Concurrent.all.map(command => Text(command.arguments)) + ["rename ads S T"])
+  (first, second) = each((fold_campaigns, other), (other, fold_campaigns))
+  with_drifted_index(3, _ => check_concurrent(first, second, reads: reads))
+}
+
+test "a rename between any two batches of re-filing loses nothing" with scenarios {
+  with_drifted_index(2, sets_before => {
+    var model = copy sets_before
+    _ = output("refile ads --batch-size 1 --max-batches {each(1..30)}")
+    is_long_name = each(false, true)
+    for action in [Action.rename(is_long_name, not is_long_name), :refile] {
+      take_action(action, edit model)
+      expect_model(model)
+    }
+  })
 }
 
 test "a search at any point in re-filing gives the same answer" with scenarios {
@@ -855,6 +893,13 @@ fn remove_listings(edit model: Catalog, listings: [Listing]) {
     == "removed {size_before - model.listings.size}\n"
 }
 
+fn rename_listings(edit model: Catalog) {
+  (from, to) = (model.pick_campaign(), model.pick_campaign())
+  count = model.listings.count(listing => listing.campaign == from and from != to)
+  model.listings = catalog.renamed(model.listings, from, to)
+  expect output("rename ads {from} {to}") == "renamed {count}\n"
+}
+
 // Makes the counts drift, and stops a round of re-filing about a third of the way through.
 fn stop_midway(edit model: Catalog) {
   for _ in 0..2 {
@@ -900,6 +945,7 @@ test "a large index agrees with a plain list, as it's changed halfway through a 
       expect is_midway()
       add_listings(edit model, model.pick(15, 15))
       remove_listings(edit model, model.pick(15, 5))
+      rename_listings(edit model)
       expect_catalog(edit model)
 
       // A word is forgotten, and then comes back with another rank.
@@ -917,6 +963,7 @@ test "a large index agrees with a plain list, as it's changed halfway through a 
 table Interrupted | arguments: Str {
   add             | "add ads --no-refile"
   remove          | "remove ads --no-refile"
+  rename          | "rename ads 0 Spring"
   refile          | "refile ads --batch-size 25 --max-batches 2"
 }
 
@@ -932,6 +979,7 @@ test "whatever fails halfway through a round, a large index has all of a change 
     match command {
       :add => for listing in picked { after.push_unique(listing) }
       :remove => after.retain(listing => not picked.has(listing))
+      :rename => after = catalog.renamed(after, "0", "Spring")
       :refile => {}
     }
 

@@ -1,8 +1,8 @@
 #!/usr/bin/env python3
 """Loads many sets, makes rare words common, and kills re-filing again and again.
 
-Sets are added and removed between the kills, and the answers always have to be those of a plain
-dictionary. The number of sets is the first argument, or a million.
+Sets are added, removed and renamed between the kills, and the answers always have to be those of a
+plain dictionary. The number of sets is the first argument, or a million.
 """
 import collections, itertools, os, random, re, subprocess, sys, time
 
@@ -56,6 +56,18 @@ def change(command, lines):
     return rng.sample(lines, min(500, len(lines)))
 
 
+def rename(old, new):
+    count = 0
+    for kind in ["keyword", "exclusion"]:
+        old_owner, new_owner = f"{kind}\t{old}", f"{kind}\t{new}"
+        for owners in model.values():
+            if old_owner in owners:
+                owners.remove(old_owner)
+                owners.add(new_owner)
+                count += 1
+    assert run("rename", "ads", old, new) == f"renamed {count}\n"
+
+
 def words_of(text):
     return re.findall(r"\w+", text)
 
@@ -100,10 +112,11 @@ def check_answers():
 check_answers()
 batch_size = str(SET_COUNT // 40)
 assert run("refile", "ads", "--batch-size", batch_size, "--max-batches", "2").endswith("unfinished\n")
-for _ in range(5):
+for names in [("c9", "c1"), ("c1", "Spring"), ("c2", "c8"), ("Spring", "c8"), ("c8", "c9")]:
     # The first time, the round is sure to be under way, with only some of the samples moved.
     change("add", rng.sample(samples, 200) + random_lines(1000, 500))
     change("remove", rng.sample(samples, 200))
+    rename(*names)
     expected = "".join(map(answer, phrases))
 
     refiler = subprocess.Popen([PROGRAM, "refile", "ads", "--batch-size", batch_size])

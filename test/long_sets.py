@@ -37,6 +37,7 @@ def costs(long_lines):
         "refile": cpu_seconds("refile", "ads"),
         "check": cpu_seconds("check", "ads"),
         "remove": cpu_seconds("remove", "ads", "--no-refile", input=added),
+        "rename": cpu_seconds("rename", "ads", "shop", "store"),
     }
 
 

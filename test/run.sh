@@ -14,6 +14,10 @@ expect "$("$PROGRAM" add ads shop.tsv)" 'added 3'
 expect "$("$PROGRAM" list ads | grep red | "$PROGRAM" remove ads)" 'removed 1'
 expect "$("$PROGRAM" list ads)" "$(printf 'exclusion\tShoes\tcheap\nkeyword\tShoes\tshoes')"
 
+# A name that isn't UTF-8 is refused, as it is in a line.
+expect "$("$PROGRAM" rename ads Shoes "$(printf 'Caf\351')" 2>&1 || echo "exit $?")" \
+  "$(printf 'kwindex: NEW: the campaign is blank or has a control character\nexit 2')"
+
 # A caller can wait for each answer before it sends the next phrase, and change the index between.
 mkfifo phrases answers
 "$PROGRAM" search-lines ads < phrases > answers &

@@ -156,7 +156,7 @@ tested, and `kwindex check` tests it of yours.
   or a marked set keeps their order and repeats. Steps 1 and 2, and which characters are separators
   or digits, are only tested.
 - A line's set has the type that its marks give, and marks are refused only for lack of a partner.
-  Which characters count as quotes is only tested.
+  Which characters count as quotes, and skipping those before and after the marks, are only tested.
 - A line's campaign is the whole of its second column, however long, but for whitespace at the ends.
 
 **Changing and re-filing.** These are about the changes that are handed to the tree. Nothing else
@@ -171,6 +171,11 @@ changes it.
 - `remove` looks for each set that it was given, and removes each that it finds. A look finds a set
   that's on its path, or during a round, on its old path.† It's only tested that a stored set is
   always on one of those, and so that `remove` misses none and `add` never stores a set twice.
+- `rename` is one commit, in which no campaign but OLD loses a set, and none but NEW gains one. Each
+  of OLD's sets leaves it, and goes to NEW with its kind, type and words, unless NEW has it already.†
+  NEW gains no others, and the number that's printed is how many OLD had.† If that's 0, or the names
+  are the same, there's no commit. Its names go by the same rule as a line's campaign. It's only
+  tested that a set that both had ends up stored once, and that the totals stay right.
 - Putting a set's words in filing order loses, adds and repeats none, and sorts them by the ranks
   that it's given. Keeping the ranks right, and that a round reaches every set, are only tested.
 
@@ -179,8 +184,8 @@ changes it.
   nodes with none left out. A node, a page and the header each decode to what was encoded. Sending
   each change to its leaf, storing and linking the nodes, and chaining and freeing pages are only
   tested.
-- A change is at most one journal. If it changes any set, `added N` or `removed N` is printed only
-  once that journal has been saved and its pages synced.
+- A change is at most one journal. If it changes any set, `added N`, `removed N` or `renamed N` is
+  printed only once that journal has been saved and its pages synced.
 - No page is overwritten until the journal is saved, and the journal isn't removed until each of its
   pages has been written in its place and synced. Recovery cuts off only pages that the journal has.
   That the journal's file has the right contents, and what a crash leaves, are only tested.
@@ -205,13 +210,14 @@ Each of these is tested on every use, and a failure is reported as damage.
 - Answers equal those of a plain list, after any mix of types, changes and half-finished re-filing,
   so each keyword is reported once. `refile` leaves every set rarest word first. One model tries
   every choice of four words, in three orders. Another has hundreds of words, nine campaigns and a
-  tree of at least three levels, and adds and removes sets halfway through a round.
+  tree of at least three levels, and adds, removes and renames halfway through a round.
 - On both, a simulated kill, power cut or disk failure at each file operation leaves all of a change
   or none, and changes no answer during re-filing. On the small one, commands that run together lose
   nothing.
 - Words equal those of a slow model of the rule, and give the same set again in any order, or the
   same order between marks, as they must for a line from `list`. That's tried on every short text from
   a small alphabet, on mixes of tricky characters, and on some 90,000 characters in each position.
+- Each invisible character, mixed with spaces, is skipped before and after a set's marks.
 - An index from before match types works and takes marked sets, when it was left halfway through a
   round or with a journal.
 - Runs get their turns in the order that they asked, and only readers share one.

@@ -5,7 +5,7 @@
 // trie in order, and move each set whose path has changed. One commit takes a set from its old
 // path, puts it on the new one and notes how far the round has got. So at any moment, each set is
 // on exactly one of two known paths.
-part index_batches, index_changes, index_check, index_renaming, proofs/moves
+part index_batches, index_changes, index_check, index_renaming, proofs/moves, proofs/renames
 
 import bytes { Bytes }
 import ./frequencies { Vocabulary }

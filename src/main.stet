@@ -174,7 +174,14 @@ fn refile_if_drifted(folder: Path, options: Edit) {
 }
 
 fn rename(folder: Path, old_name: Str, new_name: Str) {
-  claim before print(_) { index.Index.rename returned _ }
+  claim before print(text) {
+    any index.Index.rename(_, _, _) returned count { text == "renamed {count}\n" }
+  }
+
+  // Both names go by the rule for a line's campaign.
+  claim before index.Index.rename(_, from, to) {
+    sets.parse_campaign(old_name) == from and sets.parse_campaign(new_name) == to
+  }
 
   from = read_campaign(folder, "OLD", old_name)
   to = read_campaign(folder, "NEW", new_name)

@@ -83,6 +83,11 @@ pub fn parse(line: [u8]) -> WordSet {
 }
 
 pub fn parse_campaign(typed: Str) -> Str? {
+  claim if result is some(name) { name == unicode.trim(typed) }
+  claim (result is none)
+    == (unicode.trim(typed).is_empty()
+      or unicode.trim(typed).char_list().any(c => c.is_unsafe_to_print()))
+
   name = unicode.trim(typed)
   if name.is_empty() or name.chars.any(c => c.is_unsafe_to_print()) { none } else { name }
 }

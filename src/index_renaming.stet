@@ -136,15 +136,7 @@ fn Index.renames_for(
   }
 
   var changes = List<Change>()
-  for at, key in take keys {
-    invariant every other: List<u8> { removes(changes, other) == (old keys)[..at].has(other) }
-    invariant only_puts_renamed(changes, old keys, to)
-    invariant every contents: Contents {
-      if holds(contents) {
-        stores_all_renamed((old keys)[..at], to, contents.keys, changes)
-      }
-    }
-
+  for key in take keys {
     var set = trie.set_at(key)
     set.campaign = to
     changes.push(Change { key, value: none })

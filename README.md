@@ -137,6 +137,9 @@ seventh of six million sets took 23 s. A change and `list` hold their work in me
 input that's too large for yours. A set of several megabytes adds some milliseconds to every command,
 and to each phrase that has a word that's filed next to it.
 
+A rename reads every set, and other commands wait for it. On five million sets, reading them took 1 s,
+and renaming all of them took 10 to 13 s and 1.6 GB of memory.
+
 ## What's proved
 
 A proof can't know what's in a file. So the statements marked † hold if the pages that were read

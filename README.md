@@ -142,9 +142,15 @@ and renaming all of them took 10 to 13 s and 1.6 GB of memory.
 
 ## What's proved
 
-A proof can't know what's in a file. So the statements marked † hold if the pages that were read
-form a sound tree (`holds`, in src/tree_reading.stet). That every commit leaves a sound tree is only
+A *commit* is one change to the index's file, saved whole or not at all. A *round* is one pass of
+re-filing over all the sets, in batches.
+
+A proof can't know what's in a file. So the statements marked † hold if the file's tree is sound, with
+each key in its right place (`holds`, in src/tree_reading.stet). That every commit leaves it so is only
 tested, and `kwindex check` tests it of yours.
+
+The proofs also take it that the folder isn't moved or replaced while a command is using it. Doing that
+during a change can destroy the index that takes its place (see REVIEWS.md).
 
 **Searching**
 - A search finds exactly the stored sets that match the phrase by their types, in whatever order
@@ -162,23 +168,25 @@ tested, and `kwindex check` tests it of yours.
   Which characters count as quotes, and skipping those before and after the marks, are only tested.
 - A line's campaign is the whole of its second column, however long, but for whitespace at the ends.
 
-**Changing and re-filing.** These are about the changes that are handed to the tree. Nothing else
-changes it.
-- Each line that's parsed goes into the batch to add or remove. That every line is read is only
-  tested.
+**Changing and re-filing.** These say what each commit asks the tree to do, and nothing else changes
+the tree. "Storing" says how much of carrying that out is proved.
+- Each line that's parsed goes into a batch to add or remove. It's only tested that every line is
+  read, that the command hands them all to the index in one piece, and that N is right in `added N` and
+  `removed N`.
 - A set's key gives the same set back, type and order included, and no two sets share a key.
 - A batch of re-filing is one commit. It loses no set and adds none, and if each set was stored
   once, it still is.† Beginning a round changes no set.
 - `add` removes no set and adds only those that it was given. Each of those is in its commit, unless
   it was stored already.† `remove` adds no set and removes only those that it was given.
-- `remove` looks for each set that it was given, and removes each that it finds. A look finds a set
-  that's on its path, or during a round, on its old path.† It's only tested that a stored set is
-  always on one of those, and so that `remove` misses none and `add` never stores a set twice.
-- `rename` is one commit, in which no campaign but OLD loses a set, and none but NEW gains one. Each
-  of OLD's sets leaves it, and goes to NEW with its kind, type and words, unless NEW has it already.†
-  NEW gains no others, and the number that's printed is how many OLD had.† If that's 0, or the names
-  are the same, there's no commit. Its names go by the same rule as a line's campaign. It's only
-  tested that a set that both had ends up stored once, and that the totals stay right.
+- `remove` looks for each set that it was given, and removes each that it finds. It's only tested that
+  `remove` and `add` look where a set is filed, and so that one misses none and the other never stores
+  a set twice.
+- `rename` is one commit, in which no campaign but OLD loses a set, and none but NEW gains one. Its
+  names go by the same rule as a line's campaign.
+- After a rename, OLD has no sets, and NEW has each that OLD had, with its kind, type and words, and
+  has gained no others.† It's only tested that a set that both had ends up stored once, and that the
+  totals in `stats` stay right.
+- `renamed N` gives how many sets OLD had,† or 0 if the names are the same. With 0, there's no commit.
 - Putting a set's words in filing order loses, adds and repeats none, and sorts them by the ranks
   that it's given. Keeping the ranks right, and that a round reaches every set, are only tested.
 
@@ -187,14 +195,15 @@ changes it.
   nodes with none left out. A node, a page and the header each decode to what was encoded. Sending
   each change to its leaf, storing and linking the nodes, and chaining and freeing pages are only
   tested.
-- A change is at most one journal. If it changes any set, `added N`, `removed N` or `renamed N` is
-  printed only once that journal has been saved and its pages synced.
+- A commit is at most one journal. If it changes any set, `added N`, `removed N` or `renamed N` is
+  printed only once that journal has been saved and its pages synced to the disk.
 - No page is overwritten until the journal is saved, and the journal isn't removed until each of its
   pages has been written in its place and synced. Recovery cuts off only pages that the journal has.
-  That the journal's file has the right contents, and what a crash leaves, are only tested.
-- A writer takes the file's lock for itself before it looks for a journal, and a reader keeps all of
-  a journal's pages. `init` saves a new index only if it found none, and succeeds only once the
-  index has been opened.
+  It's only tested that the journal's file has the right contents, and that after a crash the next
+  command finds it and reads all of it. So surviving a kill or a power cut is tested, and not proved.
+- A writer takes the file's lock for itself before it looks for a journal, and a reader goes by every
+  page that it has read from one. That commands can safely run at the same time is only tested.
+- `init` saves a new index only if it found none, and succeeds only once the index has been opened.
 - Only `list` opens an index of the old format, and only to read it. That it's listed as before, and
   that a refused command leaves its files alone, are only tested.
 

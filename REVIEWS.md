@@ -66,3 +66,77 @@ Each was seen on the built program. All but the first are already named in READM
 - `search-lines` follows a folder that's swapped between two phrases.
 
 Power cuts weren't tried.
+
+## 2027-01-07, a second review of the same code (effc145)
+
+This one looked at what the first didn't: `add` and `remove`, input files, links, failing disks and
+searches at scale. It found no separate bug. The one above is still open, and is wider than was said.
+
+### Bug: the swap also loses data through a link, with no rename, and `check` says `ok`
+
+Here the new index is put in place by changing a link, while a `remove` runs on the old one:
+
+    kwindex init v1; kwindex init v2; ln -s v1 ads
+    printf 'keyword\tNew\tred shoes\nexclusion\tNew\tfree\n' | kwindex add v2
+    awk 'BEGIN { for (i = 0; i < 2000000; i++) printf "keyword\tOld\tw%d v%d\n", i, i % 1000 }' > old.tsv
+    kwindex add ads old.tsv
+    kwindex remove ads old.tsv &
+    until ! flock -n ads/pages true; do :; done; ln -sfn v2 ads
+    until [ -e ads/journal ]; do :; done
+    printf 'keyword\tNew\tboots\n' | kwindex add ads; wait
+    kwindex search ads free red shoes; kwindex list ads; kwindex check ads
+
+**The right answer:** `ads` has New's three sets, and the search prints `blocked New red shoes free`.
+Its first two were reported as added, and no line of old.tsv names them.
+
+**What it did,** in 5 runs of 5: `red shoes` and `free` were gone, and the search printed nothing.
+Every command exited with 0, and `check` printed `ok` for both indexes. So nothing shows the loss.
+The last `add` has to arrive during the commit: with a million sets, 3 runs of 3 lost nothing.
+
+Starting again does it too. In a plain folder, run `kwindex add ads old.tsv &`, and once that has the
+lock, `rm -r ads; kwindex init ads`. Add New's two sets, and then `boots` as above. The right answer is
+the same. In 5 runs of 5, the first `add` failed with exit code 2, yet its 2,000,000 sets were in the new
+index. New's first two were gone, and `check` printed `ok`.
+
+### For the owner to decide
+
+Each was seen on the built program.
+- **Should a search be slow for sets that it doesn't print?** Each of 10,000 campaigns had the keywords
+  `plumber townN` and `[plumber]`, and the exclusions `free` and `cheap`. 10,000 phrases like
+  `good plumber town7` took 9 s, and like `free cheap plumber town7` took 33 s, though each answer is one
+  line. That's 3 ms each, where README.md's trial gives 0.1 ms plus printing. An `add` waited 2 s.
+- **Should a suspended command hold up all the others?** An `add` was stopped, as by Ctrl-Z, while it
+  was only waiting for its turn. A search then gave no answer in the 15 s that it was allowed.
+  NOTES.md says that there's no time limit.
+- **Should the journal have the same permissions as `pages`?** It goes by the writer's umask. With
+  `pages` at 0600, a kill left a journal of its sets at 0644. With umask 077 and `pages` at 0644, it
+  left one at 0600, which every search has to read. Searching as another user wasn't tried.
+- **Should a spreadsheet's quotes be a bad line?** Some exports put quotes around a cell with a comma.
+  The exclusion `"free, cheap"` is then a quoted set, and doesn't block `cheap free shoes`. A campaign
+  `"Shoes, men"` keeps its quotes. Neither gives a warning.
+- **Should a last line with no ending be refused?** A file that's cut off in `free` stores the
+  exclusion `fr`, prints `added 2`, and leaves `free red shoes` unblocked.
+- **Should `-kids` in a keyword be a bad line?** `boots -kids` is stored as `boots kids`, so it matches
+  `kids boots` and not `boots`, which is the opposite of what its writer meant.
+- **Should these get past an exclusion, as `#️⃣free` does?** `ℹ️free`, `1️⃣free`, `𝐟𝐫𝐞𝐞` and `free²`
+  aren't blocked by `free`, nor `nike's` by `nike`. Each follows README.md's rule for words.
+
+### What was tried, and was right
+
+- 5,160 runs of `add`, `remove` and `refile`, with a kill or one of three errors at each file call in
+  turn, also halfway through a round and during recovery. Each left all or none, and all if it had
+  printed its count. Running it again finished it, and left no stray file.
+- 300 imitated power cuts, with each sector of the journal's pages old, new or random, all recovered.
+  The traced syncs are in the right order. No real power was cut.
+- 1,200 files or journals with a flipped bit, a cut, or a zeroed or misplaced page. Each search
+  exited with 3 and printed no wrong answer, and so did `check`.
+- 40 `init`s and `add`s at once, and 1,500 adds, removes and re-filings, 60 at a time. The printed
+  counts added up to what was stored, with no set twice.
+- Indexes made by the real earlier builds. One from before the rule for punctuation was refused
+  unchanged, and listed as before. One from before match types, killed halfway through a round, gave
+  the same answer in both builds, and the earlier build refused a marked set.
+- A byte-order mark, CR LF, CR alone, UTF-16, a pipe as FILE, closed or full streams, and limits of
+  the options. A folder inside another, or with someone else's `pages` or `journal`, lost nothing. A
+  linked `pages` is refused, and `search-lines` follows a link that's changed between two phrases.
+- Removing and adding back all of 1.1 million sets took 7 s, and the file didn't grow. A phrase of
+  50,000 words with 333,000 matches took 2 s.

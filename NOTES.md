@@ -19,6 +19,9 @@ None.
    kill, and its sets are broad. The kwindex that made it never takes a marked set for a broad one.
 10. A rename is one change. It leaves OLD with no sets, and NEW with just those that either had, each
     once. Every other campaign gets the same answers as before.
+11. A change, with any re-filing after it, goes whole into one index or fails with exit code 2. It never
+    touches another, even if folders are swapped or it's killed. Each answer comes from one index.
+12. A set that was reported as added stays in its index until it's removed or renamed.
 
 ## Other rules
 - A keyword is its campaign, its match type and its words, with no id. So the same words in two
@@ -50,6 +53,12 @@ None.
   A change that fails on the disk before printing that may still have been saved, as a whole.
 - Runs get their turns in the order that they ask, with no time limit, and searches share a turn.
   So a search waits for the changes ahead of it, and for one batch of each run that's re-filing.
+- A change goes to the index that FOLDER leads to once its input has been read, and follows that index
+  if it's moved. It fails if that's removed. A search whose index is removed before its turn goes on to
+  any that has taken its place.
+- A commit holds a shared lock on the folder, and `init` waits for that. So a change needs permission
+  to read the folder, though a search doesn't. Emptying the folder during a commit can leave its
+  journal there, which `init` reports as damage. None of an index's files may be a link.
 - A search needn't notice a page or a journal from another version of the index, and can then miss an
   exclusion and exit with 0. So restore a backup into an empty folder, and run `check`.
 - An old index is refused even if it's empty or has only plain words, and ahead of any bad line or

@@ -39,6 +39,10 @@ It exits with 1 for a bad line, 2 for a wrong command, a bad name, a file that c
 index, and 3 for a damaged index. If its output is closed early, as by `head`, it exits with 141. Any
 command is safe to kill and to run again, and several can run at once.
 
+You can swap in another index while commands are running, by moving folders or changing a link. A change
+stays with the index that it began on, or fails if that's removed. Each answer comes from one index, and
+`search-lines` follows a swap between phrases. Swap whole folders, and never the files in one.
+
 ### Renaming a campaign
 
     $ kwindex rename ads Outlet 'Winter Sale'
@@ -149,9 +153,6 @@ A proof can't know what's in a file. So the statements marked † hold if the fi
 each key in its right place (`holds`, in src/tree_reading.stet). That every commit leaves it so is only
 tested, and `kwindex check` tests it of yours.
 
-The proofs also take it that the folder isn't moved or replaced while a command is using it. Doing that
-during a change can destroy the index that takes its place (see REVIEWS.md).
-
 **Searching**
 - A search finds exactly the stored sets that match the phrase by their types, in whatever order
   they're filed, so halfway through re-filing too.† That covers each jump, the order of the keys
@@ -203,6 +204,8 @@ the tree. "Storing" says how much of carrying that out is proved.
   command finds it and reads all of it. So surviving a kill or a power cut is tested, and not proved.
 - A writer takes the file's lock for itself before it looks for a journal, and a reader goes by every
   page that it has read from one. That commands can safely run at the same time is only tested.
+- A command follows FOLDER's path at most once to find an index to change. That it then reaches no
+  other index's files, whatever is swapped, is only tested.
 - `init` saves a new index only if it found none, and succeeds only once the index has been opened.
 - Only `list` opens an index of the old format, and only to read it. That it's listed as before, and
   that a refused command leaves its files alone, are only tested.
@@ -232,6 +235,8 @@ Each of these is tested on every use, and a failure is reported as damage.
 - Each invisible character, mixed with spaces, is skipped before and after a set's marks.
 - An index from before match types works and takes marked sets, when it was left halfway through a
   round or with a journal.
+- With the folder swapped in five ways, before each file operation in turn, a change leaves the other
+  index byte for byte as it was, and an answer is one index's. test/swaps.py swaps real folders.
 - Runs get their turns in the order that they asked, and only readers share one.
 - test/large.py changes a million sets halfway through a round and kills real re-filing, and
   slow/millions.sh does so with five million.

@@ -9,8 +9,9 @@ part index_batches, index_changes, index_check, index_renaming, proofs/moves, pr
 
 import bytes { Bytes }
 import ./frequencies { Vocabulary }
+import ./homes { Access, Home, Removed }
 import ./nodes { rise }
-import ./pages { Access, Damaged }
+import ./pages { Damaged }
 import ./sets { WordSet }
 import ./tree { Change, Contents, Tree, has_after, holds, puts, removes }
 import ./trie { has_each_set_once, has_set, is_stored, key_for }
@@ -56,9 +57,20 @@ pub fn create(folder: Path) {
   _ = open(folder, :reading)
 }
 
-// An index from before the rule for punctuation is refused, unless `may_be_old` is set to list it.
+// Opens the index that the path leads to. If that's removed before a reader's turn comes, it goes
+// on to any that has taken its place.
 pub fn open(folder: Path, access: Access, may_be_old: Bool = false) -> Index {
-  var stored = tree.open(folder, access, may_be_old)
+  loop {
+    return open_in(homes.find(folder, access), may_be_old) catch Removed(removed) {
+      if access is :writing { fail removed }
+      continue
+    }
+  }
+}
+
+// An index from before the rule for punctuation is refused, unless `may_be_old` is set to list it.
+pub fn open_in(take home: Home, may_be_old: Bool = false) -> Index {
+  var stored = tree.open(home, may_be_old)
   value = stored.get(state_key) else return Index { tree: stored, state: State {} }
   state = bytes.try_decode<State>(value) else fail Damaged { what: "its totals are malformed" }
   Index { tree: stored, state }

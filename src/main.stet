@@ -5,8 +5,9 @@
 import cli
 import io
 import system
+import ./homes { Home, NoIndex, Removed }
 import ./index { Batch, BatchSize }
-import ./pages { Damaged, NoIndex }
+import ./pages { Damaged }
 import ./refiling
 import ./sets
 import ./store { OldIndex }
@@ -20,9 +21,17 @@ claim never uses io.File.write_at except [pages.open, pages.PageFile.commit]
 claim never uses io.File.resize except [pages.open]
 
 // Nothing but applying the journal removes it, and nothing but `create` and a commit saves a file.
-claim never uses io.remove except [pages.PageFile.apply_journal]
-claim never uses io.save except [pages.create]
-claim never uses io.save_with except [pages.PageFile.commit]
+claim never uses io.Folder.remove except [pages.PageFile.apply_journal]
+claim never uses io.Folder.save except [pages.create]
+claim never uses io.Folder.save_with except [pages.create, pages.PageFile.commit]
+
+// No file is changed by its path, which may have come to lead to another index.
+claim never uses io.open_to_write
+claim never uses io.remove
+claim never uses io.rename
+claim never uses io.save
+claim never uses io.save_with
+claim never uses io.Folder.open_to_edit except [homes.find, pages.create]
 
 // The tree is changed only by the functions that have claims about which sets they touch.
 claim never uses pages.PageFile.commit except [tree.Tree.commit]
@@ -85,6 +94,7 @@ fn main() -> u8 {
       BadLine(line) => report(1, "line {line.number}: {line.problem.message}")
       BadName(name) => report(2, "{name.operand}: {sets.Problem.bad_campaign.message}")
       NoIndex(missing) => report(2, "there's no index in {missing.folder} (`init` creates one)")
+      Removed(gone) => report(2, "the index in {gone.folder} was removed while it was in use")
       OldIndex(found) => report(
         2,
         "{found.folder} was made by an older kwindex, so `list` it and load it into a new index",
@@ -103,7 +113,10 @@ fn report(exit_code: u8, message: Str) -> u8 {
 
 fn run(command: Command) {
   // Only `list` accepts an old index.
-  claim before store.open(_, _, may_be_old) { not may_be_old or command is :list(_) }
+  claim before store.open(_, may_be_old) { not may_be_old or command is :list(_) }
+
+  // A command finds at most one index to change, and does any re-filing in that same one.
+  claim homes.find(_, :writing).calls.size <= 1
 
   match command {
     :init(folder) => index.create(folder.path())
@@ -154,22 +167,24 @@ fn refuse_if_old(folder: Path) {
 fn add(folder: Path, take batch: Batch, options: Edit) {
   claim before print(_) { index.Index.add returned _ }
 
-  count = index.open(folder, :writing).add(batch)
+  home = homes.find(folder, :writing)
+  count = index.open_in(home.again()).add(batch)
   print("added {count}\n")
-  refile_if_drifted(folder, options)
+  refile_if_drifted(home, options)
 }
 
 fn remove(folder: Path, take batch: Batch, options: Edit) {
   claim before print(_) { index.Index.remove returned _ }
 
-  count = index.open(folder, :writing).remove(batch)
+  home = homes.find(folder, :writing)
+  count = index.open_in(home.again()).remove(batch)
   print("removed {count}\n")
-  refile_if_drifted(folder, options)
+  refile_if_drifted(home, options)
 }
 
-fn refile_if_drifted(folder: Path, options: Edit) {
+fn refile_if_drifted(home: Home, options: Edit) {
   if options.no_refile { return }
-  progress = refiling.run(folder, refiling.Plan { only_if_drifted: true })
+  progress = refiling.run(home, refiling.Plan { only_if_drifted: true })
   if progress.moved > 0 { print("moved {progress.moved}\n") }
 }
 
@@ -262,7 +277,7 @@ fn not_utf8(number: Int) -> BadLine { BadLine { number, problem: :not_utf8 } }
 
 fn refile(folder: Path, options: Refile) {
   plan = refiling.Plan { batch_size: options.batch_size, max_batches: options.max_batches }
-  progress = refiling.run(folder, plan)
+  progress = refiling.run(homes.find(folder, :writing), plan)
   print("moved {progress.moved}\n{if progress.is_finished { "" } else { "unfinished\n" }}")
 }
 

@@ -937,7 +937,16 @@ fn swap_folders(how: Swap) {
   })
 
   if how is :remove_and_init | :empty_and_init {
-    _ = output("init old")
+    // A commit that was under way may leave its journal in the emptied folder.
+    first_try = run_command("init old")
+    if how is :empty_and_init and files_in("old").journal is not none {
+      expect first_try == refusal(3, "the index is damaged: there's a journal but no pages")
+      remove_file("old/journal")
+      _ = output("init old")
+    } else {
+      expect first_try == CommandResult {}
+    }
+
     put_files("old", files_in("new"))
   }
 }

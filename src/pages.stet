@@ -11,7 +11,10 @@
 // Numbers are little-endian.
 import crc
 import io
+import ./homes { Home, pages_name }
 import ./turns
+
+const journal_name = "journal"
 
 const page_size = 4096
 const checksum_size = 4
@@ -20,47 +23,40 @@ pub const body_size = page_size - checksum_size
 
 // Every page's offset fits in a file's size.
 pub type PageNumber = Int where 0 <= it < 1 << 44
-pub type Access = reading | writing
 
 // The files hold something that this program can't have written.
 pub data Damaged { what: Text }
 
-pub data NoIndex { folder: Text }
-
 pub type PageFile {
-  folder: Path,
-  file: io.File,                       // It's locked for as long as it's open.
+  home: Home,                          // Its pages are locked for as long as they're open.
   pending: Map<PageNumber, List<u8>>,  // These pages are newer than the file's.
 }
 
-fn pages_path(folder: Path) -> Path { "{folder}/pages" }
-fn journal_path(folder: Path) -> Path { "{folder}/journal" }
-
 // Creates a file whose only page is `first_body`, unless the folder has one already.
-pub fn create(folder: Path, first_body: [u8]) {
+pub fn create(path: Path, first_body: [u8]) {
   // It never replaces an index.
-  claim before io.save(path, _, _) {
-    any io.exists(checked) returned false { checked.display() == path.display() }
+  claim before io.Folder.save(_, name, _, _, _) {
+    any io.Folder.exists(_, checked) returned false { checked == name }
   }
 
-  io.make_folders(folder)
-  _lock = io.lock("{folder}/")
-  if io.exists(pages_path(folder)) { return io.sync_parent(pages_path(folder)) }
-  if io.exists(journal_path(folder)) { fail Damaged { what: "there's a journal but no pages" } }
+  folder = io.Folder.open_or_create(path)
+  _lock = folder.lock()
+  if folder.exists(pages_name) { return folder.sync() }
+  if folder.exists(journal_name) { fail Damaged { what: "there's a journal but no pages" } }
   turns.create(folder)
-  io.save(pages_path(folder), seal(0, first_body))
+  folder.save(pages_name, seal(0, first_body))
 }
 
 // Waits for this run's turn, which lasts until the result is dropped. Readers share a turn.
 // If page 0 doesn't begin with `magic`, even a writer leaves a journal as it is.
-pub fn open(folder: Path, access: Access, magic: [u8] = "") -> PageFile {
+pub fn open(take home: Home, magic: [u8] = "") -> PageFile {
   // A reader overwrites no page, and a writer does so only from a journal that's durable.
   claim before io.File.write_at(_, _, _) {
-    access is :writing and decode_journal returned _ and io.sync_parent returned _
+    home.access is :writing and decode_journal returned _ and io.Folder.sync returned _
   }
 
   claim before io.File.resize(_, _) {
-    access is :writing and decode_journal returned _ and io.sync_parent returned _
+    home.access is :writing and decode_journal returned _ and io.Folder.sync returned _
   }
 
   // A file of another format isn't changed.
@@ -68,27 +64,27 @@ pub fn open(folder: Path, access: Access, magic: [u8] = "") -> PageFile {
   claim before PageFile.apply_journal(_) { PageFile.begins_with(_, magic) returned true }
 
   // A writer has the file to itself, from before it looks for a journal.
-  claim before io.read(_, _) {
-    any io.File.lock(shared: is_shared) returned _ { access is :reading or not is_shared }
+  claim before Home.open(_, name, _) {
+    name != journal_name
+      or any io.File.lock(shared: is_shared) returned _ { home.access is :reading or not is_shared }
   }
 
   // A reader sees all of a change that's in the journal.
-  claim if succeeds and access is :reading {
+  claim if succeeds and home.access is :reading {
     every decode_journal(_) returned saved { result.pending == saved }
   }
 
-  file = open_locked(folder, access) catch io.Error { reason: :missing, .. } {
-    fail NoIndex { folder: folder.display() }
-  }
+  wait_for_turn(home)
+  found = home.open(journal_name, :reading)
+  home.confirm()
+  journal = found else return PageFile { home, pending: Map() }
 
-  journal = io.read(journal_path(folder)) catch io.Error { reason: :missing, .. } {
-    return PageFile { folder, file, pending: Map() }
-  }
+  var pages = PageFile { home, pending: decode_journal(journal.read_all()) }
+  if pages.home.access is :writing and pages.begins_with(magic) {
+    _held = pages.home.hold()
 
-  var pages = PageFile { folder, file, pending: decode_journal(journal) }
-  if access is :writing and pages.begins_with(magic) {
     // Whoever saved the journal may have been killed before its name was durable.
-    io.sync_parent(journal_path(folder))
+    pages.home.folder().sync()
     pages.cut_off_added_pages()
     pages.apply_journal()
   }
@@ -96,17 +92,11 @@ pub fn open(folder: Path, access: Access, magic: [u8] = "") -> PageFile {
   pages
 }
 
-fn open_locked(folder: Path, access: Access) -> io.File {
-  file = match access {
-    :reading => io.open(pages_path(folder))
-    :writing => io.open_to_write(pages_path(folder), create: false)
-  }
-
+fn wait_for_turn(home: Home) {
   // Only the front of the queue waits for the file. So a stream of searches can't keep a writer
   // out, and re-filing can't start its next batch ahead of any run that's waiting.
-  _place = turns.wait(folder, access)
-  file.lock(shared: access is :reading)
-  file
+  _place = turns.wait(home)
+  home.pages.lock(shared: home.access is :reading)
 }
 
 fn PageFile.begins_with(self, magic: [u8]) -> Bool { @read(0).starts_with(magic) }
@@ -123,7 +113,7 @@ pub fn PageFile.read(self, number: PageNumber) -> List<u8> {
   claim if @pending.get(number) is some(page) { succeeds and result == page[checksum_size..] }
 
   if @pending.get(number) is some(page) { return copy page[checksum_size..] }
-  page = @file.read_exact(number * page_size, page_size)
+  page = @home.pages.read_exact(number * page_size, page_size)
     else fail Damaged { what: "page {number} is missing" }
   if not is_intact(number, page) { fail Damaged { what: "page {number} has a wrong checksum" } }
   copy page[checksum_size..]
@@ -141,11 +131,12 @@ pub fn PageFile.write(edit self, number: PageNumber, body: [u8]) {
 
 pub fn PageFile.commit(edit self) {
   // No page is overwritten until the journal is saved, so that it would survive a power cut.
-  claim before io.File.write_at(_, _, _) { io.save_with returned _ }
-  claim before io.save_with(durable: is_durable) { is_durable }
-  claim if succeeds { io.save_with returned _ and io.File.sync returned _ }
+  claim before io.File.write_at(_, _, _) { io.Folder.save_with returned _ }
+  claim before io.Folder.save_with(durable: is_durable) { is_durable }
+  claim if succeeds { io.Folder.save_with returned _ and io.File.sync returned _ }
 
-  io.save_with(journal_path(@folder), add => {
+  _held = @home.hold()
+  @home.folder().save_with(journal_name, add => {
     add(u64(@pending.size).le_bytes())
     for number, page in @pending {
       add(u64(number).le_bytes())
@@ -167,16 +158,16 @@ fn PageFile.cut_off_added_pages(self) {
     }
   }
 
-  size = @file.size()
+  size = @home.pages.size()
   var kept = size.ceil_div(page_size)
   while kept > 0 and @pending.has(kept - 1) { kept -= 1 }
-  if kept * page_size < size { @file.resize(kept * page_size) }
+  if kept * page_size < size { @home.pages.resize(kept * page_size) }
 }
 
 // It's safe to do this again, however far an earlier try got.
 fn PageFile.apply_journal(edit self) {
   // The journal stays until its pages have been synced, and none is written after that sync.
-  claim before io.remove(_, _) { io.File.sync returned _ }
+  claim before io.Folder.remove(_, _, _) { io.File.sync returned _ }
   claim before io.File.write_at(_, _, _) { io.File.sync never called }
 
   // Each page goes in its own place, and none is left out.
@@ -184,7 +175,7 @@ fn PageFile.apply_journal(edit self) {
     at % page_size == 0 and (old @pending).get(at / page_size) == page
   }
 
-  claim before io.remove(_, _) {
+  claim before io.Folder.remove(_, _, _) {
     every number, _ in old @pending {
       any io.File.write_at(_, at, _) returned _ { at == number * page_size }
     }
@@ -196,11 +187,11 @@ fn PageFile.apply_journal(edit self) {
       any io.File.write_at(_, at, _) returned _ { at == numbers[i] * page_size }
     }
 
-    @file.write_at(number * page_size, @pending[number])
+    @home.pages.write_at(number * page_size, @pending[number])
   }
 
-  @file.sync()
-  io.remove(journal_path(@folder))
+  @home.pages.sync()
+  @home.folder().remove(journal_name)
   @pending.clear()
 }
 

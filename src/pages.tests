@@ -1,17 +1,19 @@
+import file_details
 import system { FakeDisk }
 import tasks
+import ./homes { Access }
 
 with Fs, Disk, FileInfo, FileControl = FakeDisk.new()
 
 fn fill_pages(mark: u8) {
-  var pages = open("index", :writing)
+  var pages = open(homes.find("index", :writing))
   for number in 0..3 { pages.write(number, [mark; body_size]) }
   pages.commit()
 }
 
 // Returns the mark that all three pages have.
 fn stored_mark(access: Access) -> u8 {
-  pages = open("index", access)
+  pages = open(homes.find("index", access))
   mark = pages.read(0)[0]
   for number in 0..3 { expect pages.read(number) == [mark; body_size] }
   mark
@@ -22,7 +24,7 @@ fn stop_after_journal() {
   create("index", [])
   fill_pages(1)
   old_pages = io.read("index/pages")
-  Fs.remove.answer_next(:failed(:denied))
+  FileControl.remove_in.answer_next(:failed(:denied))
   expect fill_pages(2) fails io.Error { reason: :denied, .. }
   io.save("index/pages", old_pages)
   expect Fs.files.has("index/journal")
@@ -31,12 +33,12 @@ fn stop_after_journal() {
 test "a change is kept only if it's committed" {
   create("index", [7])
   {
-    var pages = open("index", :writing)
+    var pages = open(homes.find("index", :writing))
     pages.write(0, [8])
     expect pages.read(0)[0] == 8
   }
 
-  expect open("index", :reading).read(0)[0] == 7
+  expect open(homes.find("index", :reading)).read(0)[0] == 7
   fill_pages(9)
   create("index", [7])
   expect stored_mark(:reading) == 9
@@ -83,7 +85,7 @@ test "a page that's changed, misplaced or cut off is refused" {
   file.copy_items(0, page_size, page_size)
   file[100] ^= 1
   file.truncate(3 * page_size - 1)
-  expect open("index", :reading).read(each(0..3)) fails Damaged { .. }
+  expect open(homes.find("index", :reading)).read(each(0..3)) fails Damaged { .. }
 }
 
 test "a damaged journal is refused, and isn't applied" {
@@ -93,7 +95,7 @@ test "a damaged journal is refused, and isn't applied" {
   if each(false, true) { journal.truncate(offset) } else { journal[offset] ^= 1 }
   io.save("index/journal", journal)
   before = copy Fs.files["index/pages"]
-  expect open("index", :writing) fails Damaged { .. }
+  expect open(homes.find("index", :writing)) fails Damaged { .. }
   expect Fs.files["index/pages"] == before
 }
 
@@ -108,7 +110,7 @@ test "all of the searches that are waiting get a turn before the next batch" {
   fill_pages(0)
   (_, marks) = tasks.all(
     () => for batch in 1..=9 {
-      var pages = open("index", :writing)
+      var pages = open(homes.find("index", :writing))
       _ = tasks.sleep(2s)
       for number in 0..3 { pages.write(number, [u8(batch); body_size]) }
       pages.commit()
@@ -135,7 +137,7 @@ fn take_turns(run: Run) -> List<Turn> {
   _ = tasks.sleep(100ms * run.delay)
   List.filled_by(run.turn_count, _ => {
     asked = Clock.monotonic()
-    _pages = open("index", run.access)
+    _pages = open(homes.find("index", run.access))
     began = Clock.monotonic()
     _ = tasks.sleep(100ms * (run.length + 1))
     Turn { access: run.access, asked, began, ended: Clock.monotonic() }
@@ -161,4 +163,15 @@ test "a run waits only for those that asked before it, and only readers share a 
 
     expect turn.began <= due + moment
   }
+}
+
+test "a reader needn't be allowed to list the folder" {
+  stop_after_journal()
+  file_details.chmod("index", 0o100)
+  expect stored_mark(:reading) == 2
+
+  home = homes.find("index", :reading)
+  io.rename("index", "retired")
+  create("index", [])
+  expect open(home) fails homes.Removed { .. }
 }

@@ -1,5 +1,6 @@
 // Runs re-filing to its end. The index is opened again for each batch, so that other runs can
 // search and change it in between.
+import ./homes { Home }
 import ./index { BatchSize }
 
 pub const default_batch_size = 500_000
@@ -14,10 +15,10 @@ pub data Progress { moved: Size, is_finished: Bool }
 
 // Finishes any round that's under way, and then makes one of its own if the ranks are out of date.
 // It starts no more than that one, so it ends even while other runs keep changing the counts.
-pub fn run(folder: Path, plan: Plan) -> Progress {
+pub fn run(home: Home, plan: Plan) -> Progress {
   var moved: Size = 0, batch_count = 0, has_ranked = false
   loop {
-    var opened = index.open(folder, :writing)
+    var opened = index.open_in(home.again())
     if not opened.is_refiling() and not has_ranked {
       if opened.has_drifted() or not plan.only_if_drifted { opened.start_refiling() }
       has_ranked = true

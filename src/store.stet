@@ -6,7 +6,8 @@
 //   any other page  the next page in its chain (8 bytes), how many bytes it holds (2), and those
 //
 // The free pages form one more chain. Page 0 is in no chain, so a link of 0 stands for none.
-import ./pages { Access, Damaged, PageFile, PageNumber }
+import ./homes { Home }
+import ./pages { Damaged, PageFile, PageNumber }
 
 const magic = "kwindex2"
 
@@ -26,16 +27,17 @@ pub type Store { file: PageFile, header: Header }
 
 pub fn create(folder: Path) { pages.create(folder, Header {}.encode()) }
 
-pub fn open(folder: Path, access: Access, may_be_old: Bool = false) -> Store {
+pub fn open(take home: Home, may_be_old: Bool = false) -> Store {
   // Only a reader that asks for it gets a store of the old format.
-  claim if succeeds and not (may_be_old and access is :reading) {
+  claim if succeeds and not (may_be_old and home.access is :reading) {
     any PageFile.read(_, number) returned body { number == 0 and body.starts_with(magic) }
   }
 
-  file = pages.open(folder, access, magic)
+  (folder, access) = (copy home.name, home.access)
+  file = pages.open(home, magic)
   body = file.read(0)
   if body.starts_with(old_magic) and not (may_be_old and access is :reading) {
-    fail OldIndex { folder: folder.display() }
+    fail OldIndex { folder }
   }
 
   header = decode_header(body) else fail Damaged { what: "its format is unknown" }

@@ -4,7 +4,7 @@ with Fs, Disk, FileInfo, FileControl = FakeDisk.new()
 
 fn new_store() -> Store {
   create("index")
-  open("index", :writing)
+  open(homes.find("index", :writing))
 }
 
 fn block_of(size: Int) -> List<u8> { List.filled_by(size, i => u8(i % 251)) }
@@ -18,7 +18,7 @@ test "a block of any size is there after a commit" {
     store.commit()
   }
 
-  store = open("index", :reading)
+  store = open(homes.find("index", :reading))
   expect store.read(try store.root()) == block
   expect store.page_count() == 1 + block.size.ceil_div(capacity)
 }
@@ -59,5 +59,5 @@ test "a page that says it holds more than fits is refused" {
 
 test "a file of another format is refused" {
   pages.create("index", "kwindex3")
-  expect open("index", :reading) fails Damaged { what: "its format is unknown" }
+  expect open(homes.find("index", :reading)) fails Damaged { what: "its format is unknown" }
 }

@@ -4,8 +4,9 @@ part tree_merging, tree_reading
 
 import leb128
 import lru
+import ./homes { Home }
 import ./nodes { Node, Rows, rise }
-import ./pages { Access, Damaged, PageNumber }
+import ./pages { Damaged, PageNumber }
 import ./store { Store }
 
 const cache_bytes = 128 << 20
@@ -20,9 +21,9 @@ pub data Change { key: List<u8>, value: List<u8>? }
 
 pub fn create(folder: Path) { store.create(folder) }
 
-pub fn open(folder: Path, access: Access, may_be_old: Bool = false) -> Tree {
+pub fn open(take home: Home, may_be_old: Bool = false) -> Tree {
   Tree {
-    store: store.open(folder, access, may_be_old),
+    store: store.open(home, may_be_old),
     cache: lru.Lru.new(max_entries: Int.max_value(), max_weight: cache_bytes),
   }
 }

@@ -1,4 +1,5 @@
 import system { FakeDisk }
+import ./homes
 import ./sets { Kind }
 import ./tree { Change }
 
@@ -8,12 +9,12 @@ fn file_sets(all: [WordSet]) {
   tree.create("index")
   var keys = all.map(set => key_of(set)).sorted()
   keys.dedup()
-  var stored = tree.open("index", :writing)
+  var stored = tree.open(homes.find("index", :writing))
   stored.commit(keys.map(key => Change { key, value: [] }))
 }
 
 fn found_for(phrase: [Text]) -> List<WordSet> {
-  var stored = tree.open("index", :reading)
+  var stored = tree.open(homes.find("index", :reading))
   search(edit stored, Phrase.of(phrase.join(" ")))
 }
 

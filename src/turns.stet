@@ -9,24 +9,20 @@
 import io
 import system
 import tasks
-import ./pages { Access }
+import ./homes { Home }
 
+const queue_name = "queue"
 const poll_interval = 2ms
 
-fn queue_path(folder: Path) -> Path { "{folder}/queue" }
-
 // Making it along with the index gives it the same owner and permissions.
-pub fn create(folder: Path) { _ = io.open_to_write(queue_path(folder)) }
+pub fn create(folder: io.Folder) { _ = folder.open_to_write(queue_name) }
 
 // Waits for the front of the queue, and stays there until the result is dropped. A reader may not
 // be allowed to create the file, so it gets none if that's missing.
-pub fn wait(folder: Path, access: Access) -> io.File? {
-  (queue, mode) = match access {
-    :reading => (
-      io.open(queue_path(folder)) catch io.Error { reason: :missing, .. } { return none },
-      system.Lock.shared,
-    )
-    :writing => (io.open_to_write(queue_path(folder), durable: false), system.Lock.exclusive)
+pub fn wait(home: Home) -> io.File? {
+  (queue, mode) = match home.access {
+    :reading => (try home.open(queue_name, :reading), system.Lock.shared)
+    :writing => (home.folder().open_to_write(queue_name, durable: false), system.Lock.exclusive)
   }
 
   var place = place_for_now()

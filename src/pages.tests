@@ -175,3 +175,12 @@ test "a reader needn't be allowed to list the folder" {
   create("index", [])
   expect open(home) fails homes.Removed { .. }
 }
+
+test "a journal has the pages' permissions, and not the umask's" {
+  (mode, umask) = each((0o644, 0o077), (0o600, 0o022))
+  create("index", [])
+  file_details.chmod("index/pages", mode)
+  Fs.default_umask = umask
+  stop_after_journal()
+  expect file_details.metadata("index/journal", follow: false)?.mode == mode
+}

@@ -1023,6 +1023,53 @@ test "search-lines follows a swap between phrases" with scenarios {
   })
 }
 
+data Permissions { mode: Int, user: Int, group: Int }
+
+fn permissions_of(path: Path) -> Permissions {
+  found = file_details.metadata(path, follow: false) else panic("it's missing")
+  Permissions { mode: found.mode, user: found.user, group: found.group }
+}
+
+// A file that isn't in use yet may be open to fewer users than the pages.
+fn expect_permissions(wanted: Permissions) {
+  main_host().run_function(
+    () => for name in io.list_names("ads") {
+      found = permissions_of("ads/{name}")
+      expect found.mode & ~wanted.mode == 0
+        and (found.group == wanted.group or found.mode & 0o70 == 0)
+      if name is "pages" | "journal" { expect found == wanted }
+    }
+  )
+}
+
+// What's on the disk before a file operation is what a kill there would leave.
+test "at every moment of a change, its files go by the pages' permissions" with scenarios {
+  set_time_limit(120s)
+  command = each(changes)
+  wanted = Permissions { mode: each(0o600, 0o640, 0o644, 0o666), user: 0, group: 50 }
+  with_index(() => {
+    make_index("ads", was_killed: false)
+    write_file("hats", "keyword\tHats\tred hats\nkeyword\tHats\tblue hats\n")
+    remove_file("ads/queue")
+    operation = each(1..=rehearse(command, "ads").operation_count)
+    main_host().run_function(() => {
+      file_details.chown("ads/pages", wanted.user, wanted.group)
+      file_details.chmod("ads/pages", wanted.mode)
+    })
+
+    umask = if wanted.mode < 0o644 { 0 } else { 0o077 }
+    main_host().edit_disk(disk => disk.default_umask = umask)
+    _ = sim.pause_at_file_operation(
+      operation,
+      5s,
+      () => output(command.replace("live", "ads")),
+      _ => { expect_permissions(wanted) },
+    )
+
+    expect main_host().run_function(() => permissions_of("ads/queue")) == wanted
+  })
+}
+
 // The rest use hundreds of words, nine campaigns and a tree of at least three levels.
 
 // Reads the level of the root, whose page number is in the header.

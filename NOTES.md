@@ -1,7 +1,9 @@
 # Notes
 
 ## Open questions
-None.
+- Should a change go ahead if its journal can't have the permissions of `pages`? That's when the writer
+  isn't in that file's group, and the group's rights differ from everyone else's, as with 0640. Today
+  it's refused with exit code 2, since a kill would lock the group out. A setgid folder avoids it.
 
 ## What must always hold
 1. A search finds exactly the stored sets that match the phrase by their types. The phrase has a broad
@@ -22,6 +24,8 @@ None.
 11. A change, with any re-filing after it, goes whole into one index or fails with exit code 2. It never
     touches another, even if folders are swapped or it's killed. Each answer comes from one index.
 12. A set that was reported as added stays in its index until it's removed or renamed.
+13. A journal, even half written, is never open to more users than `pages`. Once it's in use, it has the
+    same permissions, whatever the umask.
 
 ## Other rules
 - A keyword is its campaign, its match type and its words, with no id. So the same words in two
@@ -59,6 +63,11 @@ None.
 - A commit holds a shared lock on the folder, and `init` waits for that. So a change needs permission
   to read the folder, though a search doesn't. Emptying the folder during a commit can leave its
   journal there, which `init` reports as damage. None of an index's files may be a link.
+- A journal takes the mode, group and ACL that `pages` has at the commit, so a later `chmod` has to
+  cover both. It belongs to the writer, unless that's root. A kill can also leave `.journal.draft`,
+  which the next commit removes.
+- A missing `queue` is made again with the permissions of `pages`. A run that may not use it goes
+  without, and so may get its turn out of order.
 - A search needn't notice a page or a journal from another version of the index, and can then miss an
   exclusion and exit with 0. So restore a backup into an empty folder, and run `check`.
 - An old index is refused even if it's empty or has only plain words, and ahead of any bad line or

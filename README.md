@@ -43,6 +43,10 @@ You can swap in another index while commands are running, by moving folders or c
 stays with the index that it began on, or fails if that's removed. Each answer comes from one index, and
 `search-lines` follows a swap between phrases. Swap whole folders, and never the files in one.
 
+An index's data is in FOLDER/pages, and that file's permissions say who may read it. The journal that a
+kill can leave beside it has the same ones. So if its group has rights of its own, as with 0640, only a
+member of that group can change the index.
+
 ### Renaming a campaign
 
     $ kwindex rename ads Outlet 'Winter Sale'
@@ -237,6 +241,8 @@ Each of these is tested on every use, and a failure is reported as damage.
   round or with a journal.
 - With the folder swapped in five ways, before each file operation in turn, a change leaves the other
   index byte for byte as it was, and an answer is one index's. test/swaps.py swaps real folders.
+- Before each file operation of a change, no file in the folder is open to more users than the pages,
+  and a journal has their permissions.
 - Runs get their turns in the order that they asked, and only readers share one.
 - test/large.py changes a million sets halfway through a round and kills real re-filing, and
   slow/millions.sh does so with five million.

@@ -7,7 +7,7 @@ import io
 import system
 import ./homes { Home, NoIndex, Removed }
 import ./index { Batch, BatchSize }
-import ./pages { Damaged }
+import ./pages { Damaged, NotInGroup }
 import ./refiling
 import ./sets
 import ./store { OldIndex }
@@ -21,9 +21,10 @@ claim never uses io.File.write_at except [pages.open, pages.PageFile.commit]
 claim never uses io.File.resize except [pages.open]
 
 // Nothing but applying the journal removes it, and nothing but `create` and a commit saves a file.
-claim never uses io.Folder.remove except [pages.PageFile.apply_journal]
+claim never uses io.Folder.remove except [pages.PageFile.apply_journal, pages.remove_drafts]
 claim never uses io.Folder.save except [pages.create]
-claim never uses io.Folder.save_with except [pages.create, pages.PageFile.commit]
+claim never uses io.Folder.save_with except [pages.create]
+claim never uses io.Folder.rename except [pages.PageFile.commit]
 
 // No file is changed by its path, which may have come to lead to another index.
 claim never uses io.open_to_write
@@ -99,6 +100,7 @@ fn main() -> u8 {
         2,
         "{found.folder} was made by an older kwindex, so `list` it and load it into a new index",
       )
+      NotInGroup(denied) => report(2, "only a member of its group can change {denied.file}")
       io.Error(error) => report(2, "{error}")
       Damaged(damage) => report(3, "the index is damaged: {damage.what}")
     }

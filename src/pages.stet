@@ -10,11 +10,16 @@
 //
 // Numbers are little-endian.
 import crc
+import file_details
 import io
 import ./homes { Home, pages_name }
 import ./turns
 
 const journal_name = "journal"
+
+// A journal is written under this name first. An earlier kwindex's drafts begin the same way.
+const draft_prefix = ".journal."
+const draft_name = "{draft_prefix}draft"
 
 const page_size = 4096
 const checksum_size = 4
@@ -26,6 +31,9 @@ pub type PageNumber = Int where 0 <= it < 1 << 44
 
 // The files hold something that this program can't have written.
 pub data Damaged { what: Text }
+
+// This user can't make a file that's open to the same users as the pages.
+pub data NotInGroup { file: Text }
 
 pub type PageFile {
   home: Home,                          // Its pages are locked for as long as they're open.
@@ -131,12 +139,24 @@ pub fn PageFile.write(edit self, number: PageNumber, body: [u8]) {
 
 pub fn PageFile.commit(edit self) {
   // No page is overwritten until the journal is saved, so that it would survive a power cut.
-  claim before io.File.write_at(_, _, _) { io.Folder.save_with returned _ }
-  claim before io.Folder.save_with(durable: is_durable) { is_durable }
-  claim if succeeds { io.Folder.save_with returned _ and io.File.sync returned _ }
+  claim before io.File.write_at(_, _, _) { io.Folder.rename returned _ }
+  claim before io.Folder.rename(_, from, to, is_durable, _) {
+    from == draft_name and to == journal_name and is_durable and io.Folder.stage_with returned _
+  }
+
+  claim if succeeds { io.Folder.rename returned _ and io.File.sync returned _ }
 
   _held = @home.hold()
-  @home.folder().save_with(journal_name, add => {
+  @draft_journal()
+  @home.folder().rename(draft_name, journal_name)
+  @apply_journal()
+}
+
+// The draft is private until it has the pages' permissions. Renaming it is what syncs it.
+fn PageFile.draft_journal(self) {
+  folder = @home.folder()
+  remove_drafts(folder)
+  folder.stage_with(pages_name, at: draft_name, mode: 0o600, durable: false, add => {
     add(u64(@pending.size).le_bytes())
     for number, page in @pending {
       add(u64(number).le_bytes())
@@ -144,7 +164,20 @@ pub fn PageFile.commit(edit self) {
     }
   })
 
-  @apply_journal()
+  // It has been given fewer permissions if it couldn't be given the pages' group.
+  draft = file_details.metadata_in(folder, draft_name) else fail folder.error(draft_name, :missing)
+  if draft.mode & 0o777 != file_details.metadata_of(@home.pages).mode & 0o777 {
+    remove_drafts(folder)
+    fail NotInGroup { file: @home.pages.name }
+  }
+}
+
+fn remove_drafts(folder: io.Folder) {
+  claim before io.Folder.remove(_, name, _) { name.starts_with(draft_prefix) }
+
+  for name in folder.list_names() {
+    if name.starts_with(draft_prefix) { folder.remove(name, durable: false) }
+  }
 }
 
 // A journal may have been left by a sync that failed. Any space that the file had just gained is

@@ -184,3 +184,36 @@ test "a journal has the pages' permissions, and not the umask's" {
   stop_after_journal()
   expect file_details.metadata("index/journal", follow: false)?.mode == mode
 }
+
+test "a change is refused if its journal would shut out the pages' group" {
+  create("index", [])
+  fill_pages(1)
+  mode = each(0o600, 0o640, 0o644, 0o664)
+  file_details.chown("index", 7, 7)
+  file_details.chown("index/pages", 7, 50)
+  file_details.chmod("index/pages", mode)
+  (Fs.user, Fs.group) = (7, 7)
+  if mode is 0o600 | 0o644 {
+    fill_pages(2)
+    expect stored_mark(:reading) == 2
+  } else {
+    expect fill_pages(2) fails NotInGroup { .. }
+    expect stored_mark(:reading) == 1
+  }
+
+  expect io.list_names("index") == ["pages", "queue"]
+}
+
+test "a commit clears away a draft that a kill left, in this kwindex or an earlier one" {
+  create("index", [])
+  io.save("index/{each(draft_name, ".journal.380681e886cb2118.saving~")}", "half")
+  fill_pages(1)
+  expect io.list_names("index") == ["pages", "queue"]
+}
+
+test "a run that may not use the queue goes without it" {
+  create("index", [])
+  file_details.chmod("index/queue", 0)
+  fill_pages(1)
+  expect stored_mark(:reading) == 1
+}

@@ -9,7 +9,7 @@
 import io
 import system
 import tasks
-import ./homes { Home }
+import ./homes { Home, pages_name }
 
 const queue_name = "queue"
 const poll_interval = 2ms
@@ -17,13 +17,11 @@ const poll_interval = 2ms
 // Making it along with the index gives it the same owner and permissions.
 pub fn create(folder: io.Folder) { _ = folder.open_to_write(queue_name) }
 
-// Waits for the front of the queue, and stays there until the result is dropped. A reader may not
-// be allowed to create the file, so it gets none if that's missing.
+// Waits for the front of the queue, and stays there until the result is dropped. A run gets none if
+// it may not use the file, or if it's a reader and the file is missing.
 pub fn wait(home: Home) -> io.File? {
-  (queue, mode) = match home.access {
-    :reading => (try home.open(queue_name, :reading), system.Lock.shared)
-    :writing => (home.folder().open_to_write(queue_name, durable: false), system.Lock.exclusive)
-  }
+  queue = try (open_queue(home) catch io.Error { reason: :denied, .. } { return none })
+  mode = if home.access is :reading { system.Lock.shared } else { system.Lock.exclusive }
 
   var place = place_for_now()
   while not try_lock(queue, place, 1, mode) {
@@ -33,6 +31,16 @@ pub fn wait(home: Home) -> io.File? {
 
   while not try_lock(queue, 0, place, mode) { pause(queue) }
   queue
+}
+
+// A writer makes a missing queue again, with the pages' permissions.
+fn open_queue(home: Home) -> io.File? {
+  found = home.open(queue_name, home.access)
+  if found is not none or home.access is :reading { return found }
+  home.folder()
+      .create_new(queue_name, replacing: pages_name) catch io.Error { reason: :exists, .. } {
+    return home.open(queue_name, :writing)
+  }
 }
 
 fn place_for_now() -> Int { max(Clock.now().micros(), 1) }

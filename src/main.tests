@@ -1070,6 +1070,15 @@ test "at every moment of a change, its files go by the pages' permissions" with 
   })
 }
 
+test "the first search after a kill finishes the change, so that no other reads its journal"
+    with scenarios {
+  with_index(() => {
+    make_index("shop", was_killed: true)
+    expect output("search shop red") == "match\tHats\tred\nmatch\tshop\tred\n"
+    expect files_in("shop").journal is none and output("check shop") == "ok\n"
+  })
+}
+
 // The rest use hundreds of words, nine campaigns and a tree of at least three levels.
 
 // Reads the level of the root, whose page number is in the header.

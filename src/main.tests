@@ -1079,6 +1079,31 @@ test "the first search after a kill finishes the change, so that no other reads 
   })
 }
 
+// Returns how many file operations it takes to answer a phrase, and the answer.
+fn cost_of_search(is_by_lines: Bool) -> (Int, Text) {
+  start = sim.file_operations()
+  answer = if is_by_lines {
+    output("search-lines ads", "a b c")
+  } else {
+    output("search ads a b c")
+  }
+
+  (sim.file_operations() - start, answer)
+}
+
+test "however a change ends, the second search costs no more than any later one" with scenarios {
+  set_time_limit(120s)
+  command = each("add ads more", "remove ads fewer", fold_campaigns, "refile ads --batch-size 9")
+  is_by_lines = each(false, true)
+  with_drifted_index(2, _ => {
+    _ = simulate(() => run_command(command))
+    (_, first_answer) = cost_of_search(is_by_lines)
+    (cost, answer) = cost_of_search(is_by_lines)
+    expect output("add ads --no-refile") == "added 0\n"
+    expect answer == first_answer and (cost, answer) == cost_of_search(is_by_lines)
+  })
+}
+
 // The rest use hundreds of words, nine campaigns and a tree of at least three levels.
 
 // Reads the level of the root, whose page number is in the header.

@@ -63,6 +63,9 @@
 - A commit holds a shared lock on the folder, and `init` waits for that. So a change needs permission
   to read the folder, though a search doesn't. Emptying the folder during a commit can leave its
   journal there, which `init` reports as damage. None of an index's files may be a link.
+- `search` and `search-lines` apply a journal that they find, if the user may write, and wait for a
+  writer's turn to do so. If that fails, they answer from the journal, with no error. `list`, `stats`,
+  `check` and `init` leave it as it is.
 - A journal takes the mode, group and ACL that `pages` has at the commit, so a later `chmod` has to
   cover both. It belongs to the writer, unless that's root. A kill can also leave `.journal.draft`,
   which the next commit removes.

@@ -45,7 +45,8 @@ stays with the index that it began on, or fails if that's removed. Each answer c
 
 An index's data is in FOLDER/pages, and that file's permissions say who may read it. The journal that a
 kill can leave beside it has the same ones. So if its group has rights of its own, as with 0640, only a
-member of that group can change the index.
+member of that group can change the index. The next change or search by a user who may write finishes
+that journal's change. Until then, other users' searches are right but slow.
 
 ### Renaming a campaign
 
@@ -208,8 +209,8 @@ the tree. "Storing" says how much of carrying that out is proved.
   command finds it and reads all of it. So surviving a kill or a power cut is tested, and not proved.
 - A writer takes the file's lock for itself before it looks for a journal, and a reader goes by every
   page that it has read from one. That commands can safely run at the same time is only tested.
-- A command follows FOLDER's path at most once to find an index to change. That it then reaches no
-  other index's files, whatever is swapped, is only tested.
+- A command other than `search-lines` follows FOLDER's path at most once to find an index to change.
+  That it then reaches no other index's files, whatever is swapped, is only tested.
 - `init` saves a new index only if it found none, and succeeds only once the index has been opened.
 - Only `list` opens an index of the old format, and only to read it. That it's listed as before, and
   that a refused command leaves its files alone, are only tested.
@@ -243,6 +244,8 @@ Each of these is tested on every use, and a failure is reported as damage.
   index byte for byte as it was, and an answer is one index's. test/swaps.py swaps real folders.
 - Before each file operation of a change, no file in the folder is open to more users than the pages,
   and a journal has their permissions.
+- After any fault in a change, the second search takes no more file operations than later ones. A user
+  who may not write gets the right answers from a journal.
 - Runs get their turns in the order that they asked, and only readers share one.
 - test/large.py changes a million sets halfway through a round and kills real re-filing, and
   slow/millions.sh does so with five million.

@@ -76,6 +76,19 @@ pub fn open_in(take home: Home, may_be_old: Bool = false) -> Index {
   Index { tree: stored, state }
 }
 
+// Opens the index to read it. A reader has to load the whole of any journal that a kill has left,
+// so this first takes a writer's turn to apply that, if it can.
+pub fn open_to_search(folder: Path) -> Index {
+  opened = open(folder, :reading)
+  if not opened.tree.has_pending_pages() { return opened }
+
+  // If either step fails, as it does for a user who may only read, the journal still gives answers.
+  home = homes.find(folder, :writing) catch _ { return opened }
+  _ = take opened
+  { _ = open_in(home) } catch _ {}
+  open(folder, :reading)
+}
+
 // Returns the keywords and exclusions that match the phrase by their types.
 pub fn Index.search(edit self, phrase: Phrase) -> List<WordSet> {
   claim if succeeds {

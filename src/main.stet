@@ -117,8 +117,9 @@ fn run(command: Command) {
   // Only `list` accepts an old index.
   claim before store.open(_, may_be_old) { not may_be_old or command is :list(_) }
 
-  // A command finds at most one index to change, and does any re-filing in that same one.
-  claim homes.find(_, :writing).calls.size <= 1
+  // A command finds at most one index to change, and does any re-filing in that same one. But
+  // `search-lines` follows a swap, and may apply a journal in each index that it comes to.
+  claim command is :search_lines(_, _) or homes.find(_, :writing).calls.size <= 1
 
   match command {
     :init(folder) => index.create(folder.path())
@@ -227,7 +228,7 @@ fn search(folder: Path, argument: Str) {
     fail not_utf8(1)
   }
 
-  var opened = index.open(folder, :reading)
+  var opened = index.open_to_search(folder)
   text = answer_for(edit opened, phrase)
   _ = take opened
   print(text)
@@ -248,7 +249,7 @@ fn answer_for(edit opened: index.Index, phrase: Str) -> Text {
 
 // Answers the lines that have arrived, and closes the index before it waits for more.
 fn search_lines(folder: Path, file: Path?) {
-  _ = index.open(folder, :reading)  // A missing index is an error even if there are no lines.
+  _ = index.open_to_search(folder)  // A missing index is an error even if there are no lines.
   var input = io.reader_or_stdin(file), line_count = 0
   while input.read_line() is some(first) {
     var lines: List<List<u8>> = [first]
@@ -264,7 +265,7 @@ fn search_lines(folder: Path, file: Path?) {
 fn print_answers(folder: Path, phrases: [Str]) {
   var done: Size = 0
   while done < phrases.size {
-    var opened = index.open(folder, :reading), text = ""
+    var opened = index.open_to_search(folder), text = ""
     while done < phrases.size and text.size < answer_bytes_per_turn {
       text.add("{answer_for(edit opened, phrases[done])}\n")
       done += 1

@@ -1007,6 +1007,10 @@ test "whenever its folder is swapped, an answer comes from one index" with scena
     result = run_with_swap(command, how, each(1..=first.operation_count))
     expect result == CommandResult { stdout: first.stdout }
       or result == CommandResult { stdout: second.stdout }
+      // `init` waits for a search that's applying a journal, which then finds the folder empty.
+      or (how is :empty_and_init
+        and command.starts_with("search")
+        and result == refusal(2, "there's no index in live (`init` creates one)"))
   })
 }
 
@@ -1079,6 +1083,44 @@ test "the first search after a kill finishes the change, so that no other reads 
   })
 }
 
+test "a user who may not write gets the right answer from a journal, which stays" with scenarios {
+  with_index(() => {
+    make_index("shop", was_killed: true)
+    before = files_in("shop")
+    (pages_mode, folder_mode) = each((0o444, 0o555), (0o444, 0o111), (0o444, 0o755), (0o644, 0o555))
+    main_host().run_function(() => {
+      file_details.chmod("shop/pages", pages_mode)
+      file_details.chmod("shop", folder_mode)
+    })
+
+    answer = "match\tHats\tred\nmatch\tshop\tred\n"
+    expect output("search shop red") == answer
+      and output("search-lines shop", "red") == "{answer}\n"
+    expect files_in("shop").journal == before.journal
+  })
+}
+
+test "searches and a change can all come upon the same journal" with scenarios {
+  set_time_limit(120s)
+  with_index(() => {
+    make_index("shop", was_killed: true)
+    other = each("search shop red", "remove shop shop.tsv --no-refile")
+    check_concurrent("search shop red shoes", other, reads: ["list shop", "check shop"])
+  })
+}
+
+test "whatever fails as a search applies a journal, the change is kept" with scenarios {
+  with_index(() => {
+    make_index("shop", was_killed: true)
+    listed = output("list shop")
+    result = simulate(() => run_command("search shop red"))
+    power_loss()
+    expect result.stdout == output("search shop red")
+      or (result.exit_code != 0 and result.stdout == "")
+    expect output("list shop") == listed and output("check shop") == "ok\n"
+  })
+}
+
 // Returns how many file operations it takes to answer a phrase, and the answer.
 fn cost_of_search(is_by_lines: Bool) -> (Int, Text) {
   start = sim.file_operations()
@@ -1096,7 +1138,14 @@ test "however a change ends, the second search costs no more than any later one"
   command = each("add ads more", "remove ads fewer", fold_campaigns, "refile ads --batch-size 9")
   is_by_lines = each(false, true)
   with_drifted_index(2, _ => {
-    _ = simulate(() => run_command(command))
+    // Any power cut comes before the first search. A later one could bring a journal back.
+    if each(false, true) {
+      _ = simulate(() => run_command(command))
+      power_loss()
+    } else {
+      _ = simulate(except: [:power_loss], () => run_command(command))
+    }
+
     (_, first_answer) = cost_of_search(is_by_lines)
     (cost, answer) = cost_of_search(is_by_lines)
     expect output("add ads --no-refile") == "added 0\n"

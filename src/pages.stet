@@ -109,6 +109,9 @@ fn wait_for_turn(home: Home) {
 
 fn PageFile.begins_with(self, magic: [u8]) -> Bool { @read(0).starts_with(magic) }
 
+// For a reader, this means that it found a journal.
+pub fn PageFile.has_pending_pages(self) -> Bool { not @pending.is_empty() }
+
 // Returns a page's body, with any change that hasn't been committed yet.
 pub fn PageFile.read(self, number: PageNumber) -> List<u8> {
   // What comes from the file has the checksum for that page number.

@@ -46,6 +46,8 @@ pub fn open(take home: Home, may_be_old: Bool = false) -> Store {
 
 pub fn Store.page_count(self) -> Int { @header.page_count }
 
+pub fn Store.has_pending_pages(self) -> Bool { @file.has_pending_pages() }
+
 // The block from which all the others can be found, or none if there are no blocks.
 pub fn Store.root(self) -> PageNumber? {
   if @header.root == 0 { none } else { @header.root }

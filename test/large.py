@@ -128,6 +128,7 @@ for names in [("c9", "c1"), ("c1", "Spring"), ("c2", "c8"), ("Spring", "c8"), ("
         refiler.kill()
         refiler.wait()
     check_answers()
+    assert not os.path.exists("ads/journal"), "the search left the journal for the next to read"
 
 assert run("check", "ads") == "ok\n"
 run("refile", "ads")

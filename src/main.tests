@@ -405,6 +405,18 @@ test "a rename takes any name that a line could have" with scenarios {
   })
 }
 
+test "a name with a pasted invisible character isn't a second campaign" with scenarios {
+  with_index(() => {
+    _ = output("add ads", "keyword\tShoes\tred shoes")
+    name = each("Shoes\u{200b}", "\u{200b}")
+    problem = "the campaign has an invisible character"
+    expect run_command("add ads", input: "exclusion\tShoes\tused\nexclusion\t{name}\tfree")
+      == refusal(1, "line 2: {problem}")
+    expect run_command("rename ads Shoes '{name}'") == refusal(2, "NEW: {problem}")
+    expect output("list ads") == "keyword\tShoes\tred shoes\n"
+  })
+}
+
 test "a rename leaves any re-filing for later" with scenarios {
   with_index(() => {
     _ = output("add ads", "keyword\tA\tred shoes\nkeyword\tB\tshoes red\nexclusion\tB\tred shoes")

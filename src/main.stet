@@ -117,6 +117,13 @@ fn run(command: Command) {
   // Only `list` accepts an old index.
   claim before store.open(_, may_be_old) { not may_be_old or command is :list(_) }
 
+  // No set is stored under a name with something hidden in it.
+  claim before Batch.push(_, set) {
+    command is :remove(_, _, _) or sets.is_in_plain_sight(set.campaign)
+  }
+
+  claim before index.Index.rename(_, _, to) { sets.is_in_plain_sight(to) }
+
   // A command finds at most one index to change, and does any re-filing in that same one. But
   // `search-lines` follows a swap, and may apply a journal in each index that it comes to.
   claim command is :search_lines(_, _) or homes.find(_, :writing).calls.size <= 1

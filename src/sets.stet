@@ -92,6 +92,19 @@ pub fn parse_campaign(typed: Str) -> Str? {
   if name.is_empty() or name.chars.any(c => c.is_unsafe_to_print()) { none } else { name }
 }
 
+// Something in the name can be seen, and it has no invisible character that it could do without.
+pub spec fn is_in_plain_sight(name: Str) -> Bool {
+  (any c in name.char_list() { not c.is_space() and not unicode.is_default_ignorable(c) })
+    and every c in name.char_list() {
+      if unicode.is_default_ignorable(c) {
+        0x180b <= Int(c) <= 0x180f
+          or 0x200c <= Int(c) <= 0x200d
+          or 0xfe00 <= Int(c) <= 0xfe0f
+          or 0xe0020 <= Int(c) <= 0xe01ef
+      }
+    }
+}
+
 spec fn MatchType.is_written_in(self, text: Str) -> Bool {
   typed = trim_unseen(text)
   match self {

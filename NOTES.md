@@ -15,7 +15,8 @@
 5. A finished `refile` leaves every set rarest word first, by the counts when its last round began.
 6. A page that is corrupt or cut off gives an error, and never a wrong answer.
 7. A line that `list` prints gives the same set, type and order included, when it's added or removed.
-   That leaves out an old index, which is one from before the rule for punctuation.
+   That leaves out an old index, which is one from before the rule for punctuation, and adding a set
+   whose stored name breaks rule 14.
 8. Plain words and broad sets are answered about as fast as with no punctuation rule or match types.
 9. Any other index from before match types works as it is, even halfway through re-filing or after a
    kill, and its sets are broad. The kwindex that made it never takes a marked set for a broad one.
@@ -26,6 +27,8 @@
 12. A set that was reported as added stays in its index until it's removed or renamed.
 13. A journal, even half written, is never open to more users than `pages`. Once it's in use, it has the
     same permissions, whatever the umask.
+14. `add` and `rename` store no set under a name that has an invisible character, other than those that
+    README.md allows. `remove` and `rename`'s OLD take any name that may be stored.
 
 ## Other rules
 - A keyword is its campaign, its match type and its words, with no id. So the same words in two
@@ -34,8 +37,9 @@
   other control character there still hides a mark.
 - A lone `"` is a mark with no partner, and `""` and `[]` have no words. Each is a bad line.
 - A campaign's name is compared exactly, case included, once whitespace is trimmed from its ends. It
-  can't be blank or have a control character or a direction mark. Any other invisible character is
-  part of the name, even at an end. `rename`'s two names go by this rule too, and have to be UTF-8.
+  can't be blank or have a control character or a direction mark. An invisible character that's taken
+  is part of the name, even at an end. `rename`'s two names go by this rule too, and have to be UTF-8.
+  A bad NEW is refused even if it's the same as OLD.
 - A set that both campaigns have becomes one in a rename, and still counts in `renamed N`.
 - `rename` neither starts nor finishes a round of re-filing. Any drift from sets that became one waits
   for the next `add`, `remove` or `refile`.

@@ -48,6 +48,21 @@ kill can leave beside it has the same ones. So if its group has rights of its ow
 member of that group can change the index. The next change or search by a user who may write finishes
 that journal's change. Until then, other users' searches are right but slow.
 
+### Campaigns' names
+
+A name is trimmed and then compared whole, case included, and can't be blank or have a control character.
+`add` and `rename`'s NEW also refuse an invisible (default ignorable) character, such as a zero-width
+space. They allow those that emoji and some scripts need: U+180B to U+180F, U+200C, U+200D, U+FE00 to
+U+FE0F, and U+E0020 to U+E01EF. A name of only those and whitespace is blank.
+
+A name that an earlier kwindex stored with an invisible character stays as it is. `remove` and OLD take
+it, so mend it with `rename`.
+
+One limit is that names can still look alike and be two campaigns, whose exclusions don't block each
+other's keywords. That's so of `é` as one character and as `e` with a combining accent, of a Latin and a
+Cyrillic `o`, of a space and a no-break space inside a name, and of a name with and without one of the
+allowed invisible characters.
+
 ### Renaming a campaign
 
     $ kwindex rename ads Outlet 'Winter Sale'
@@ -55,8 +70,7 @@ that journal's change. Until then, other users' searches are right but slow.
 
 It prints how many sets OLD had, once the change is durable. They keep their types and words, and a
 search sees them all under one name or all under the other. If OLD has none, or the names are the same,
-it changes nothing and prints `renamed 0`. As in a line, each name is trimmed and then compared whole,
-case included, and can't be blank or have a control character.
+it changes nothing and prints `renamed 0`.
 
 NEW may be in use already. A set that both have then becomes one, and the exclusions of each block the
 keywords of both. Renaming back doesn't part them again.
@@ -173,6 +187,9 @@ tested, and `kwindex check` tests it of yours.
 - A line's set has the type that its marks give, and marks are refused only for lack of a partner.
   Which characters count as quotes, and skipping those before and after the marks, are only tested.
 - A line's campaign is the whole of its second column, however long, but for whitespace at the ends.
+- `add` and `rename` store nothing under a name that's all invisible, or has an invisible character
+  that isn't allowed. Which characters are invisible, and that `remove` and OLD take them, are only
+  tested.
 
 **Changing and re-filing.** These say what each commit asks the tree to do, and nothing else changes
 the tree. "Storing" says how much of carrying that out is proved.

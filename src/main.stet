@@ -5,11 +5,12 @@
 import cli
 import io
 import system
+import unicode
 import ./homes { Home, NoIndex, Removed }
 import ./index { Batch, BatchSize }
 import ./pages { Damaged, NotInGroup }
 import ./refiling
-import ./sets
+import ./sets { Naming }
 import ./store { OldIndex }
 import ./tree
 import ./trie
@@ -86,14 +87,14 @@ type BatchCount = Int where it >= 1
 Command is cli.Cli
 
 data BadLine { number: Int, problem: sets.Problem }
-data BadName { operand: Text }
+data BadName { operand: Text, problem: sets.Problem }
 
 fn main() -> u8 {
   command = cli.read<Command>("kwindex") catch e { return cli.report(e) }
   run(command) catch failure {
     return match failure {
       BadLine(line) => report(1, "line {line.number}: {line.problem.message}")
-      BadName(name) => report(2, "{name.operand}: {sets.Problem.bad_campaign.message}")
+      BadName(name) => report(2, "{name.operand}: {name.problem.message}")
       NoIndex(missing) => report(2, "there's no index in {missing.folder} (`init` creates one)")
       Removed(gone) => report(2, "the index in {gone.folder} was removed while it was in use")
       OldIndex(found) => report(
@@ -131,9 +132,9 @@ fn run(command: Command) {
   match command {
     :init(folder) => index.create(folder.path())
     :add(folder, file, options) =>
-      add(folder.path(), read_batch(folder.path(), file?.path()), options)
+      add(folder.path(), read_batch(folder.path(), file?.path(), :storing), options)
     :remove(folder, file, options) =>
-      remove(folder.path(), read_batch(folder.path(), file?.path()), options)
+      remove(folder.path(), read_batch(folder.path(), file?.path(), :finding), options)
     :rename(folder, from, to) => rename(folder.path(), from, to)
     :search(folder, phrase) => search(folder.path(), phrase.join(" "))
     :search_lines(folder, file) => search_lines(folder.path(), file?.path())
@@ -146,15 +147,15 @@ fn run(command: Command) {
 
 fn print(text: Str) { io.with_stdout(write => write(text)) }
 
-fn read_batch(folder: Path, file: Path?) -> Batch {
+fn read_batch(folder: Path, file: Path?, naming: Naming) -> Batch {
   // Each set that's read goes into the batch.
-  claim after sets.parse(_) returned set { Batch.push(_, set) called }
+  claim after sets.parse(_, _) returned set { Batch.push(_, set) called }
 
   var batch = Batch.new(), number = 0
   io.reader_or_stdin(file).each_line(line => {
     number += 1
     if line.trim().is_empty() { return }
-    set = sets.parse(line) catch problem {
+    set = sets.parse(line, naming) catch problem {
       refuse_if_old(folder)
       fail BadLine { number, problem }
     }
@@ -205,20 +206,24 @@ fn rename(folder: Path, old_name: Str, new_name: Str) {
 
   // Both names go by the rule for a line's campaign.
   claim before index.Index.rename(_, from, to) {
-    sets.parse_campaign(old_name) == from and sets.parse_campaign(new_name) == to
+    from == unicode.trim(old_name)
+      and sets.is_campaign(from, :finding)
+      and to == unicode.trim(new_name)
+      and sets.is_campaign(to, :storing)
   }
 
-  from = read_campaign(folder, "OLD", old_name)
-  to = read_campaign(folder, "NEW", new_name)
+  from = read_campaign(folder, "OLD", old_name, :finding)
+  to = read_campaign(folder, "NEW", new_name, :storing)
   count = index.open(folder, :writing).rename(from, to)
   print("renamed {count}\n")
 }
 
 // An argument's bytes that aren't UTF-8 arrive as escapes, which are refused as control characters.
-fn read_campaign(folder: Path, operand: Str, argument: Str) -> Text {
-  if sets.parse_campaign(argument) is some(campaign) { return campaign }
-  refuse_if_old(folder)
-  fail BadName { operand }
+fn read_campaign(folder: Path, operand: Str, argument: Str, naming: Naming) -> Text {
+  sets.parse_campaign(argument, naming) catch problem {
+    refuse_if_old(folder)
+    fail BadName { operand, problem }
+  }
 }
 
 fn search(folder: Path, argument: Str) {

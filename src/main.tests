@@ -399,7 +399,7 @@ test "a rename refuses a name that a line couldn't have" with scenarios {
 test "a rename takes any name that a line could have" with scenarios {
   with_index(() => {
     _ = output("add ads shop.tsv")
-    name = each("shoes", "--sale", "[Été] \"27\"", "Shoes\u{200b}", "N".repeat(70_000))
+    name = each("shoes", "--sale", "[Été] \"27\"", "Sale ❤\u{fe0f}", "N".repeat(70_000))
     expect output("rename ads -- Shoes '{name}'") == "renamed 3\n"
     expect output("remove ads", shop.replace("Shoes", name)) == "removed 4\n"
   })
@@ -414,6 +414,25 @@ test "a name with a pasted invisible character isn't a second campaign" with sce
       == refusal(1, "line 2: {problem}")
     expect run_command("rename ads Shoes '{name}'") == refusal(2, "NEW: {problem}")
     expect output("list ads") == "keyword\tShoes\tred shoes\n"
+  })
+}
+
+test "a stored name with an invisible character works, and can be mended" with scenarios {
+  with_index(() => {
+    name = each("Shoes\u{200b}", "\u{200b}", "\u{200d}")
+    (keyword, exclusion) = ("keyword\t{name}\tshoes\n", "exclusion\t{name}\tfree\n")
+    main_host().run_function(() => {
+      var batch = Batch.new()
+      for line in [keyword, exclusion] { batch.push(sets.parse(line.trim(), :finding)) }
+      _ = index.open("ads", :writing).add(batch)
+    })
+
+    expect output("list ads") == exclusion + keyword
+    expect output("search ads free shoes") == "blocked\t{name}\tshoes\tfree\n"
+    expect output("remove ads", keyword) == "removed 1\n"
+    expect output("rename ads '{name}' Shoes") == "renamed 1\n"
+    expect output("rename ads '{name}' Shoes") == "renamed 0\n"
+    expect output("list ads") == "exclusion\tShoes\tfree\n"
   })
 }
 

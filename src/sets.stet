@@ -37,12 +37,16 @@ pub table Problem | message: Str {
   wrong_columns   | "expected a kind, a campaign and words, with tabs between them"
   unknown_kind    | "the kind has to be keyword or exclusion"
   bad_campaign    | "the campaign is blank or has a control character"
+  hidden_in_name  | "the campaign has an invisible character"
   unclosed_mark   | "the words begin with the mark of a match type, and don't end with its partner"
   no_words        | "there are no words"
 }
 
+// A name that sets are to be stored under has a stricter rule than one that they may have already.
+pub type Naming = storing | finding
+
 // Returns the set with its words sorted, so two lines for the same set give equal results.
-pub fn parse(line: [u8]) -> WordSet {
+pub fn parse(line: [u8], naming: Naming = :storing) -> WordSet {
   claim if succeeds { result.is_valid() }
 
   // The set is the whole of the line's three columns, but for whitespace around the campaign.
@@ -56,12 +60,12 @@ pub fn parse(line: [u8]) -> WordSet {
       and result.match_type.is_written_in(text)
   }
 
-  // A name is refused only for being blank or having a control character, and never for its length.
-  claim if fails Problem.bad_campaign {
+  // A name is refused only for being blank or having a control character, or else for what it hides
+  // if it's to be stored, and never for its length.
+  claim if fails Problem.bad_campaign or fails Problem.hidden_in_name {
     line.parts('\t') is [_, campaign_name, _]
       and campaign_name.utf8() is some(name)
-      and (unicode.trim(name).is_empty()
-        or unicode.trim(name).char_list().any(c => c.is_unsafe_to_print()))
+      and not is_campaign(unicode.trim(name), naming)
   }
 
   // Marks are refused only if the first has no partner at the end.
@@ -74,7 +78,7 @@ pub fn parse(line: [u8]) -> WordSet {
   text = line.utf8() else fail Problem.not_utf8
   [kind_name, campaign_name, phrase] = text.split('\t').list() else fail Problem.wrong_columns
   kind = Kind.from_name(kind_name) else fail Problem.unknown_kind
-  campaign = parse_campaign(campaign_name) else fail Problem.bad_campaign
+  campaign = parse_campaign(campaign_name, naming)
 
   match_type = match_type_of(phrase)
   members = words.set_of(phrase)
@@ -82,14 +86,33 @@ pub fn parse(line: [u8]) -> WordSet {
   WordSet { kind, campaign, match_type, words: members }
 }
 
-pub fn parse_campaign(typed: Str) -> Str? {
-  claim if result is some(name) { name == unicode.trim(typed) }
-  claim (result is none)
-    == (unicode.trim(typed).is_empty()
-      or unicode.trim(typed).char_list().any(c => c.is_unsafe_to_print()))
+pub fn parse_campaign(typed: Str, naming: Naming) -> Str {
+  claim if succeeds { result == unicode.trim(typed) }
+  claim succeeds == is_campaign(unicode.trim(typed), naming)
 
   name = unicode.trim(typed)
-  if name.is_empty() or name.chars.any(c => c.is_unsafe_to_print()) { none } else { name }
+  if name.is_empty() or name.chars.any(c => c.is_unsafe_to_print()) { fail Problem.bad_campaign }
+  if naming is :finding { return name }
+
+  if name.chars.any(c => unicode.is_default_ignorable(c) and not shapes_its_neighbor(c)) {
+    fail Problem.hidden_in_name
+  }
+
+  if name.chars.all(is_unseen) { fail Problem.bad_campaign }
+  name
+}
+
+// Emoji and some scripts need these: the joiners, the variation selectors, Mongolian's vowel
+// separator and the tags of flags.
+fn shapes_its_neighbor(c: Char) -> Bool {
+  c is '\u{180b}'..='\u{180f}' | '\u{200c}' | '\u{200d}' | '\u{fe00}'..='\u{fe0f}'
+    | '\u{e0020}'..='\u{e01ef}'
+}
+
+pub spec fn is_campaign(name: Str, naming: Naming) -> Bool {
+  not name.is_empty()
+    and not name.char_list().any(c => c.is_unsafe_to_print())
+    and (naming is :finding or is_in_plain_sight(name))
 }
 
 // Something in the name can be seen, and it has no invisible character that it could do without.
@@ -136,9 +159,9 @@ fn match_type_of(text: Str) -> MatchType {
 }
 
 // Pasted text often has invisible characters around it, which mustn't hide a mark.
-fn trim_unseen(text: Str) -> Str {
-  unicode.trim_where(text, c => c.is_space() or unicode.is_default_ignorable(c))
-}
+fn trim_unseen(text: Str) -> Str { unicode.trim_where(text, is_unseen) }
+
+fn is_unseen(c: Char) -> Bool { c.is_space() or unicode.is_default_ignorable(c) }
 
 fn starts_with_quote(text: Str) -> Bool {
   text.starts_with(`"`) or text.starts_with("“") or text.starts_with("”")

@@ -33,35 +33,60 @@ test "brackets around the words make an exact set, and any quotes a quoted one" 
   expect quoted.line() == "{kind.name}\tsale\t\"shoes red red\""
 }
 
+// These are the ranges of Unicode's Default_Ignorable_Code_Point.
+const invisible_ranges = [
+  (0xad, 0xad),
+  (0x34f, 0x34f),
+  (0x61c, 0x61c),
+  (0x115f, 0x1160),
+  (0x17b4, 0x17b5),
+  (0x180b, 0x180f),
+  (0x200b, 0x200f),
+  (0x202a, 0x202e),
+  (0x2060, 0x206f),
+  (0x3164, 0x3164),
+  (0xfe00, 0xfe0f),
+  (0xfeff, 0xfeff),
+  (0xffa0, 0xffa0),
+  (0xfff0, 0xfff8),
+  (0x1bca0, 0x1bca3),
+  (0x1d173, 0x1d17a),
+  (0xe0000, 0xe0fff),
+]
+
+fn each_invisible(visit: fn(Char)) {
+  for (first, last) in invisible_ranges {
+    for code in first..=last { visit(Char.of(u32(code)) else panic("it isn't a character")) }
+  }
+}
+
 test "no invisible character hides a mark, or becomes part of a word" {
   typed = each("[red shoes]", "“red shoes”")
   plain = parse("exclusion\tsale\t{typed}")
+  each_invisible(c => {
+    expect parse("exclusion\tsale\t{c} {c}{typed}{c} {c}") == plain
+  })
+}
 
-  // These are the ranges of Unicode's Default_Ignorable_Code_Point.
-  for (first, last) in [
-    (0xad, 0xad),
-    (0x34f, 0x34f),
-    (0x61c, 0x61c),
-    (0x115f, 0x1160),
-    (0x17b4, 0x17b5),
-    (0x180b, 0x180f),
-    (0x200b, 0x200f),
-    (0x202a, 0x202e),
-    (0x2060, 0x206f),
-    (0x3164, 0x3164),
-    (0xfe00, 0xfe0f),
-    (0xfeff, 0xfeff),
-    (0xffa0, 0xffa0),
-    (0xfff0, 0xfff8),
-    (0x1bca0, 0x1bca3),
-    (0x1d173, 0x1d17a),
-    (0xe0000, 0xe0fff),
-  ] {
-    for code in first..=last {
-      c = Char.of(u32(code)) else panic("it isn't a character")
-      expect parse("exclusion\tsale\t{c} {c}{typed}{c} {c}") == plain
+test "a new name may have only the invisible characters that emoji and scripts need" {
+  allowed = [(0x180b, 0x180f), (0x200c, 0x200d), (0xfe00, 0xfe0f), (0xe0020, 0xe01ef)]
+  each_invisible(
+    c => for name in ["{c}ab", "a{c}b", "ab{c}", "{c}", "{c}\u{3000}\u{200d}"] {
+      if c.is_unsafe_to_print() {
+        for naming in Naming.all { expect parse_campaign(name, naming) fails :bad_campaign }
+        continue
+      }
+
+      expect parse_campaign(" {name} ", :finding) == name
+      if not allowed.any(((first, last)) => first <= Int(c) <= last) {
+        expect parse_campaign(name, :storing) fails :hidden_in_name
+      } else if name.contains("a") {
+        expect parse_campaign(" {name} ", :storing) == name
+      } else {
+        expect parse_campaign(name, :storing) fails :bad_campaign
+      }
     }
-  }
+  )
 }
 
 test "words that begin with a mark have to end with its partner" {
@@ -107,6 +132,7 @@ test "other brackets and quotes only separate words" {
 
 test "a set's line gives the same set" (kind: Kind, campaign: Text, phrase: Text) {
   (opening, closing) = each(("", ""), ("“", "”"), ("[", "]"))
-  set = parse("{kind.name}\t{campaign}\t{opening}{phrase}{closing}") catch _ { return }
-  expect parse(set.line()) == set
+  naming = each(Naming.all)
+  set = parse("{kind.name}\t{campaign}\t{opening}{phrase}{closing}", naming) catch _ { return }
+  expect parse(set.line(), naming) == set
 }

@@ -220,6 +220,47 @@ test "a mark with no partner stops the whole change" with scenarios {
   })
 }
 
+test "a minus in a keyword stops the whole change" with scenarios {
+  with_index(() => {
+    input = "keyword\tBoots\tboots\nkeyword\tBoots\tboots -kids\n"
+    expect run_command(each("add ads", "remove ads"), input: input)
+      == refusal(1, "line 2: a minus can only begin an exclusion's words")
+    expect output("list ads") == ""
+  })
+}
+
+const with_minuses = """
+  keyword\tShoes\tred shoes
+  keyword\tShoes\tshoes
+  exclusion\tShoes\t-[red shoes]
+  exclusion\tShoes\t-free
+  exclusion\tShoes\t -"for kids"
+  keyword\tSale ❤\u{fe0f}\tt-shirt - blue
+  keyword\tTeam 👩\u{200d}💻\tlaptop
+
+  """
+
+test "a minus that begins an exclusion doesn't hide its marks" with scenarios {
+  with_index(() => {
+    expect output("add ads --no-refile", with_minuses) == "added 7\n"
+    input = "exclusion\tShoes\u{200b}\tfree\nexclusion\tShoes\t\"for kids\"\n"
+    expect output("remove ads --no-refile", input) == "removed 1\n"
+    for (phrase, answer) in [
+      ("red shoes", "blocked\tShoes\tred shoes\t[red shoes]\nblocked\tShoes\tshoes\t[red shoes]\n"),
+      ("big red shoes", "match\tShoes\tred shoes\nmatch\tShoes\tshoes\n"),
+      ("shoes -free", "blocked\tShoes\tshoes\tfree\n"),
+      ("used shoes for kids", "match\tShoes\tshoes\n"),
+      ("kids boots", ""),
+      (
+        "blue t-shirt, laptop",
+        "match\tSale ❤\u{fe0f}\tblue shirt t\nmatch\tTeam 👩\u{200d}💻\tlaptop\n",
+      ),
+    ] {
+      expect output("search-lines ads", phrase) == "{answer}\n"
+    }
+  })
+}
+
 const mixed_types = """
   keyword\tShoes\t[red shoes]
   keyword\tShoes\t"red shoes"

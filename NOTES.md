@@ -29,12 +29,18 @@
     same permissions, whatever the umask.
 14. `add` and `rename` store no set under a name that has an invisible character, other than those that
     README.md allows. `remove` and `rename`'s OLD take any name that may be stored.
+15. No line with a minus is added or removed, unless its only minus begins an exclusion. That one hides
+    no mark.
 
 ## Other rules
 - A keyword is its campaign, its match type and its words, with no id. So the same words in two
   campaigns are two keywords. Order and repeats count only in a marked (quoted or exact) set.
 - Marks are read after skipping whitespace and invisible characters at both ends of the words. Any
   other control character there still hides a mark.
+- Only the ASCII `-` can be a minus, and not at the very end of the words. Once they've begun, it has to
+  come straight after whitespace. So `[-red shoes]`, `－kids` and a dash just after a zero-width space
+  only separate words, and `--[red shoes]` is a broad exclusion. A stray minus is reported ahead of an
+  unclosed mark or a lack of words.
 - A lone `"` is a mark with no partner, and `""` and `[]` have no words. Each is a bad line.
 - A campaign's name is compared exactly, case included, once whitespace is trimmed from its ends. It
   can't be blank or have a control character or a direction mark. An invisible character that's taken

@@ -105,6 +105,17 @@ An index from before match types works as it is, unless it's also from before th
 below. Its sets are all broad, even any that were typed in curly quotes, so remove those without the
 quotes. The kwindex that made it reports it as damaged whenever it comes to a marked set.
 
+### Minuses
+
+In a line's words, a *minus* is a `-` that begins them (after any whitespace and invisible characters) or
+follows whitespace, and has anything but whitespace straight after it. One that begins an exclusion is
+skipped before the marks are read, so `-free` is `free`, and `-[red shoes]` is exact. Any other makes a
+bad line, so write `boots -kids` as the keyword `boots` and the exclusion `kids`. The dashes in `t-shirt`,
+in `red - shoes` and in a phrase just separate words.
+
+Sets that an earlier kwindex stored from such lines stay as they are. Remove them as `list` prints them:
+`boots kids`, or a broad `red shoes`.
+
 ### Words
 
 Keywords, exclusions and phrases are split by one rule. Answers and `list` show the resulting words.
@@ -132,14 +143,14 @@ as it is, and every other command refuses it and changes none of its data. Stop 
 writes to it, and then:
 
     $ kwindex list ads > sets.tsv
-    $ cut -f3 sets.tsv | grep -nE '[]["]|“|”|^[^[:alnum:]]*$'
+    $ cut -f3 sets.tsv | grep -nE '[]["]|“|”|(^| )-[^ ]|^[^[:alnum:]]*$'
     $ kwindex init new-ads
     $ kwindex add new-ads sets.tsv
     $ mv ads old-ads && mv new-ads ads
 
 The `grep` shows the lines to mend or delete in sets.tsv before you go on: those with brackets or
-quotes, straight or curly, and those with no letter or digit. Type each marked set again from your own
-records, even if `add` would take its line. The old index kept neither order nor repeats, and `list`
+quotes, straight or curly, those with a minus, and those with no letter or digit. Type each marked set
+again from your own records, even if `add` would take its line. The old index kept neither order nor repeats, and `list`
 prints words in the order that they're filed in. So `[red suede dress shoes]` may come out as
 `[red dress suede shoes]`, which loads as another exact set, or as `shoes] [red dress suede`, which
 loads as a broad one. If `add` finds a bad line, it names it and adds nothing. Sets that now have the
@@ -186,6 +197,8 @@ tested, and `kwindex check` tests it of yours.
   or digits, are only tested.
 - A line's set has the type that its marks give, and marks are refused only for lack of a partner.
   Which characters count as quotes, and skipping those before and after the marks, are only tested.
+- No line is taken that has a minus, but for one that begins an exclusion, and none is refused for any
+  other dash. Skipping that first minus is only tested.
 - A line's campaign is the whole of its second column, however long, but for whitespace at the ends.
 - `add` and `rename` store nothing under a name that's all invisible, or has an invisible character
   that isn't allowed. Which characters are invisible, and that `remove` and OLD take them, are only
@@ -254,7 +267,8 @@ Each of these is tested on every use, and a failure is reported as damage.
 - Words equal those of a slow model of the rule, and give the same set again in any order, or the
   same order between marks, as they must for a line from `list`. That's tried on every short text from
   a small alphabet, on mixes of tricky characters, and on some 90,000 characters in each position.
-- Each invisible character, mixed with spaces, is skipped before and after a set's marks.
+- Each invisible character, mixed with spaces, is skipped before and after a set's marks, and is refused
+  in a new name unless it's allowed. A dash is tried in every short mix of spaces, marks and letters.
 - An index from before match types works and takes marked sets, when it was left halfway through a
   round or with a journal.
 - With the folder swapped in five ways, before each file operation in turn, a change leaves the other

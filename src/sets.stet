@@ -38,6 +38,7 @@ pub table Problem | message: Str {
   unknown_kind    | "the kind has to be keyword or exclusion"
   bad_campaign    | "the campaign is blank or has a control character"
   hidden_in_name  | "the campaign has an invisible character"
+  stray_minus     | "a minus can only begin an exclusion's words"
   unclosed_mark   | "the words begin with the mark of a match type, and don't end with its partner"
   no_words        | "there are no words"
 }
@@ -72,7 +73,20 @@ pub fn parse(line: [u8], naming: Naming = :storing) -> WordSet {
   claim if fails Problem.unclosed_mark {
     line.parts('\t') is [_, _, phrase]
       and phrase.utf8() is some(text)
-      and is_unclosed(trim_unseen(text))
+      and is_unclosed(trim_unseen(past_first_minus(text)))
+  }
+
+  // No minus is dropped, but for one that begins an exclusion, and no other dash is refused.
+  claim if succeeds {
+    line.parts('\t') is [_, _, phrase]
+      and phrase.utf8() is some(text)
+      and not has_stray_minus(result.kind, text.char_list())
+  }
+
+  claim if fails Problem.stray_minus {
+    line.parts('\t') is [kind_name, _, phrase] and phrase.utf8() is some(text) and any kind: Kind {
+      kind_name == kind.name and has_stray_minus(kind, text.char_list())
+    }
   }
 
   text = line.utf8() else fail Problem.not_utf8
@@ -80,6 +94,7 @@ pub fn parse(line: [u8], naming: Naming = :storing) -> WordSet {
   kind = Kind.from_name(kind_name) else fail Problem.unknown_kind
   campaign = parse_campaign(campaign_name, naming)
 
+  refuse_stray_minus(kind, phrase)
   match_type = match_type_of(phrase)
   members = words.set_of(phrase)
   if members.is_empty() { fail Problem.no_words }
@@ -128,8 +143,43 @@ pub spec fn is_in_plain_sight(name: Str) -> Bool {
     }
 }
 
+// A minus is a dash that begins the words or follows whitespace, and has no whitespace after it.
+spec fn has_stray_minus(kind: Kind, chars: [Char]) -> Bool {
+  any at in 0..chars.size - 1 {
+    chars[at] == '-'
+      and not chars[at + 1].is_space()
+      and if (every before in 0..at { is_unseen(chars[before]) }) {
+        kind is :keyword
+      } else {
+        chars[at - 1].is_space()
+      }
+  }
+}
+
+// Its writer meant to leave a word out, which only an exclusion can do.
+fn refuse_stray_minus(kind: Kind, text: Str) {
+  claim fails == has_stray_minus(kind, text.char_list())
+
+  if not text.chars.any(c => c == '-') { return }  // This saves making a list for most lines.
+  chars = text.char_list()
+  first = chars.find_where(c => not is_unseen(c)) else return
+  for at in first..chars.size - 1 {
+    if chars[at] != '-' or chars[at + 1].is_space() { continue }
+    is_stray = if at == first { kind is :keyword } else { chars[at - 1].is_space() }
+    if is_stray { fail Problem.stray_minus }
+  }
+}
+
+// Returns what follows a minus that begins the words, or all of them if there's none.
+fn past_first_minus(text: Str) -> Str {
+  (before, some(after)) = text.cut('-') else return text
+  is_minus =
+    before.chars.all(is_unseen) and after.chars.first() is some(next) and not next.is_space()
+  if is_minus { after } else { text }
+}
+
 spec fn MatchType.is_written_in(self, text: Str) -> Bool {
-  typed = trim_unseen(text)
+  typed = trim_unseen(past_first_minus(text))
   match self {
     :broad => not typed.starts_with("[") and not starts_with_quote(typed)
     :quoted(sequence) =>
@@ -144,10 +194,10 @@ spec fn is_unclosed(typed: Str) -> Bool {
     or (starts_with_quote(typed) and (typed.char_count() == 1 or not ends_with_quote(typed)))
 }
 
-// The marks are read as they were typed, before any folding. They're separators, so they needn't be
-// cut off.
+// The marks are read as they were typed, before any folding. They and a minus are separators, so
+// they needn't be cut off.
 fn match_type_of(text: Str) -> MatchType {
-  typed = trim_unseen(text)
+  typed = trim_unseen(past_first_minus(text))
   if typed.starts_with("[") {
     if not typed.ends_with("]") { fail Problem.unclosed_mark }
     return :exact(words.sequence_of(text))

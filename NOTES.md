@@ -4,6 +4,8 @@
 - Should a change go ahead if its journal can't have the permissions of `pages`? That's when the writer
   isn't in that file's group, and the group's rights differ from everyone else's, as with 0640. Today
   it's refused with exit code 2, since a kill would lock the group out. A setgid folder avoids it.
+- Should someone who may enter the folder but not list it, as with 0711, still search? Today they can,
+  but only by path. So a swap and a swap back, within a few file calls, could break rule 11 for them.
 
 ## What must always hold
 1. A search finds exactly the stored sets that match the phrase by their types. The phrase has a broad
@@ -69,7 +71,8 @@
   So a search waits for the changes ahead of it, and for one batch of each run that's re-filing.
 - A change goes to the index that FOLDER leads to once its input has been read, and follows that index
   if it's moved. It fails if that's removed. A search whose index is removed before its turn goes on to
-  any that has taken its place.
+  any that has taken its place. A command that meets several swaps in the instant that it opens the
+  index can fail with "access is denied", having changed nothing.
 - A commit holds a shared lock on the folder, and `init` waits for that. So a change needs permission
   to read the folder, though a search doesn't. Emptying the folder during a commit can leave its
   journal there, which `init` reports as damage. None of an index's files may be a link.

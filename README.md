@@ -150,11 +150,12 @@ writes to it, and then:
 
 The `grep` shows the lines to mend or delete in sets.tsv before you go on: those with brackets or
 quotes, straight or curly, those with a minus, and those with no letter or digit. Type each marked set
-again from your own records, even if `add` would take its line. The old index kept neither order nor repeats, and `list`
-prints words in the order that they're filed in. So `[red suede dress shoes]` may come out as
-`[red dress suede shoes]`, which loads as another exact set, or as `shoes] [red dress suede`, which
-loads as a broad one. If `add` finds a bad line, it names it and adds nothing. Sets that now have the
-same type and words become one, so it may add fewer than were listed.
+again from your own records, even if `add` would take its line. The old index kept neither order nor
+repeats, and `list` prints words in the order that they're filed in. So `[red suede dress shoes]` may
+come out as `[red dress suede shoes]`, which loads as another exact set, or as
+`shoes] [red dress suede`, which loads as a broad one. If `add` finds a bad line, such as one whose
+campaign has an invisible character, it names it and adds nothing. Sets that now have the same type and
+words become one, so it may add fewer than were listed.
 
 ## How it works
 
@@ -163,7 +164,8 @@ B+ tree of 4 KB pages, so a branch of the trie is one run of keys, and a search 
 branches that its words rule out. A marked set is filed the same way, and its key has its own order
 after the path, for the search to compare with the phrase's. Re-filing goes through the trie in
 batches (src/index.stet), and the searches and changes that are waiting all get a turn between them
-(src/turns.stet). Every batch or change is one commit through a journal (src/pages.stet).
+(src/turns.stet). Every batch or change is one commit through a journal (src/pages.stet), in the
+folder that the command first opened (src/homes.stet).
 
 In one trial, five million broad sets took 23 s and 1.1 GB of memory to add, and 214 MB of disk.
 A search took about 0.1 ms plus the time to print its matches, or 1 ms as a command of its own. Re-filing a

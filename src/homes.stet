@@ -53,6 +53,7 @@ fn WayIn.open(self, name: Str, access: Access) -> io.File {
   }
 }
 
+// Opens one of the folder's files, or returns none if it's missing.
 pub fn Home.open(self, name: Str, access: Access) -> io.File? {
   @way_in.open(name, access) catch io.Error { reason: :missing, .. } { return none }
 }

@@ -25,6 +25,7 @@ claim never uses io.File.resize except [pages.open]
 claim never uses io.Folder.remove except [pages.PageFile.apply_journal, pages.remove_drafts]
 claim never uses io.Folder.save except [pages.create]
 claim never uses io.Folder.save_with except [pages.create]
+claim never uses io.Folder.stage_with except [pages.PageFile.commit]
 claim never uses io.Folder.rename except [pages.PageFile.commit]
 
 // No file is changed by its path, which may have come to lead to another index.

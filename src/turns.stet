@@ -37,8 +37,8 @@ pub fn wait(home: Home) -> io.File? {
 fn open_queue(home: Home) -> io.File? {
   found = home.open(queue_name, home.access)
   if found is not none or home.access is :reading { return found }
-  home.folder()
-      .create_new(queue_name, replacing: pages_name) catch io.Error { reason: :exists, .. } {
+  folder = home.folder()
+  folder.create_new(queue_name, replacing: pages_name) catch io.Error { reason: :exists, .. } {
     return home.open(queue_name, :writing)
   }
 }

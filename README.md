@@ -48,6 +48,9 @@ kill can leave beside it has the same ones. So if its group has rights of its ow
 member of that group can change the index. The next change or search by a user who may write finishes
 that journal's change. Until then, other users' searches are right but slow.
 
+Someone who may enter the folder but not list it, as with 0711, can search it, but only by its path. One
+limit is that a swap and a swap back, within a few file calls, could mix two indexes in their answer.
+
 ### Campaigns' names
 
 A name is trimmed and then compared whole, case included, and can't be blank or have a control character.
@@ -251,8 +254,8 @@ the tree. "Storing" says how much of carrying that out is proved.
 
 Each of these is tested on every use, and a failure is reported as damage.
 - A page from the file or the journal has the right checksum. That can't notice a whole page or
-  journal that was put back from an older copy, so back up the whole folder while nothing is
-  writing, restore it into an empty one, and run `check`.
+  journal that was put back from an older copy, and a search may then miss an exclusion and exit with
+  0. So back up the whole folder while nothing is writing, restore it into an empty one, and run `check`.
 - A node's keys rise, and a leaf's stay below the next leaf's, so a search meets no key twice.
 - A set's key is well formed, and a marked set is filed under just the words that it has.
 - A page that's taken from the free list holds nothing.

@@ -90,7 +90,7 @@ Command is cli.Cli
 data BadLine { number: Int, problem: sets.Problem }
 data BadName { operand: Text, problem: sets.Problem }
 
-fn main() -> u8 {
+pub fn main() -> u8 {
   command = cli.read<Command>("kwindex") catch e { return cli.report(e) }
   run(command) catch failure {
     return match failure {

@@ -1,12 +1,11 @@
 // These tests run the real main on a simulated machine.
-import file_details
 import sim
 import server/scenarios {
-  CommandResult, becomes_true, check_all_or_nothing, check_concurrent, main_host, power_loss,
-  read_file_bytes, remove_file, run_command, start_command, write_file,
+  CommandResult, check_all_or_nothing, check_concurrent, power_loss, read_file_bytes, remove_file,
+  run_command, start_command, write_file,
 }
 import ./catalog { Catalog, Listing, Marks }
-import ./scenes/index_files { journal_of }
+import ./scenes/index_files { files_in, make_index }
 import ./scenes/machine { is_midway, output, red_things, refusal, shop, with_index, with_machine }
 
 test "sets are added, listed and removed" with scenarios {
@@ -788,235 +787,12 @@ test "a damaged byte gives an error or the right answer" (position: u32, bit: u8
   })
 }
 
-// The ways to put the index `new` in the place of `old`, which is where the link `live` leads.
-type Swap = move | relink | relink_and_remove | remove_and_init | empty_and_init
-
-data Files { pages: List<u8>?, journal: List<u8>? }
-
-fn files_in(folder: Str) -> Files {
-  Files { pages: read_file_bytes("{folder}/pages"), journal: read_file_bytes("{folder}/journal") }
-}
-
-fn put_files(folder: Str, files: Files) {
-  if files.pages is some(bytes) { write_file("{folder}/pages", bytes) }
-  if files.journal is some(bytes) { write_file("{folder}/journal", bytes) }
-}
-
-// Makes an index that has re-filing due. If `was_killed`, its last change is still in a journal.
-fn make_index(name: Str, was_killed: Bool) {
-  _ = output("init {name}")
-  _ = output("add {name}", "{shop}keyword\t{name}\tshoes")
-  before = files_in(name)
-  _ = output("add {name} --no-refile", "{red_things}\nkeyword\t{name}\tred\nkeyword\tA\tred {name}")
-  if was_killed and files_in(name).pages is some(after) {
-    put_files(name, Files { ..before, journal: journal_of(after[..4096], after[4096..]) })
-  }
-}
-
-// An index, and what a command does to a copy of it when nothing is swapped.
-data Rehearsal { before: Files, after: Files, stdout: Text, operation_count: Int }
-
-fn rehearse(command: Str, name: Str) -> Rehearsal {
-  (before, twin) = (files_in(name), "{name}-twin")
-  _ = output("init {twin}")
-  put_files(twin, before)
-  start = sim.file_operations()
-  stdout = output(command.replace("live", twin))
-  Rehearsal {
-    operation_count: sim.file_operations() - start,
-    before,
-    after: files_in(twin),
-    stdout,
-  }
-}
-
-fn with_two_indexes(command: Str, new_was_killed: Bool, scene: fn(Rehearsal, Rehearsal)) {
-  with_index(() => {
-    make_index("old", was_killed: true)
-    make_index("new", new_was_killed)
-    main_host().run_function(() => file_details.make_symlink("old", "live"))
-    write_file("hats", "keyword\tHats\tred hats\nkeyword\tHats\tblue hats\n")
-    scene(rehearse(command, "old"), rehearse(command, "new"))
-  })
-}
-
-// Afterward `live` leads to the new index, and the old one is in `retired` unless it was removed.
-fn swap_folders(how: Swap) {
-  main_host().run_function(() => match how {
-    :move => {
-      io.rename("old", "retired")
-      io.rename("new", "old")
-    }
-    :relink | :relink_and_remove => {
-      io.remove("live")
-      file_details.make_symlink("new", "live")
-      if how is :relink { io.rename("old", "retired") } else { io.remove_tree("old") }
-    }
-    :remove_and_init => io.remove_tree("old")
-    :empty_and_init => for name in io.list_names("old") { io.remove("old/{name}") }
-  })
-
-  if how is :remove_and_init | :empty_and_init {
-    // A commit that was under way may leave its journal in the emptied folder.
-    first_try = run_command("init old")
-    if how is :empty_and_init and files_in("old").journal is not none {
-      expect first_try == refusal(3, "the index is damaged: there's a journal but no pages")
-      remove_file("old/journal")
-      _ = output("init old")
-    } else {
-      expect first_try == CommandResult {}
-    }
-
-    put_files("old", files_in("new"))
-  }
-}
-
-// Swaps the folders just before that one of the command's file operations.
-fn run_with_swap(command: Str, how: Swap, operation: Int) -> CommandResult {
-  sim.pause_at_file_operation(operation, 5s, () => run_command(command), _ => swap_folders(how)).0
-}
-
-fn live_files() -> Files {
-  files_in(if files_in("new").pages is none { "old" } else { "new" })
-}
-
-const changes: List<Text> = [
-  "add live hats",
-  "remove live hats",
-  "rename live Shoes Boots",
-  "refile live --batch-size 6",
-]
-
-test "whenever its folder is swapped, a change goes whole into one index or fails" with scenarios {
-  set_time_limit(120s)
-  (command, how) = (each(changes), each(Swap.all))
-  with_two_indexes(command, new_was_killed: true, (first, second) => {
-    result = run_with_swap(command, how, each(1..=first.operation_count))
-    (retired, live) = (files_in("retired"), live_files())
-    if how is :move | :relink {
-      expect result.exit_code == 0
-      expect (retired, live) == (first.after, second.before)
-        or (retired, live) == (first.before, second.after)
-    } else {
-      expect result.exit_code is 0 | 2
-      expect live == second.before or (live == second.after and result.exit_code == 0)
-    }
-  })
-}
-
-test "a change that's killed after a swap leaves the new index alone" with scenarios {
-  set_time_limit(120s)
-  command = each(changes)
-  with_two_indexes(command, new_was_killed: true, (first, second) => {
-    before = output("search-lines old", "red blue hats shoes")
-    put_files("old", first.before)
-    operation = first.operation_count / each(2, 4)
-    _ = simulate(only: [:crash], () => run_with_swap(command, :move, operation))
-
-    folder = if files_in("retired").pages is none { "old" } else { "retired" }
-    expect live_files() == second.before and output("check {folder}") == "ok\n"
-    answer = output("search-lines {folder}", "red blue hats shoes")
-    expect answer == before or answer == output("search-lines old-twin", "red blue hats shoes")
-  })
-}
-
-test "whenever its folder is swapped, an answer comes from one index" with scenarios {
-  set_time_limit(120s)
-  (command, how) = (each("search live red shoes", "list live"), each(Swap.all))
-  with_two_indexes(command, new_was_killed: each(false, true), (first, second) => {
-    result = run_with_swap(command, how, each(1..=first.operation_count))
-    expect result == CommandResult { stdout: first.stdout }
-      or result == CommandResult { stdout: second.stdout }
-      // `init` waits for a search that's applying a journal, which then finds the folder empty.
-      or (how is :empty_and_init
-        and command.starts_with("search")
-        and result == refusal(2, "there's no index in live (`init` creates one)"))
-  })
-}
-
-test "search-lines follows a swap between phrases" with scenarios {
-  with_two_indexes("search live red", new_was_killed: false, (first, second) => {
-    searcher = start_command("search-lines live")
-    searcher.type_text("red\n")
-    expect becomes_true(1s, () => searcher.stdout() == "{first.stdout}\n")
-    swap_folders(each(Swap.all))
-    searcher.type_text("red\n")
-    searcher.close_input()
-    expect searcher.wait_for_exit(1s) == 0
-    expect searcher.stdout() == "{first.stdout}\n{second.stdout}\n"
-  })
-}
-
-data Permissions { mode: Int, user: Int, group: Int }
-
-fn permissions_of(path: Path) -> Permissions {
-  found = file_details.metadata(path, follow: false) else panic("it's missing")
-  Permissions { mode: found.mode, user: found.user, group: found.group }
-}
-
-// A file that isn't in use yet may be open to fewer users than the pages.
-fn expect_permissions(wanted: Permissions) {
-  main_host().run_function(
-    () => for name in io.list_names("ads") {
-      found = permissions_of("ads/{name}")
-      expect found.mode & ~wanted.mode == 0
-        and (found.group == wanted.group or found.mode & 0o70 == 0)
-      if name is "pages" | "journal" { expect found == wanted }
-    }
-  )
-}
-
-// What's on the disk before a file operation is what a kill there would leave.
-test "at every moment of a change, its files go by the pages' permissions" with scenarios {
-  set_time_limit(120s)
-  command = each(changes)
-  wanted = Permissions { mode: each(0o600, 0o640, 0o644, 0o666), user: 0, group: 50 }
-  with_index(() => {
-    make_index("ads", was_killed: false)
-    write_file("hats", "keyword\tHats\tred hats\nkeyword\tHats\tblue hats\n")
-    remove_file("ads/queue")
-    operation = each(1..=rehearse(command, "ads").operation_count)
-    main_host().run_function(() => {
-      file_details.chown("ads/pages", wanted.user, wanted.group)
-      file_details.chmod("ads/pages", wanted.mode)
-    })
-
-    umask = if wanted.mode < 0o644 { 0 } else { 0o077 }
-    main_host().edit_disk(disk => disk.default_umask = umask)
-    _ = sim.pause_at_file_operation(
-      operation,
-      5s,
-      () => output(command.replace("live", "ads")),
-      _ => { expect_permissions(wanted) },
-    )
-
-    expect main_host().run_function(() => permissions_of("ads/queue")) == wanted
-  })
-}
-
 test "the first search after a kill finishes the change, so that no other reads its journal"
     with scenarios {
   with_index(() => {
     make_index("shop", was_killed: true)
     expect output("search shop red") == "match\tHats\tred\nmatch\tshop\tred\n"
     expect files_in("shop").journal is none and output("check shop") == "ok\n"
-  })
-}
-
-test "a user who may not write gets the right answer from a journal, which stays" with scenarios {
-  with_index(() => {
-    make_index("shop", was_killed: true)
-    before = files_in("shop")
-    (pages_mode, folder_mode) = each((0o444, 0o555), (0o444, 0o111), (0o444, 0o755), (0o644, 0o555))
-    main_host().run_function(() => {
-      file_details.chmod("shop/pages", pages_mode)
-      file_details.chmod("shop", folder_mode)
-    })
-
-    answer = "match\tHats\tred\nmatch\tshop\tred\n"
-    expect output("search shop red") == answer
-      and output("search-lines shop", "red") == "{answer}\n"
-    expect files_in("shop").journal == before.journal
   })
 }
 

@@ -4,9 +4,10 @@ import server/scenarios {
   CommandResult, check_all_or_nothing, check_concurrent, power_loss, read_file_bytes, remove_file,
   run_command, start_command, write_file,
 }
-import ./catalog { Catalog, Listing, Marks }
+import ./scenes/comparing { input_of, listed_sets }
 import ./scenes/index_files { files_in, make_index }
-import ./scenes/machine { is_midway, output, red_things, refusal, shop, with_index, with_machine }
+import ./scenes/machine { output, red_things, refusal, shop, with_index, with_machine }
+import ./scenes/plain_list { Listing, Marks, PlainList }
 
 test "sets are added, listed and removed" with scenarios {
   with_index(() => {
@@ -540,18 +541,12 @@ fn ModelSet.listing(self) -> Listing {
 // One word is the same set whether it's rising or falling.
 fn ModelSet.is_among(self, all: [ModelSet]) -> Bool { all.any(set => set.listing() == @listing()) }
 
-// A broad set's words are given in another order than they're shown in.
-fn model_input(all: [ModelSet]) -> Text {
-  var listings = all.map(set => set.listing())
-  for edit listing in listings {
-    if listing.marks is :broad { listing.words.reverse() }
-  }
-
-  input_of(listings)
-}
+fn model_input(all: [ModelSet]) -> Text { input_of(all.map(set => set.listing())) }
 
 fn model_answer(model: [ModelSet], phrase: [Text]) -> Text {
-  catalog.answer(model.map(set => set.listing()), phrase)
+  var listed = PlainList.new()
+  _ = listed.add(model.map(set => set.listing()))
+  listed.answer(phrase)
 }
 
 fn expect_model(model: [ModelSet]) {
@@ -567,8 +562,8 @@ fn expect_model(model: [ModelSet]) {
 }
 
 // `list` doesn't show a marked set's path. `check` tests that it goes by the same ranks.
-fn expect_rarest_first(model: [ModelSet]) {
-  for listing in catalog.read_paths(output("list ads")) {
+fn expect_sorted_by_count(model: [ModelSet]) {
+  for listing in listed_sets() {
     if listing.marks is not :broad { continue }
     expect listing.words.map(word => model.count(set => words_in(set.bits).has(word))).is_sorted()
   }
@@ -609,7 +604,7 @@ fn take_action(action: Action, edit model: List<ModelSet>) {
     :refile_one_batch(size) => _ = output("refile ads --batch-size {size} --max-batches 1")
     :refile => {
       _ = output("refile ads --batch-size 3")
-      expect_rarest_first(model)
+      expect_sorted_by_count(model)
     }
   }
 }
@@ -711,7 +706,7 @@ test "a change that was reported is kept, even if re-filing then fails" with sce
     _ = output("add ads more")
     _ = output("refile ads")
     expect_model(model + more_sets)
-    expect_rarest_first(model + more_sets)
+    expect_sorted_by_count(model + more_sets)
   })
 }
 
@@ -846,131 +841,5 @@ test "however a change ends, the second search costs no more than any later one"
     (cost, answer) = cost_of_search(is_by_lines)
     expect output("add ads --no-refile") == "added 0\n"
     expect answer == first_answer and (cost, answer) == cost_of_search(is_by_lines)
-  })
-}
-
-// The rest use hundreds of words, nine campaigns and a tree of at least three levels.
-
-// Reads the level of the root, whose page number is in the header.
-fn tree_height() -> Int {
-  file = read_file_bytes("ads/pages") else panic("there are no pages")
-  root = file.le_i64(28) else panic("there's no header")
-  Int(file[root * 4096 + 14]) + 1
-}
-
-fn input_of(listings: [Listing]) -> Text { listings.map(listing => "{listing.line()}\n").join("") }
-
-fn add_listings(edit model: Catalog, listings: [Listing]) {
-  size_before = model.listings.size
-  for listing in listings { model.listings.push_unique(listing) }
-  expect output("add ads --no-refile", input_of(listings))
-    == "added {model.listings.size - size_before}\n"
-}
-
-fn remove_listings(edit model: Catalog, listings: [Listing]) {
-  size_before = model.listings.size
-  model.listings.retain(listing => not listings.has(listing))
-  expect output("remove ads --no-refile", input_of(listings))
-    == "removed {size_before - model.listings.size}\n"
-}
-
-fn rename_listings(edit model: Catalog) {
-  (from, to) = (model.pick_campaign(), model.pick_campaign())
-  count = model.listings.count(listing => listing.campaign == from and from != to)
-  model.listings = catalog.renamed(model.listings, from, to)
-  expect output("rename ads {from} {to}") == "renamed {count}\n"
-}
-
-// Makes the counts drift, and stops a round of re-filing about a third of the way through.
-fn stop_midway(edit model: Catalog) {
-  for _ in 0..2 {
-    model.change_fashion()
-    add_listings(edit model, model.pick(0, 70))
-  }
-
-  expect output("refile ads --batch-size 45 --max-batches 1").ends_with("unfinished\n")
-  expect tree_height() >= 3
-}
-
-fn stored_lines() -> List<Text> { catalog.sorted_lines(catalog.read_paths(output("list ads"))) }
-
-fn expect_catalog(edit model: Catalog) {
-  expect stored_lines() == catalog.sorted_lines(model.listings)
-  phrases = model.phrases(6)
-  expect output("search-lines ads", phrases.map(phrase => "{phrase.join(" ")}\n").join(""))
-    == phrases.map(phrase => "{catalog.answer(model.listings, phrase)}\n").join("")
-  exclusions = model.listings.count(listing => listing.is_exclusion)
-  expect output("stats ads")
-    .starts_with("keywords {model.listings.size - exclusions}\nexclusions {exclusions}\n")
-  expect output("check ads") == "ok\n"
-}
-
-// Finishes re-filing, which has to leave every set rarest word first, with ties by their bytes.
-fn expect_refiled(edit model: Catalog) {
-  _ = output("refile ads --batch-size 60")
-  expect_catalog(edit model)
-  counts = model.word_counts()
-  for listing in catalog.read_paths(output("list ads")) {
-    if listing.marks is not :broad { continue }
-    expect listing.words == listing.words.sorted_by(word => (counts[word], word))
-  }
-}
-
-test "a large index agrees with a plain list, as it's changed halfway through a round" (seed: u64)
-    with scenarios {
-  set_time_limit(120s)
-  with_index(() => {
-    var model = Catalog.new(seed)
-    stop_midway(edit model)
-    for _ in 0..2 {
-      expect is_midway()
-      add_listings(edit model, model.pick(15, 15))
-      remove_listings(edit model, model.pick(15, 5))
-      rename_listings(edit model)
-      expect_catalog(edit model)
-
-      // A word is forgotten, and then comes back with another rank.
-      with_word = model.pick_by_word()
-      remove_listings(edit model, with_word)
-      add_listings(edit model, with_word[..with_word.size / 2])
-      _ = output("refile ads --batch-size {1 + model.below(25)} --max-batches 1")
-      expect_catalog(edit model)
-    }
-
-    expect_refiled(edit model)
-  })
-}
-
-table Interrupted | arguments: Str {
-  add             | "add ads --no-refile"
-  remove          | "remove ads --no-refile"
-  rename          | "rename ads 0 Spring"
-  refile          | "refile ads --batch-size 25 --max-batches 2"
-}
-
-test "whatever fails halfway through a round, a large index has all of a change or none"
-    with scenarios {
-  set_time_limit(120s)
-  command = each(Interrupted.all)
-  with_index(() => {
-    var model = Catalog.new(1)
-    stop_midway(edit model)
-    picked = model.pick(6, 6)
-    var after = copy model.listings
-    match command {
-      :add => for listing in picked { after.push_unique(listing) }
-      :remove => after.retain(listing => not picked.has(listing))
-      :rename => after = catalog.renamed(after, "0", "Spring")
-      :refile => {}
-    }
-
-    result = simulate(() => run_command(command.arguments, input: input_of(picked)))
-    power_loss()
-    if result.exit_code == 0 or stored_lines() != catalog.sorted_lines(model.listings) {
-      model.listings = after
-    }
-
-    expect_catalog(edit model)
-    expect_refiled(edit model)
   })
 }

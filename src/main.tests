@@ -4,10 +4,11 @@ import server/scenarios {
   CommandResult, check_all_or_nothing, check_concurrent, power_loss, read_file_bytes, remove_file,
   run_command, start_command, write_file,
 }
-import ./scenes/comparing { input_of, listed_sets }
+import ./scenes/comparing { expect_agreement, expect_rarest_first }
+import ./scenes/drifted_index { fewer_sets, fold_campaigns, more_sets, reads, with_drifted_index }
 import ./scenes/index_files { files_in, make_index }
 import ./scenes/machine { output, red_things, refusal, shop, with_index, with_machine }
-import ./scenes/plain_list { Listing, Marks, PlainList }
+import ./scenes/small_sets { all_words, small_phrases }
 
 test "sets are added, listed and removed" with scenarios {
   with_index(() => {
@@ -481,216 +482,18 @@ test "a bad line is reported ahead of a missing index" with scenarios {
   })
 }
 
-// The model is a plain list of sets, written from the spec. A set's words are the bits of a number.
-const all_words: List<Text> = ["a", "ab", "b", "c"]
-
-type WordBits = Int where 1 <= it < 16
-type Order = rising | falling | first_twice
-type Marking = broad | quoted(Order) | exact(Order)
-data ModelSet { is_exclusion: Bool, is_long_name: Bool, bits: WordBits, marking: Marking = :broad }
-type ModelSets = List<ModelSet> where it.size <= 12
-type SmallBatch = Int where 1 <= it <= 4
-
-type Action =
-  | add(ModelSets, may_refile: Bool)
-  | remove(ModelSets, may_refile: Bool)
-  | remove_oldest
-  | rename(from_long_name: Bool, to_long_name: Bool)
-  | refile_one_batch(SmallBatch)
-  | refile
-
-type Actions = List<Action> where it.size <= 10
-
-fn words_in(bits: Int) -> List<Text> {
-  var found = List<Text>()
-  for at, word in all_words {
-    if (bits >> at) & 1 == 1 { found.push(word) }
-  }
-
-  found
-}
-
-fn arranged(bits: Int, order: Order) -> List<Text> {
-  match order {
-    :rising => words_in(bits)
-    :falling => words_in(bits).reversed()
-    :first_twice => words_in(bits).first_items(1) + words_in(bits)
-  }
-}
-
-// The long name spreads a few sets over several pages.
-fn model_campaign(is_long_name: Bool) -> Text {
-  if is_long_name { "L".repeat(900) } else { "S" }
-}
-
-fn ModelSet.listing(self) -> Listing {
-  (marks, order) = match @marking {
-    :broad => (Marks.broad, Order.rising)
-    :quoted(own) => (Marks.quoted, own)
-    :exact(own) => (Marks.exact, own)
-  }
-
-  Listing {
-    campaign: model_campaign(@is_long_name),
-    marks,
-    words: arranged(@bits, order),
-    is_exclusion: @is_exclusion,
-  }
-}
-
-// One word is the same set whether it's rising or falling.
-fn ModelSet.is_among(self, all: [ModelSet]) -> Bool { all.any(set => set.listing() == @listing()) }
-
-fn model_input(all: [ModelSet]) -> Text { input_of(all.map(set => set.listing())) }
-
-fn model_answer(model: [ModelSet], phrase: [Text]) -> Text {
-  var listed = PlainList.new()
-  _ = listed.add(model.map(set => set.listing()))
-  listed.answer(phrase)
-}
-
-fn expect_model(model: [ModelSet]) {
-  var phrases = List<List<Text>>()
-  for bits in 0..16 {
-    phrases.push(words_in(bits) + ["aa"])
-    for order in Order.all { phrases.push(arranged(bits, order)) }
-  }
-
-  expect output("search-lines ads", phrases.map(phrase => "{phrase.join(" ")}\n").join(""))
-    == phrases.map(phrase => "{model_answer(model, phrase)}\n").join("")
-  expect output("check ads") == "ok\n"
-}
-
-// `list` doesn't show a marked set's path. `check` tests that it goes by the same ranks.
-fn expect_sorted_by_count(model: [ModelSet]) {
-  for listing in listed_sets() {
-    if listing.marks is not :broad { continue }
-    expect listing.words.map(word => model.count(set => words_in(set.bits).has(word))).is_sorted()
-  }
-}
-
-fn edit_sets(command: Str, all: [ModelSet], may_refile: Bool) -> Text {
-  output("{command} ads{if may_refile { "" } else { " --no-refile" }}", model_input(all))
-}
-
-fn take_action(action: Action, edit model: List<ModelSet>) {
-  size_before = model.size
-  match action {
-    :add(all, may_refile) => {
-      for set in all {
-        if not set.is_among(model) { model.push(set) }
-      }
-
-      expect edit_sets("add", all, may_refile).starts_with("added {model.size - size_before}\n")
-    }
-    :remove(all, may_refile) => {
-      model.retain(set => not set.is_among(all))
-      expect edit_sets("remove", all, may_refile)
-        .starts_with("removed {size_before - model.size}\n")
-    }
-    :remove_oldest => if not model.is_empty() {
-      expect edit_sets("remove", [model.remove(0)], false) == "removed 1\n"
-    }
-    :rename(from, to) => {
-      moving = model.filter(set => set.is_long_name == from and from != to)
-      model.retain(set => not moving.has(set))
-      for set in moving.map(set => ModelSet { ..set, is_long_name: to }) {
-        if not set.is_among(model) { model.push(set) }
-      }
-
-      expect output("rename ads {model_campaign(from)} {model_campaign(to)}")
-        == "renamed {moving.size}\n"
-    }
-    :refile_one_batch(size) => _ = output("refile ads --batch-size {size} --max-batches 1")
-    :refile => {
-      _ = output("refile ads --batch-size 3")
-      expect_sorted_by_count(model)
-    }
-  }
-}
-
-// These leave a round under way, in which `a` has gone from the rarest word to the commonest.
-fn drifting_actions() -> List<Action> {
-  earlier = [2, 3, 4, 5, 6, 8, 9, 10, 12, 14].map(bits => {
-    ModelSet { is_exclusion: bits == 5, is_long_name: true, bits }
-  })
-
-  with_a = [1, 3, 5, 7, 9, 11, 13].map(bits => {
-    ModelSet { is_exclusion: bits == 9, is_long_name: false, bits }
-  })
-
-  only_a = [false, true].map(is_exclusion => ModelSet { is_exclusion, is_long_name: true, bits: 1 })
-  quoted = [
-    ModelSet { is_exclusion: true, is_long_name: false, bits: 3, marking: :quoted(:rising) },
-    ModelSet { is_exclusion: false, is_long_name: false, bits: 12, marking: :quoted(:rising) },
-  ]
-  exact = ModelSet { is_exclusion: false, is_long_name: true, bits: 15, marking: :exact(:rising) }
-  [:add(earlier + quoted, false), :add(with_a + only_a + [exact], false), :refile_one_batch(4)]
-}
-
-test "every phrase's answer agrees with a plain list" (starts_midway: Bool, actions: Actions)
-    with scenarios {
-  with_index(() => {
-    var model = List<ModelSet>()
-    if starts_midway {
-      for action in drifting_actions() { take_action(action, edit model) }
-    }
-
-    for action in actions + [:refile] {
-      take_action(action, edit model)
-      expect_model(model)
-    }
-  })
-}
-
-// Runs a test on an index of several pages. `action_count` is how many of the drifting actions have
-// been taken, so 2 leaves re-filing due, and 3 leaves it under way. The file `more` has sets to
-// add, and `fewer` has sets to remove. Some of those have moved and some haven't.
-fn with_drifted_index(action_count: Int, scene: fn(List<ModelSet>)) {
-  with_index(() => {
-    var model = List<ModelSet>()
-    for action in drifting_actions()[..action_count] { take_action(action, edit model) }
-    write_file("more", model_input(more_sets))
-    write_file("fewer", model_input(fewer_sets))
-    scene(model)
-  })
-}
-
-const more_sets = [
-  ModelSet { is_exclusion: false, is_long_name: true, bits: 15 },
-  ModelSet { is_exclusion: true, is_long_name: false, bits: 2 },
-  ModelSet { is_exclusion: false, is_long_name: false, bits: 7, marking: :quoted(:rising) },
-]
-
-const fewer_sets = [
-  ModelSet { is_exclusion: false, is_long_name: true, bits: 3 },
-  ModelSet { is_exclusion: true, is_long_name: false, bits: 9 },
-  ModelSet { is_exclusion: false, is_long_name: true, bits: 15, marking: :exact(:rising) },
-]
-
-// The first of these matches every set.
-const reads: List<Text> = [
-  "search ads a ab b c",
-  "search ads a ab c",
-  "search ads b c",
-  "check ads",
-]
-
 test "a kill, a power cut or a failing disk leaves all of a change or none" with scenarios {
-  with_drifted_index(3, _ => {
+  with_drifted_index(:under_way, _ => {
     check_all_or_nothing(each("add ads more", "remove ads fewer --no-refile"), reads: reads)
   })
 }
 
-// The two campaigns have some sets in common, on old paths and on new ones.
-const fold_campaigns = "rename ads {model_campaign(true)} {model_campaign(false)}"
-
 test "a kill, a power cut or a failing disk leaves all of a rename or none" with scenarios {
-  with_drifted_index(3, _ => check_all_or_nothing(fold_campaigns, reads: reads))
+  with_drifted_index(:under_way, _ => check_all_or_nothing(fold_campaigns, reads: reads))
 }
 
 test "whatever fails during re-filing, the answers stay the same" with scenarios {
-  with_drifted_index(2, _ => check_all_or_nothing("refile ads --batch-size 9", reads: reads))
+  with_drifted_index(:due, _ => check_all_or_nothing("refile ads --batch-size 9", reads: reads))
 }
 
 test "whatever fails, there's a whole index or none" with scenarios {
@@ -698,15 +501,17 @@ test "whatever fails, there's a whole index or none" with scenarios {
 }
 
 test "a change that was reported is kept, even if re-filing then fails" with scenarios {
-  with_drifted_index(2, model => {
+  with_drifted_index(:due, before => {
+    var model = copy before
+    _ = model.add(more_sets)
     result = simulate(() => run_command("add ads more"))
     power_loss()
-    if result.stdout.starts_with("added") { expect_model(model + more_sets) }
+    if result.stdout.starts_with("added") { expect_agreement(model, small_phrases()) }
 
     _ = output("add ads more")
     _ = output("refile ads")
-    expect_model(model + more_sets)
-    expect_sorted_by_count(model + more_sets)
+    expect_agreement(model, small_phrases())
+    expect_rarest_first(model)
   })
 }
 
@@ -720,37 +525,28 @@ test "two commands at once act as if one ran after the other" (
   first: Concurrent,
   second: Concurrent,
 ) with scenarios {
-  with_drifted_index(3, _ => check_concurrent(first.arguments, second.arguments, reads: reads))
+  with_drifted_index(
+    :under_way,
+    _ => check_concurrent(first.arguments, second.arguments, reads: reads),
+  )
 }
 
 test "a rename and another command at once act as if one ran after the other" with scenarios {
   set_time_limit(120s)
   other = each(Concurrent.all.map(command => Text(command.arguments)) + ["rename ads S T"])
   (first, second) = each((fold_campaigns, other), (other, fold_campaigns))
-  with_drifted_index(3, _ => check_concurrent(first, second, reads: reads))
-}
-
-test "a rename between any two batches of re-filing loses nothing" with scenarios {
-  with_drifted_index(2, sets_before => {
-    var model = copy sets_before
-    _ = output("refile ads --batch-size 1 --max-batches {each(1..30)}")
-    is_long_name = each(false, true)
-    for action in [Action.rename(is_long_name, not is_long_name), :refile] {
-      take_action(action, edit model)
-      expect_model(model)
-    }
-  })
+  with_drifted_index(:under_way, _ => check_concurrent(first, second, reads: reads))
 }
 
 test "a search at any point in re-filing gives the same answer" with scenarios {
   set_time_limit(120s)
-  with_drifted_index(2, _ => {
+  with_drifted_index(:due, _ => {
     check_concurrent("refile ads --batch-size 9", "search ads a ab b c", reads: reads)
   })
 }
 
 test "nothing is lost when changes and several re-filers run together" with scenarios {
-  with_drifted_index(2, model => {
+  with_drifted_index(:due, before => {
     commands = [
       "refile ads --batch-size 2",
       "add ads more",
@@ -763,20 +559,23 @@ test "nothing is lost when changes and several re-filers run together" with scen
       }
     })
 
-    expect_model(model.filter(set => not fewer_sets.has(set)) + more_sets)
+    var model = copy before
+    _ = model.remove(fewer_sets)
+    _ = model.add(more_sets)
+    expect_agreement(model, small_phrases())
   })
 }
 
 test "a damaged byte gives an error or the right answer" (position: u32, bit: u8, is_cut: Bool)
     with scenarios {
-  with_drifted_index(3, model => {
+  with_drifted_index(:under_way, model => {
     var file = read_file_bytes("ads/pages") else panic("there are no pages")
     offset = Int(position) * 1021 % file.size  // Small positions reach every page too.
     if is_cut { file.truncate(offset) } else { file[offset] ^= 1 << (bit % 8) }
     write_file("ads/pages", file)
 
     search = run_command("search ads a ab b c")
-    expect search == CommandResult { stdout: model_answer(model, all_words) }
+    expect search == CommandResult { stdout: model.answer(all_words) }
       or (search.exit_code == 3 and search.stdout == "")
     expect run_command("check ads").exit_code == 3
   })
@@ -828,7 +627,7 @@ test "however a change ends, the second search costs no more than any later one"
   set_time_limit(120s)
   command = each("add ads more", "remove ads fewer", fold_campaigns, "refile ads --batch-size 9")
   is_by_lines = each(false, true)
-  with_drifted_index(2, _ => {
+  with_drifted_index(:due, _ => {
     // Any power cut comes before the first search. A later one could bring a journal back.
     if each(false, true) {
       _ = simulate(() => run_command(command))

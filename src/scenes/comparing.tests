@@ -33,7 +33,7 @@ pub fn rename_in_both(edit model: PlainList, from: Str, to: Str) {
 }
 
 // A broad set's words are left in the order that they're filed in.
-pub fn listed_sets() -> List<Listing> {
+fn listed_sets() -> List<Listing> {
   output("list ads").lines().map(line => {
     [kind, name, path] = line.split('\t').list() else panic("a line doesn't have three columns")
     marks = [Marks.quoted, :exact].first_where(its => path.starts_with(its.opening)) else :broad

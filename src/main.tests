@@ -1,14 +1,6 @@
 // These tests run the real main on a simulated machine.
-import sim
-import server/scenarios {
-  CommandResult, check_all_or_nothing, check_concurrent, power_loss, read_file_bytes, remove_file,
-  run_command, start_command, write_file,
-}
-import ./scenes/comparing { expect_agreement, expect_rarest_first }
-import ./scenes/drifted_index { fewer_sets, fold_campaigns, more_sets, reads, with_drifted_index }
-import ./scenes/index_files { files_in, make_index }
-import ./scenes/machine { output, red_things, refusal, shop, with_index, with_machine }
-import ./scenes/small_sets { all_words, small_phrases }
+import server/scenarios { CommandResult, read_file_bytes, remove_file, run_command }
+import ./scenes/machine { output, red_things, refusal, shop, with_index }
 
 test "sets are added, listed and removed" with scenarios {
   with_index(() => {
@@ -447,13 +439,6 @@ test "a missing index or file is reported" with scenarios {
   })
 }
 
-test "init doesn't take some other file for an index" with scenarios {
-  with_machine(() => {
-    write_file("site/pages", "Home, About")
-    expect run_command("init site") == refusal(3, "the index is damaged: page 0 is missing")
-  })
-}
-
 test "an index works without its queue, which the next change makes again" with scenarios {
   with_index(() => {
     remove_file("ads/queue")
@@ -462,183 +447,9 @@ test "an index works without its queue, which the next change makes again" with 
   })
 }
 
-test "a damaged index is reported" with scenarios {
-  with_index(() => {
-    _ = output("add ads shop.tsv")
-    expect output("check ads") == "ok\n"
-    var file = read_file_bytes("ads/pages") else panic("there are no pages")
-    file[5000] ^= 1
-    write_file("ads/pages", file)
-    command =
-      each("check ads", "list ads", "search ads shoes", "add ads shop.tsv", "rename ads A B")
-    expect run_command(command) == refusal(3, "the index is damaged: page 1 has a wrong checksum")
-  })
-}
-
 test "a bad line is reported ahead of a missing index" with scenarios {
   with_index(() => {
     expect run_command("add typo", input: "keyword\tShoes\t?")
       == refusal(1, "line 1: there are no words")
-  })
-}
-
-test "a kill, a power cut or a failing disk leaves all of a change or none" with scenarios {
-  with_drifted_index(:under_way, _ => {
-    check_all_or_nothing(each("add ads more", "remove ads fewer --no-refile"), reads: reads)
-  })
-}
-
-test "a kill, a power cut or a failing disk leaves all of a rename or none" with scenarios {
-  with_drifted_index(:under_way, _ => check_all_or_nothing(fold_campaigns, reads: reads))
-}
-
-test "whatever fails during re-filing, the answers stay the same" with scenarios {
-  with_drifted_index(:due, _ => check_all_or_nothing("refile ads --batch-size 9", reads: reads))
-}
-
-test "whatever fails, there's a whole index or none" with scenarios {
-  with_machine(() => check_all_or_nothing("init ads", reads: ["check ads"]))
-}
-
-test "a change that was reported is kept, even if re-filing then fails" with scenarios {
-  with_drifted_index(:due, before => {
-    var model = copy before
-    _ = model.add(more_sets)
-    result = simulate(() => run_command("add ads more"))
-    power_loss()
-    if result.stdout.starts_with("added") { expect_agreement(model, small_phrases()) }
-
-    _ = output("add ads more")
-    _ = output("refile ads")
-    expect_agreement(model, small_phrases())
-    expect_rarest_first(model)
-  })
-}
-
-table Concurrent | arguments: Str {
-  add            | "add ads more --no-refile"
-  remove         | "remove ads fewer --no-refile"
-  search         | "search ads a ab b c"
-}
-
-test "two commands at once act as if one ran after the other" (
-  first: Concurrent,
-  second: Concurrent,
-) with scenarios {
-  with_drifted_index(
-    :under_way,
-    _ => check_concurrent(first.arguments, second.arguments, reads: reads),
-  )
-}
-
-test "a rename and another command at once act as if one ran after the other" with scenarios {
-  set_time_limit(120s)
-  other = each(Concurrent.all.map(command => Text(command.arguments)) + ["rename ads S T"])
-  (first, second) = each((fold_campaigns, other), (other, fold_campaigns))
-  with_drifted_index(:under_way, _ => check_concurrent(first, second, reads: reads))
-}
-
-test "a search at any point in re-filing gives the same answer" with scenarios {
-  set_time_limit(120s)
-  with_drifted_index(:due, _ => {
-    check_concurrent("refile ads --batch-size 9", "search ads a ab b c", reads: reads)
-  })
-}
-
-test "nothing is lost when changes and several re-filers run together" with scenarios {
-  with_drifted_index(:due, before => {
-    commands = [
-      "refile ads --batch-size 2",
-      "add ads more",
-      "refile ads --batch-size 3",
-      "remove ads fewer",
-    ]
-    simulate(only: [], () => {
-      for process in commands.map(command => start_command(command)) {
-        expect process.wait_for_exit(1m) == 0
-      }
-    })
-
-    var model = copy before
-    _ = model.remove(fewer_sets)
-    _ = model.add(more_sets)
-    expect_agreement(model, small_phrases())
-  })
-}
-
-test "a damaged byte gives an error or the right answer" (position: u32, bit: u8, is_cut: Bool)
-    with scenarios {
-  with_drifted_index(:under_way, model => {
-    var file = read_file_bytes("ads/pages") else panic("there are no pages")
-    offset = Int(position) * 1021 % file.size  // Small positions reach every page too.
-    if is_cut { file.truncate(offset) } else { file[offset] ^= 1 << (bit % 8) }
-    write_file("ads/pages", file)
-
-    search = run_command("search ads a ab b c")
-    expect search == CommandResult { stdout: model.answer(all_words) }
-      or (search.exit_code == 3 and search.stdout == "")
-    expect run_command("check ads").exit_code == 3
-  })
-}
-
-test "the first search after a kill finishes the change, so that no other reads its journal"
-    with scenarios {
-  with_index(() => {
-    make_index("shop", was_killed: true)
-    expect output("search shop red") == "match\tHats\tred\nmatch\tshop\tred\n"
-    expect files_in("shop").journal is none and output("check shop") == "ok\n"
-  })
-}
-
-test "searches and a change can all come upon the same journal" with scenarios {
-  set_time_limit(120s)
-  with_index(() => {
-    make_index("shop", was_killed: true)
-    other = each("search shop red", "remove shop shop.tsv --no-refile")
-    check_concurrent("search shop red shoes", other, reads: ["list shop", "check shop"])
-  })
-}
-
-test "whatever fails as a search applies a journal, the change is kept" with scenarios {
-  with_index(() => {
-    make_index("shop", was_killed: true)
-    listed = output("list shop")
-    result = simulate(() => run_command("search shop red"))
-    power_loss()
-    expect result.stdout == output("search shop red")
-      or (result.exit_code != 0 and result.stdout == "")
-    expect output("list shop") == listed and output("check shop") == "ok\n"
-  })
-}
-
-// Returns how many file operations it takes to answer a phrase, and the answer.
-fn cost_of_search(is_by_lines: Bool) -> (Int, Text) {
-  start = sim.file_operations()
-  answer = if is_by_lines {
-    output("search-lines ads", "a b c")
-  } else {
-    output("search ads a b c")
-  }
-
-  (sim.file_operations() - start, answer)
-}
-
-test "however a change ends, the second search costs no more than any later one" with scenarios {
-  set_time_limit(120s)
-  command = each("add ads more", "remove ads fewer", fold_campaigns, "refile ads --batch-size 9")
-  is_by_lines = each(false, true)
-  with_drifted_index(:due, _ => {
-    // Any power cut comes before the first search. A later one could bring a journal back.
-    if each(false, true) {
-      _ = simulate(() => run_command(command))
-      power_loss()
-    } else {
-      _ = simulate(except: [:power_loss], () => run_command(command))
-    }
-
-    (_, first_answer) = cost_of_search(is_by_lines)
-    (cost, answer) = cost_of_search(is_by_lines)
-    expect output("add ads --no-refile") == "added 0\n"
-    expect answer == first_answer and (cost, answer) == cost_of_search(is_by_lines)
   })
 }

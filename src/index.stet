@@ -80,7 +80,7 @@ pub fn open_in(take home: Home, may_be_old: Bool = false) -> Index {
 // so this first takes a writer's turn to apply that, if it can.
 pub fn open_to_search(folder: Path) -> Index {
   opened = open(folder, :reading)
-  if not opened.tree.has_pending_pages() { return opened }
+  if not opened.tree.has_journal() { return opened }
 
   // If either step fails, as it does for a user who may only read, the journal still gives answers.
   home = homes.find(folder, :writing) catch _ { return opened }

@@ -8,7 +8,8 @@ import system
 import unicode
 import ./homes { Home, NoIndex, Removed }
 import ./index { Batch, BatchSize }
-import ./pages { Damaged, NotInGroup }
+import ./journals { NotInGroup }
+import ./pages { Damaged }
 import ./refiling
 import ./sets { Naming }
 import ./store { OldIndex }
@@ -22,7 +23,7 @@ claim never uses io.File.write_at except [pages.open, pages.PageFile.commit]
 claim never uses io.File.resize except [pages.open]
 
 // Nothing but applying the journal removes it, and nothing but `create` and a commit saves a file.
-claim never uses io.Folder.remove except [pages.PageFile.apply_journal, pages.remove_drafts]
+claim never uses io.Folder.remove except [journals.Journal.apply, journals.remove_drafts]
 claim never uses io.Folder.save except [pages.create]
 claim never uses io.Folder.save_with except [pages.create]
 claim never uses io.Folder.stage_with except [pages.PageFile.commit]

@@ -5,15 +5,18 @@ import ./homes { Access }
 
 with Fs, Disk, FileInfo, FileControl = FakeDisk.new()
 
+// These pages have no magic.
+fn open_pages(access: Access) -> PageFile { open(homes.find("index", access), magic: "") }
+
 fn fill_pages(mark: u8) {
-  var pages = open(homes.find("index", :writing))
+  var pages = open_pages(:writing)
   for number in 0..3 { pages.write(number, [mark; body_size]) }
   pages.commit()
 }
 
 // Returns the mark that all three pages have.
 fn stored_mark(access: Access) -> u8 {
-  pages = open(homes.find("index", access))
+  pages = open_pages(access)
   mark = pages.read(0)[0]
   for number in 0..3 { expect pages.read(number) == [mark; body_size] }
   mark
@@ -33,12 +36,12 @@ fn stop_after_journal() {
 test "a change is kept only if it's committed" {
   create("index", [7])
   {
-    var pages = open(homes.find("index", :writing))
+    var pages = open_pages(:writing)
     pages.write(0, [8])
     expect pages.read(0)[0] == 8
   }
 
-  expect open(homes.find("index", :reading)).read(0)[0] == 7
+  expect open_pages(:reading).read(0)[0] == 7
   fill_pages(9)
   create("index", [7])
   expect stored_mark(:reading) == 9
@@ -85,7 +88,7 @@ test "a page that's changed, misplaced or cut off is refused" {
   file.copy_items(0, page_size, page_size)
   file[100] ^= 1
   file.truncate(3 * page_size - 1)
-  expect open(homes.find("index", :reading)).read(each(0..3)) fails Damaged { .. }
+  expect open_pages(:reading).read(each(0..3)) fails Damaged { .. }
 }
 
 test "a damaged journal is refused, and isn't applied" {
@@ -95,7 +98,7 @@ test "a damaged journal is refused, and isn't applied" {
   if each(false, true) { journal.truncate(offset) } else { journal[offset] ^= 1 }
   io.save("index/journal", journal)
   before = copy Fs.files["index/pages"]
-  expect open(homes.find("index", :writing)) fails Damaged { .. }
+  expect open_pages(:writing) fails Damaged { .. }
   expect Fs.files["index/pages"] == before
 }
 
@@ -110,7 +113,7 @@ test "all of the searches that are waiting get a turn before the next batch" {
   fill_pages(0)
   (_, marks) = tasks.all(
     () => for batch in 1..=9 {
-      var pages = open(homes.find("index", :writing))
+      var pages = open_pages(:writing)
       _ = tasks.sleep(2s)
       for number in 0..3 { pages.write(number, [u8(batch); body_size]) }
       pages.commit()
@@ -137,7 +140,7 @@ fn take_turns(run: Run) -> List<Turn> {
   _ = tasks.sleep(100ms * run.delay)
   List.filled_by(run.turn_count, _ => {
     asked = Clock.monotonic()
-    _pages = open(homes.find("index", run.access))
+    _pages = open_pages(run.access)
     began = Clock.monotonic()
     _ = tasks.sleep(100ms * (run.length + 1))
     Turn { access: run.access, asked, began, ended: Clock.monotonic() }
@@ -173,7 +176,7 @@ test "a reader needn't be allowed to list the folder" {
   home = homes.find("index", :reading)
   io.rename("index", "retired")
   create("index", [])
-  expect open(home) fails homes.Removed { .. }
+  expect open(home, magic: "") fails homes.Removed { .. }
 }
 
 test "a journal has the pages' permissions, and not the umask's" {
@@ -197,7 +200,7 @@ test "a change is refused if its journal would shut out the pages' group" {
     fill_pages(2)
     expect stored_mark(:reading) == 2
   } else {
-    expect fill_pages(2) fails NotInGroup { .. }
+    expect fill_pages(2) fails journals.NotInGroup { .. }
     expect stored_mark(:reading) == 1
   }
 
@@ -206,7 +209,7 @@ test "a change is refused if its journal would shut out the pages' group" {
 
 test "a commit clears away a draft that a kill left, in this kwindex or an earlier one" {
   create("index", [])
-  io.save("index/{each(draft_name, ".journal.380681e886cb2118.saving~")}", "half")
+  io.save("index/{each(".journal.draft", ".journal.380681e886cb2118.saving~")}", "half")
   fill_pages(1)
   expect io.list_names("index") == ["pages", "queue"]
 }

@@ -46,7 +46,7 @@ pub fn open(take home: Home, may_be_old: Bool = false) -> Store {
 
 pub fn Store.page_count(self) -> Int { @header.page_count }
 
-pub fn Store.has_pending_pages(self) -> Bool { @file.has_pending_pages() }
+pub fn Store.has_journal(self) -> Bool { @file.has_journal() }
 
 // The block from which all the others can be found, or none if there are no blocks.
 pub fn Store.root(self) -> PageNumber? {

@@ -30,7 +30,7 @@ pub fn open(take home: Home, may_be_old: Bool = false) -> Tree {
 
 pub fn Tree.page_count(self) -> Int { @store.page_count() }
 
-pub fn Tree.has_pending_pages(self) -> Bool { @store.has_pending_pages() }
+pub fn Tree.has_journal(self) -> Bool { @store.has_journal() }
 
 fn Tree.cached(edit self, page: PageNumber) -> Frozen<Node> {
   if @cache.get(page) is some(node) { return node }

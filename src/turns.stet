@@ -5,7 +5,8 @@
 // and is at the front once it can lock all the bytes before that. Readers' locks are shared, so
 // they don't wait for each other. A run that's killed loses its locks, and so its place.
 //
-// This only decides the order. If the clock is set back or the file is removed, some runs go early.
+// The queue only decides the order, and a lock on the pages keeps runs apart. If the clock is set
+// back or the queue is removed, some runs go early.
 import io
 import system
 import tasks
@@ -17,9 +18,17 @@ const poll_interval = 2ms
 // Making it along with the index gives it the same owner and permissions.
 pub fn create(folder: io.Folder) { _ = folder.open_to_write(queue_name) }
 
+// Waits for this run's turn, which lasts until the home is dropped. Readers share a turn.
+pub fn wait(home: Home) {
+  // Only the front of the queue waits for the file. So a stream of searches can't keep a writer
+  // out, and re-filing can't start its next batch ahead of any run that's waiting.
+  _place = wait_in_queue(home)
+  home.pages.lock(shared: home.access is :reading)
+}
+
 // Waits for the front of the queue, and stays there until the result is dropped. A run gets none if
 // it may not use the file, or if it's a reader and the file is missing.
-pub fn wait(home: Home) -> io.File? {
+fn wait_in_queue(home: Home) -> io.File? {
   queue = try (open_queue(home) catch io.Error { reason: :denied, .. } { return none })
   mode = if home.access is :reading { system.Lock.shared } else { system.Lock.exclusive }
 

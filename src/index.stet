@@ -5,14 +5,16 @@
 // trie in order, and move each set whose path has changed. One commit takes a set from its old
 // path, puts it on the new one and notes how far the round has got. So at any moment, each set is
 // on exactly one of two known paths.
-part index_batches, index_changes, index_check, index_renaming, proofs/moves, proofs/renames
+part index_batches, index_changes, index_check, index_opening, index_renaming
+part proofs/moves, proofs/renames
 
 import bytes { Bytes }
 import ./frequencies { Vocabulary }
-import ./homes { Access, Home, Removed }
+import ./homes { Home }
 import ./nodes { rise }
 import ./pages { Damaged }
 import ./sets { WordSet }
+import ./store { Store }
 import ./tree { Change, Contents, Tree, has_after, holds, puts, removes }
 import ./trie { has_each_set_once, has_set, is_stored, key_for }
 import ./words { Phrase }
@@ -44,49 +46,6 @@ pub fn Batch.push(edit self, set: WordSet) {
   claim @keys == old @keys + [key_for(set)]
 
   @keys.push(trie.key_of(set))
-}
-
-// Creates an empty index, unless the folder has an index already.
-pub fn create(folder: Path) {
-  // Whatever was in the folder, success means that it now has an index that opens.
-  claim if succeeds {
-    any open(opened, _) returned _ { opened == folder }
-  }
-
-  tree.create(folder)
-  _ = open(folder, :reading)
-}
-
-// Opens the index that the path leads to. If that's removed before a reader's turn comes, it goes
-// on to any that has taken its place.
-pub fn open(folder: Path, access: Access, may_be_old: Bool = false) -> Index {
-  loop {
-    return open_in(homes.find(folder, access), may_be_old) catch Removed(removed) {
-      if access is :writing { fail removed }
-      continue
-    }
-  }
-}
-
-// An index from before the rule for punctuation is refused, unless `may_be_old` is set to list it.
-pub fn open_in(take home: Home, may_be_old: Bool = false) -> Index {
-  var stored = tree.open(home, may_be_old)
-  value = stored.get(state_key) else return Index { tree: stored, state: State {} }
-  state = bytes.try_decode<State>(value) else fail Damaged { what: "its totals are malformed" }
-  Index { tree: stored, state }
-}
-
-// Opens the index to read it. A reader has to load the whole of any journal that a kill has left,
-// so this first takes a writer's turn to apply that, if it can.
-pub fn open_to_search(folder: Path) -> Index {
-  opened = open(folder, :reading)
-  if not opened.tree.has_journal() { return opened }
-
-  // If either step fails, as it does for a user who may only read, the journal still gives answers.
-  home = homes.find(folder, :writing) catch _ { return opened }
-  _ = take opened
-  { _ = open_in(home) } catch _ {}
-  open(folder, :reading)
 }
 
 // Returns the keywords and exclusions that match the phrase by their types.

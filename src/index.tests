@@ -4,7 +4,7 @@ with Fs, Disk, FileInfo, FileControl = FakeDisk.new()
 
 fn new_index() -> Index {
   create("index")
-  open("index", :writing)
+  open_to_change(homes.find("index", :writing))
 }
 
 fn keywords(phrases: [Str], campaign: Str = "shop") -> Batch {
@@ -52,7 +52,7 @@ test "only the named sets are removed, and an unused word is forgotten" {
     expect index.remove(keywords(["c b a", "a b c", "b", "z"])) == 1
   }
 
-  var index = open("index", :reading)
+  var index = open_to_read("index")
   expect index.paths() == ["a", "b a"] and index.state.keywords == 2
   expect index.tree.get("wb") is not none and index.tree.get("wc") is none
   expect index.search(Phrase.of("a c")).map(set => set.line()) == ["keyword\tshop\ta"]
@@ -160,7 +160,7 @@ test "a check notices what a slip leaves behind" {
     index.tree.commit([Change { key: copy slip.key.bytes, value }])
   }
 
-  expect open("index", :reading).check() fails Damaged { what: slip.report }
+  expect open_to_read("index").check() fails Damaged { what: slip.report }
 }
 
 test "a removal that would make a count negative is refused" {
@@ -171,6 +171,9 @@ test "a removal that would make a count negative is refused" {
     index.tree.commit([Change { key: copy key.bytes, value: none }])
   }
 
-  expect open("index", :writing).remove(keywords(["a"])) fails Damaged { what: report }
-  expect open("index", :reading).search(Phrase.of("a")).size == 1
+  expect open_to_change(homes.find("index", :writing)).remove(keywords(["a"])) fails Damaged {
+    what: report,
+  }
+
+  expect open_to_read("index").search(Phrase.of("a")).size == 1
 }

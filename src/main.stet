@@ -19,8 +19,8 @@ import ./verdicts
 import ./words { Phrase }
 
 // Pages are overwritten or cut off only by the two functions that have claims about the journal.
-claim never uses io.File.write_at except [pages.open, pages.PageFile.commit]
-claim never uses io.File.resize except [pages.open]
+claim never uses io.File.write_at except [pages.open_to_write, pages.PageFile.commit]
+claim never uses io.File.resize except [pages.open_to_write]
 
 // Nothing but applying the journal removes it, and nothing but `create` and a commit saves a file.
 claim never uses io.Folder.remove except [journals.Journal.apply, journals.remove_drafts]
@@ -117,8 +117,10 @@ fn report(exit_code: u8, message: Str) -> u8 {
 }
 
 fn run(command: Command) {
-  // Only `list` accepts an old index.
-  claim before store.open(_, may_be_old) { not may_be_old or command is :list(_) }
+  // Only `list` accepts an old index, and only to read it.
+  claim before store.Store.of_either_format(file) {
+    command is :list(_) and file.home.access is :reading
+  }
 
   // No set is stored under a name with something hidden in it.
   claim before Batch.push(_, set) {
@@ -133,10 +135,8 @@ fn run(command: Command) {
 
   match command {
     :init(folder) => index.create(folder.path())
-    :add(folder, file, options) =>
-      add(folder.path(), read_batch(folder.path(), file?.path(), :storing), options)
-    :remove(folder, file, options) =>
-      remove(folder.path(), read_batch(folder.path(), file?.path(), :finding), options)
+    :add(folder, file, options) => change_sets(:add, folder.path(), file?.path(), options)
+    :remove(folder, file, options) => change_sets(:remove, folder.path(), file?.path(), options)
     :rename(folder, from, to) => rename(folder.path(), from, to)
     :search(folder, phrase) => search(folder.path(), phrase.join(" "))
     :search_lines(folder, file) => search_lines(folder.path(), file?.path())
@@ -148,6 +148,31 @@ fn run(command: Command) {
 }
 
 fn print(text: Str) { io.with_stdout(write => write(text)) }
+
+table SetChange | naming: Naming | past_tense: Str {
+  add           | :storing       | "added"
+  remove        | :finding       | "removed"
+}
+
+fn change_sets(change: SetChange, folder: Path, file: Path?, options: Edit) {
+  // Nothing is printed until the index has made the change.
+  claim before print(_) {
+    match change {
+      :add => index.Index.add returned _
+      :remove => index.Index.remove returned _
+    }
+  }
+
+  batch = read_batch(folder, file, change.naming)
+  home = homes.find(folder, :writing)
+  count = match change {
+    :add => index.open_to_change(home).add(batch)
+    :remove => index.open_to_change(home).remove(batch)
+  }
+
+  print("{change.past_tense} {count}\n")
+  refile_if_drifted(home, options)
+}
 
 fn read_batch(folder: Path, file: Path?, naming: Naming) -> Batch {
   // Each set that's read goes into the batch.
@@ -171,28 +196,10 @@ fn read_batch(folder: Path, file: Path?, naming: Naming) -> Batch {
 // Bad input is reported ahead of any trouble with the index, unless that's old: the input may have
 // been fine for it, and mending it wouldn't help.
 fn refuse_if_old(folder: Path) {
-  _ = index.open(folder, :reading) catch failure {
+  _ = index.open_to_read(folder) catch failure {
     if failure is OldIndex(found) { fail found }
     return
   }
-}
-
-fn add(folder: Path, take batch: Batch, options: Edit) {
-  claim before print(_) { index.Index.add returned _ }
-
-  home = homes.find(folder, :writing)
-  count = index.open_in(home.again()).add(batch)
-  print("added {count}\n")
-  refile_if_drifted(home, options)
-}
-
-fn remove(folder: Path, take batch: Batch, options: Edit) {
-  claim before print(_) { index.Index.remove returned _ }
-
-  home = homes.find(folder, :writing)
-  count = index.open_in(home.again()).remove(batch)
-  print("removed {count}\n")
-  refile_if_drifted(home, options)
 }
 
 fn refile_if_drifted(home: Home, options: Edit) {
@@ -216,7 +223,7 @@ fn rename(folder: Path, old_name: Str, new_name: Str) {
 
   from = read_campaign(folder, "OLD", old_name, :finding)
   to = read_campaign(folder, "NEW", new_name, :storing)
-  count = index.open(folder, :writing).rename(from, to)
+  count = index.open_to_change(homes.find(folder, :writing)).rename(from, to)
   print("renamed {count}\n")
 }
 
@@ -300,12 +307,12 @@ fn refile(folder: Path, options: Refile) {
 
 fn listing(folder: Path) -> Text {
   var text = ""
-  index.open(folder, :reading, may_be_old: true).each_set(set => text.add("{set.line()}\n"))
+  index.open_to_list(folder).each_set(set => text.add("{set.line()}\n"))
   text
 }
 
 fn stats(folder: Path) -> Text {
-  opened = index.open(folder, :reading)
+  opened = index.open_to_read(folder)
   """
     keywords {opened.state.keywords}
     exclusions {opened.state.exclusions}
@@ -316,6 +323,6 @@ fn stats(folder: Path) -> Text {
 }
 
 fn check(folder: Path) {
-  index.open(folder, :reading).check()
+  index.open_to_read(folder).check()
   print("ok\n")
 }

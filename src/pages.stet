@@ -7,7 +7,7 @@
 // little-endian.
 import crc
 import io
-import ./homes { Home, pages_name }
+import ./homes { Home, Removed, pages_name }
 import ./journals { Journal, journal_name }
 import ./turns
 
@@ -22,7 +22,7 @@ pub type PageNumber = Int where 0 <= it < 1 << 44
 pub data Damaged { what: Text }
 
 pub type PageFile {
-  home: Home,  // Its pages are locked for as long as they're open.
+  pub readonly home: Home,  // Its pages are locked for as long as they're open.
   journal: Journal?,  // One that another run left. Its pages replace the file's.
   unsaved: Map<PageNumber, List<u8>> = Map(),  // What has been written since the last commit.
 }
@@ -42,42 +42,58 @@ pub fn create(path: Path, first_body: [u8]) {
   folder.save(pages_name, seal(0, first_body))
 }
 
-// Waits for this run's turn, which lasts until the result is dropped. Readers share a turn.
-// If page 0 doesn't begin with `magic`, even a writer leaves a journal as it is.
-pub fn open(take home: Home, magic: [u8]) -> PageFile {
-  // A reader overwrites no page, and a writer does so only from a journal that's durable.
+// Opens the pages that the path leads to. If they're removed before this reader's turn comes, it
+// goes on to any that have taken their place.
+pub fn open_to_read(folder: Path) -> PageFile {
+  // A reader overwrites no page.
+  claim io.File.write_at never called and io.File.resize never called
+
+  loop {
+    return open_as_found(homes.find(folder, :reading)) catch Removed(_) { continue }
+  }
+}
+
+// Finishes any commit that an earlier run left in a journal, unless page 0 doesn't begin with
+// `magic`. Such a file is of another format, and can only be read.
+pub fn open_to_write(take home: Home, magic: [u8]) -> PageFile {
+  require home.access is :writing
+
+  // It overwrites pages only from a journal that's durable.
   claim before io.File.write_at(_, _, _) {
-    home.access is :writing and journals.decode returned _ and io.Folder.sync returned _
+    journals.decode returned _ and io.Folder.sync returned _
   }
 
-  claim before io.File.resize(_, _) {
-    home.access is :writing and journals.decode returned _ and io.Folder.sync returned _
-  }
+  claim before io.File.resize(_, _) { journals.decode returned _ and io.Folder.sync returned _ }
 
   // A file of another format isn't changed.
   claim before Journal.cut_off_added_pages(_, _) { PageFile.begins_with(_, magic) returned true }
   claim before Journal.apply(_, _) { PageFile.begins_with(_, magic) returned true }
 
+  var file = open_as_found(home)
+  if file.journal is some(journal) and file.begins_with(magic) {
+    journal.recover(file.home)
+    file.journal = none
+  }
+
+  file
+}
+
+// Waits for this run's turn, which lasts until the result is dropped, and changes no page.
+fn open_as_found(take home: Home) -> PageFile {
   // A writer has the file to itself, from before it looks for a journal.
   claim before Home.open(_, name, _) {
     name != journal_name
       or any io.File.lock(shared: is_shared) returned _ { home.access is :reading or not is_shared }
   }
 
-  // A reader sees all of a change that's in the journal.
-  claim if succeeds and home.access is :reading {
+  // It sees all of a change that's in the journal.
+  claim if succeeds {
     result.unsaved.is_empty()
       and every journals.decode(_) returned saved { result.journal == saved }
   }
 
   turns.wait(home)
-  var file = PageFile { journal: journals.load(home), home }
-  if file.home.access is :writing and file.journal is some(journal) and file.begins_with(magic) {
-    journal.recover(file.home)
-    file.journal = none
-  }
-
-  file
+  PageFile { journal: journals.load(home), home }
 }
 
 fn PageFile.begins_with(self, magic: [u8]) -> Bool { @read(0).starts_with(magic) }

@@ -5,8 +5,12 @@ import ./homes { Access }
 
 with Fs, Disk, FileInfo, FileControl = FakeDisk.new()
 
-// These pages have no magic.
-fn open_pages(access: Access) -> PageFile { open(homes.find("index", access), magic: "") }
+fn open_pages(access: Access) -> PageFile {
+  match access {
+    :reading => open_to_read("index")
+    :writing => open_to_write(homes.find("index", :writing), magic: "")
+  }
+}
 
 fn fill_pages(mark: u8) {
   var pages = open_pages(:writing)
@@ -176,7 +180,7 @@ test "a reader needn't be allowed to list the folder" {
   home = homes.find("index", :reading)
   io.rename("index", "retired")
   create("index", [])
-  expect open(home, magic: "") fails homes.Removed { .. }
+  expect open_as_found(home) fails homes.Removed { .. }
 }
 
 test "a journal has the pages' permissions, and not the umask's" {

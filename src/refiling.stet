@@ -18,7 +18,7 @@ pub data Progress { moved: Size, is_finished: Bool }
 pub fn run(home: Home, plan: Plan) -> Progress {
   var moved: Size = 0, batch_count = 0, has_ranked = false
   loop {
-    var opened = index.open_in(home.again())
+    var opened = index.open_to_change(home)
     if not opened.is_refiling() and not has_ranked {
       if opened.has_drifted() or not plan.only_if_drifted { opened.start_refiling() }
       has_ranked = true

@@ -6,10 +6,9 @@
 //   any other page  the next page in its chain (8 bytes), how many bytes it holds (2), and those
 //
 // The free pages form one more chain. Page 0 is in no chain, so a link of 0 stands for none.
-import ./homes { Home }
 import ./pages { Damaged, PageFile, PageNumber }
 
-const magic = "kwindex2"
+pub const magic = "kwindex2"
 
 // This has the same layout, but its words were split only at spaces, so a search could miss them.
 const old_magic = "kwindex1"
@@ -27,26 +26,26 @@ pub type Store { file: PageFile, header: Header }
 
 pub fn create(folder: Path) { pages.create(folder, Header {}.encode()) }
 
-pub fn open(take home: Home, may_be_old: Bool = false) -> Store {
-  // Only a reader that asks for it gets a store of the old format.
-  claim if succeeds and not (may_be_old and home.access is :reading) {
+// Refuses a file of the old format.
+pub fn Store.new(take file: PageFile) -> Store {
+  claim if succeeds {
     any PageFile.read(_, number) returned body { number == 0 and body.starts_with(magic) }
   }
 
-  (folder, access) = (copy home.name, home.access)
-  file = pages.open(home, magic)
   body = file.read(0)
-  if body.starts_with(old_magic) and not (may_be_old and access is :reading) {
-    fail OldIndex { folder }
-  }
+  if body.starts_with(old_magic) { fail OldIndex { folder: file.home.name } }
+  Store { file, header: header_in(body) }
+}
 
-  header = decode_header(body) else fail Damaged { what: "its format is unknown" }
-  Store { file, header }
+pub fn Store.of_either_format(take file: PageFile) -> Store {
+  Store { header: header_in(file.read(0)), file }
+}
+
+fn header_in(body: [u8]) -> Header {
+  decode_header(body) else fail Damaged { what: "its format is unknown" }
 }
 
 pub fn Store.page_count(self) -> Int { @header.page_count }
-
-pub fn Store.has_journal(self) -> Bool { @file.has_journal() }
 
 // The block from which all the others can be found, or none if there are no blocks.
 pub fn Store.root(self) -> PageNumber? {

@@ -1,10 +1,17 @@
 import system { FakeDisk }
+import ./homes
 
 with Fs, Disk, FileInfo, FileControl = FakeDisk.new()
 
+pub fn store_to_write(folder: Path) -> Store {
+  Store(pages.open_to_write(homes.find(folder, :writing), magic))
+}
+
+pub fn store_to_read(folder: Path) -> Store { Store(pages.open_to_read(folder)) }
+
 fn new_store() -> Store {
   create("index")
-  open(homes.find("index", :writing))
+  store_to_write("index")
 }
 
 fn block_of(size: Int) -> List<u8> { List.filled_by(size, i => u8(i % 251)) }
@@ -18,7 +25,7 @@ test "a block of any size is there after a commit" {
     store.commit()
   }
 
-  store = open(homes.find("index", :reading))
+  store = store_to_read("index")
   expect store.read(try store.root()) == block
   expect store.page_count() == 1 + block.size.ceil_div(capacity)
 }
@@ -59,5 +66,5 @@ test "a page that says it holds more than fits is refused" {
 
 test "a file of another format is refused" {
   pages.create("index", "kwindex3")
-  expect open(homes.find("index", :reading)) fails Damaged { what: "its format is unknown" }
+  expect store_to_read("index") fails Damaged { what: "its format is unknown" }
 }

@@ -4,7 +4,6 @@ part tree_merging, tree_reading
 
 import leb128
 import lru
-import ./homes { Home }
 import ./nodes { Node, Rows, rise }
 import ./pages { Damaged, PageNumber }
 import ./store { Store }
@@ -21,16 +20,11 @@ pub data Change { key: List<u8>, value: List<u8>? }
 
 pub fn create(folder: Path) { store.create(folder) }
 
-pub fn open(take home: Home, may_be_old: Bool = false) -> Tree {
-  Tree {
-    store: store.open(home, may_be_old),
-    cache: lru.Lru.new(max_entries: Int.max_value(), max_weight: cache_bytes),
-  }
+pub fn Tree.new(take blocks: Store) -> Tree {
+  Tree { store: blocks, cache: lru.Lru.new(max_entries: Int.max_value(), max_weight: cache_bytes) }
 }
 
 pub fn Tree.page_count(self) -> Int { @store.page_count() }
-
-pub fn Tree.has_journal(self) -> Bool { @store.has_journal() }
 
 fn Tree.cached(edit self, page: PageNumber) -> Frozen<Node> {
   if @cache.get(page) is some(node) { return node }

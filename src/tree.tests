@@ -5,7 +5,7 @@ with Fs, Disk, FileInfo, FileControl = FakeDisk.new()
 
 fn new_tree() -> Tree {
   create("index")
-  open(homes.find("index", :writing))
+  Tree(store.store_to_write("index"))
 }
 
 // Keys sort by their numbers. They're long, so that a few dozen make a tree of several levels, and
@@ -61,7 +61,7 @@ test "a tree agrees with a plain map, as it grows and shrinks" (seed: u64) {
 
 test "a cursor reads only the leaves that it lands on" {
   new_tree().fill(500)
-  var tree = open(homes.find("index", :reading)), cursor = tree.seek("0101")
+  var tree = Tree(store.store_to_read("index")), cursor = tree.seek("0101")
   expect cursor.key() == key_of(101)
   tree.skip_to(edit cursor, "0401y")
   expect cursor.key() == key_of(402)

@@ -1,6 +1,6 @@
 import system { FakeDisk }
-import ./homes
 import ./sets { Kind }
+import ./store
 import ./tree { Change }
 
 with Fs, Disk, FileInfo, FileControl = FakeDisk.new()
@@ -9,12 +9,12 @@ fn file_sets(all: [WordSet]) {
   tree.create("index")
   var keys = all.map(set => key_of(set)).sorted()
   keys.dedup()
-  var stored = tree.open(homes.find("index", :writing))
+  var stored = Tree(store.store_to_write("index"))
   stored.commit(keys.map(key => Change { key, value: [] }))
 }
 
 fn found_for(phrase: [Text]) -> List<WordSet> {
-  var stored = tree.open(homes.find("index", :reading))
+  var stored = Tree(store.store_to_read("index"))
   search(edit stored, Phrase.of(phrase.join(" ")))
 }
 

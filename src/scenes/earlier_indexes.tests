@@ -1,6 +1,7 @@
 // Indexes that an earlier kwindex made. An *old* one is from before the rule for punctuation.
 import codec
 import server/scenarios { main_host, read_file_bytes, run_command, write_file }
+import ../homes
 import ../index
 import ../sets
 import ./index_files { journal_of }
@@ -118,7 +119,7 @@ test "a stored name with an invisible character works, and can be mended" with s
     main_host().run_function(() => {
       var batch = index.Batch.new()
       for line in [keyword, exclusion] { batch.push(sets.parse(line.trim(), :finding)) }
-      _ = index.open("ads", :writing).add(batch)
+      _ = index.open_to_change(homes.find("ads", :writing)).add(batch)
     })
 
     expect output("list ads") == exclusion + keyword

@@ -33,6 +33,8 @@ pub fn find(path: Path, access: Access) -> Home {
     way_in = way_into(path, access)
     Home { name, access, pages: way_in.open(pages_name, access), way_in }
   } catch io.Error { reason: :missing, .. } {
+    // The folder that was opened may have just been emptied, with another index put at its path.
+    // So this looks again by the path, before it says that there's none.
     if io.stat("{path}/{pages_name}") is none { fail NoIndex { folder: name } }
     fail Removed { folder: name }
   }
@@ -66,10 +68,14 @@ pub fn Home.folder(self) -> read io.Folder {
   }
 }
 
-// Opens the same index again, wherever it is now, for a turn of its own.
+// Opens the same index again, wherever it is now. A turn is a lock on the open pages that lasts
+// until they're closed, so each turn needs a home of its own.
 pub fn Home.again(self) -> Home {
   pages = @open(pages_name, @access) else fail Removed { folder: @name }
-  if not pages.stat().is_same_file(@pages.stat()) { fail Removed { folder: @name } }
+  @confirm_is_pages(pages.stat())
+
+  // An open folder has one owner, and its path may lead elsewhere by now. `io` can't open a folder
+  // from itself, since `subfolder` needs a name, so this asks the disk.
   folder = match system.Disk.open(:below(@folder().handle.id(), []), :read, :default) {
     :ok(handle) => file_details.folder_of(io.File.of(handle, @name))
     :failed(reason) => fail @folder().error("", reason)
@@ -80,11 +86,14 @@ pub fn Home.again(self) -> Home {
 
 // Fails unless the folder still has this index, so that what was found there belongs to it.
 pub fn Home.confirm(self) {
-  found = match @way_in {
+  @confirm_is_pages(match @way_in {
     :held(folder) => folder.stat(pages_name)
     :by_path(path) => io.stat("{path}/{pages_name}")
-  }
+  })
+}
 
+// Fails unless what was found under the pages' name is the file that this home has open.
+fn Home.confirm_is_pages(self, found: system.Stat?) {
   if not (found is some(stat) and stat.is_same_file(@pages.stat())) {
     fail Removed { folder: @name }
   }

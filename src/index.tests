@@ -9,7 +9,10 @@ fn new_index() -> Index {
 
 fn keywords(phrases: [Str], campaign: Str = "shop") -> Batch {
   var batch = Batch.new()
-  for phrase in phrases { batch.push(sets.parse("keyword\t{campaign}\t{phrase}")) }
+  for phrase in phrases {
+    batch.push(sets.parse("keyword\t{campaign}\t{phrase}", :new_name))
+  }
+
   batch
 }
 

@@ -11,7 +11,7 @@ import ./index { Batch, BatchSize }
 import ./journals { NotInGroup }
 import ./pages { Damaged }
 import ./refiling
-import ./sets { Naming }
+import ./sets { NameRule }
 import ./store { OldIndex }
 import ./tree
 import ./trie
@@ -122,12 +122,12 @@ fn run(command: Command) {
     command is :list(_) and file.home.access is :reading
   }
 
-  // No set is stored under a name with something hidden in it.
+  // No set is stored under a name that's blank, or has an invisible character that isn't allowed.
   claim before Batch.push(_, set) {
-    command is :remove(_, _, _) or sets.is_in_plain_sight(set.campaign)
+    command is :remove(_, _, _) or sets.is_fit_to_store(set.campaign)
   }
 
-  claim before index.Index.rename(_, _, to) { sets.is_in_plain_sight(to) }
+  claim before index.Index.rename(_, _, to) { sets.is_fit_to_store(to) }
 
   // A command finds at most one index to change, and does any re-filing in that same one. But
   // `search-lines` follows a swap, and may apply a journal in each index that it comes to.
@@ -149,9 +149,9 @@ fn run(command: Command) {
 
 fn print(text: Str) { io.with_stdout(write => write(text)) }
 
-table SetChange | naming: Naming | past_tense: Str {
-  add           | :storing       | "added"
-  remove        | :finding       | "removed"
+table SetChange | name_rule: NameRule | past_tense: Str {
+  add           | :new_name           | "added"
+  remove        | :stored_name        | "removed"
 }
 
 fn change_sets(change: SetChange, folder: Path, file: Path?, options: Edit) {
@@ -163,7 +163,7 @@ fn change_sets(change: SetChange, folder: Path, file: Path?, options: Edit) {
     }
   }
 
-  batch = read_batch(folder, file, change.naming)
+  batch = read_batch(folder, file, change.name_rule)
   home = homes.find(folder, :writing)
   count = match change {
     :add => index.open_to_change(home).add(batch)
@@ -174,7 +174,7 @@ fn change_sets(change: SetChange, folder: Path, file: Path?, options: Edit) {
   refile_if_drifted(home, options)
 }
 
-fn read_batch(folder: Path, file: Path?, naming: Naming) -> Batch {
+fn read_batch(folder: Path, file: Path?, name_rule: NameRule) -> Batch {
   // Each set that's read goes into the batch.
   claim after sets.parse(_, _) returned set { Batch.push(_, set) called }
 
@@ -182,7 +182,7 @@ fn read_batch(folder: Path, file: Path?, naming: Naming) -> Batch {
   io.reader_or_stdin(file).each_line(line => {
     number += 1
     if line.trim().is_empty() { return }
-    set = sets.parse(line, naming) catch problem {
+    set = sets.parse(line, name_rule) catch problem {
       refuse_if_old(folder)
       fail BadLine { number, problem }
     }
@@ -208,28 +208,28 @@ fn refile_if_drifted(home: Home, options: Edit) {
   if progress.moved > 0 { print("moved {progress.moved}\n") }
 }
 
-fn rename(folder: Path, old_name: Str, new_name: Str) {
+fn rename(folder: Path, typed_old: Str, typed_new: Str) {
   claim before print(text) {
     any index.Index.rename(_, _, _) returned count { text == "renamed {count}\n" }
   }
 
   // Both names go by the rule for a line's campaign.
   claim before index.Index.rename(_, from, to) {
-    from == unicode.trim(old_name)
-      and sets.is_campaign(from, :finding)
-      and to == unicode.trim(new_name)
-      and sets.is_campaign(to, :storing)
+    from == unicode.trim(typed_old)
+      and sets.is_campaign(from, :stored_name)
+      and to == unicode.trim(typed_new)
+      and sets.is_campaign(to, :new_name)
   }
 
-  from = read_campaign(folder, "OLD", old_name, :finding)
-  to = read_campaign(folder, "NEW", new_name, :storing)
+  from = read_campaign(folder, "OLD", typed_old, :stored_name)
+  to = read_campaign(folder, "NEW", typed_new, :new_name)
   count = index.open_to_change(homes.find(folder, :writing)).rename(from, to)
   print("renamed {count}\n")
 }
 
 // An argument's bytes that aren't UTF-8 arrive as escapes, which are refused as control characters.
-fn read_campaign(folder: Path, operand: Str, argument: Str, naming: Naming) -> Text {
-  sets.parse_campaign(argument, naming) catch problem {
+fn read_campaign(folder: Path, operand: Str, argument: Str, name_rule: NameRule) -> Text {
+  sets.parse_campaign(argument, name_rule) catch problem {
     refuse_if_old(folder)
     fail BadName { operand, problem }
   }

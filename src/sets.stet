@@ -34,19 +34,19 @@ pub spec fn WordSet.is_same_as(self, other: WordSet) -> Bool {
     and is_permutation(@words, other.words)
 }
 
-pub table Problem | message: Str {
-  not_utf8        | "it isn't UTF-8"
-  wrong_columns   | "expected a kind, a campaign and words, with tabs between them"
-  unknown_kind    | "the kind has to be keyword or exclusion"
-  bad_campaign    | "the campaign is blank or has a control character"
-  hidden_in_name  | "the campaign has an invisible character"
-  stray_minus     | "a minus can only begin an exclusion's words"
-  unclosed_mark   | "the words begin with the mark of a match type, and don't end with its partner"
-  no_words        | "there are no words"
+pub table Problem   | message: Str {
+  not_utf8          | "it isn't UTF-8"
+  wrong_columns     | "expected a kind, a campaign and words, with tabs between them"
+  unknown_kind      | "the kind has to be keyword or exclusion"
+  bad_campaign      | "the campaign is blank or has a control character"
+  invisible_in_name | "the campaign has an invisible character"
+  stray_minus       | "a minus can only begin an exclusion's words"
+  unclosed_mark     | "the words begin with the mark of a match type, and don't end with its partner"
+  no_words          | "there are no words"
 }
 
 // Returns the set with its words sorted, so two lines for the same set give equal results.
-pub fn parse(line: [u8], naming: Naming = :storing) -> WordSet {
+pub fn parse(line: [u8], name_rule: NameRule) -> WordSet {
   claim if succeeds { result.is_valid() }
 
   // The set is the whole of the line's three columns, but for whitespace around the campaign.
@@ -60,19 +60,19 @@ pub fn parse(line: [u8], naming: Naming = :storing) -> WordSet {
       and result.match_type.is_written_in(text)
   }
 
-  // A name is refused only for being blank or having a control character, or else for what it hides
-  // if it's to be stored, and never for its length.
-  claim if fails Problem.bad_campaign or fails Problem.hidden_in_name {
+  // A name is refused only for being blank or having a control character, or for an invisible
+  // character if it's a new one, and never for its length.
+  claim if fails Problem.bad_campaign or fails Problem.invisible_in_name {
     line.parts('\t') is [_, campaign_name, _]
       and campaign_name.utf8() is some(name)
-      and not is_campaign(unicode.trim(name), naming)
+      and not is_campaign(unicode.trim(name), name_rule)
   }
 
   // Marks are refused only if the first has no partner at the end.
   claim if fails Problem.unclosed_mark {
     line.parts('\t') is [_, _, phrase]
       and phrase.utf8() is some(text)
-      and is_unclosed(trim_unseen(past_first_minus(text)))
+      and is_unclosed(trim_blanks(past_first_minus(text)))
   }
 
   // No minus is dropped, but for one that begins an exclusion, and no other dash is refused.
@@ -91,7 +91,7 @@ pub fn parse(line: [u8], naming: Naming = :storing) -> WordSet {
   text = line.utf8() else fail Problem.not_utf8
   [kind_name, campaign_name, phrase] = text.split('\t').list() else fail Problem.wrong_columns
   kind = Kind.from_name(kind_name) else fail Problem.unknown_kind
-  campaign = parse_campaign(campaign_name, naming)
+  campaign = parse_campaign(campaign_name, name_rule)
 
   refuse_stray_minus(kind, phrase)
   match_type = match_type_of(phrase)
@@ -100,7 +100,9 @@ pub fn parse(line: [u8], naming: Naming = :storing) -> WordSet {
   WordSet { kind, campaign, match_type, words: members }
 }
 
-fn is_unseen(c: Char) -> Bool { c.is_space() or unicode.is_default_ignorable(c) }
+// An *invisible* character is one of Unicode's default ignorable ones, and a *blank* one is that or
+// whitespace.
+fn is_blank(c: Char) -> Bool { c.is_space() or unicode.is_default_ignorable(c) }
 
 pub fn WordSet.line(self) -> Text { "{@kind.name}\t{@campaign}\t{@wording()}" }
 

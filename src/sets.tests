@@ -1,5 +1,8 @@
+// Reads a line as `add` does.
+fn parse_new(line: [u8]) -> WordSet { parse(line, :new_name) }
+
 test "a line gives a kind, a campaign and a set of words" {
-  set = parse("keyword\t Summer Sale \tShoes red shoes")
+  set = parse_new("keyword\t Summer Sale \tShoes red shoes")
   expect set == WordSet {
     kind: :keyword,
     campaign: "Summer Sale",
@@ -8,17 +11,17 @@ test "a line gives a kind, a campaign and a set of words" {
   }
 
   expect set.line() == "keyword\tSummer Sale\tred shoes"
-  expect parse("exclusion\tSale\tfree").kind == :exclusion
+  expect parse_new("exclusion\tSale\tfree").kind == :exclusion
 }
 
 test "a line that isn't a set is refused" {
-  expect parse([0xff]) fails :not_utf8
-  expect parse("keyword sale red shoes") fails :wrong_columns
-  expect parse("keyword\tsale\tred shoes\t0.25") fails :wrong_columns
-  expect parse("negative\tsale\tfree") fails :unknown_kind
-  expect parse("keyword\t \tshoes") fails :bad_campaign
-  expect parse("keyword\tsa\u{1b}le\tshoes") fails :bad_campaign
-  expect parse("exclusion\tsale\t \u{a0}") fails :no_words
+  expect parse_new([0xff]) fails :not_utf8
+  expect parse_new("keyword sale red shoes") fails :wrong_columns
+  expect parse_new("keyword\tsale\tred shoes\t0.25") fails :wrong_columns
+  expect parse_new("negative\tsale\tfree") fails :unknown_kind
+  expect parse_new("keyword\t \tshoes") fails :bad_campaign
+  expect parse_new("keyword\tsa\u{1b}le\tshoes") fails :bad_campaign
+  expect parse_new("exclusion\tsale\t \u{a0}") fails :no_words
 }
 
 // These are the ranges of Unicode's Default_Ignorable_Code_Point, for the tests of names and marks.
@@ -50,7 +53,7 @@ fn each_invisible(visit: fn(Char)) {
 
 test "a set's line gives the same set" (kind: Kind, campaign: Text, phrase: Text) {
   (opening, closing) = each(("", ""), ("“", "”"), ("[", "]"))
-  naming = each(Naming.all)
-  set = parse("{kind.name}\t{campaign}\t{opening}{phrase}{closing}", naming) catch _ { return }
-  expect parse(set.line(), naming) == set
+  name_rule = each(NameRule.all)
+  set = parse("{kind.name}\t{campaign}\t{opening}{phrase}{closing}", name_rule) catch _ { return }
+  expect parse(set.line(), name_rule) == set
 }

@@ -2,7 +2,7 @@
 part of sets
 
 spec fn MatchType.is_written_in(self, text: Str) -> Bool {
-  typed = trim_unseen(past_first_minus(text))
+  typed = trim_blanks(past_first_minus(text))
   match self {
     :broad => not typed.starts_with("[") and not starts_with_quote(typed)
     :quoted(sequence) =>
@@ -20,7 +20,7 @@ spec fn is_unclosed(typed: Str) -> Bool {
 // The marks are read as they were typed, before any folding. They and a minus are separators, so
 // they needn't be cut off.
 fn match_type_of(text: Str) -> MatchType {
-  typed = trim_unseen(past_first_minus(text))
+  typed = trim_blanks(past_first_minus(text))
   if typed.starts_with("[") {
     if not typed.ends_with("]") { fail Problem.unclosed_mark }
     return :exact(words.sequence_of(text))
@@ -32,7 +32,7 @@ fn match_type_of(text: Str) -> MatchType {
 }
 
 // Pasted text often has invisible characters around it, which mustn't hide a mark.
-fn trim_unseen(text: Str) -> Str { unicode.trim_where(text, is_unseen) }
+fn trim_blanks(text: Str) -> Str { unicode.trim_where(text, is_blank) }
 
 fn starts_with_quote(text: Str) -> Bool {
   text.starts_with(`"`) or text.starts_with("“") or text.starts_with("”")

@@ -1,20 +1,20 @@
 test "brackets around the words make an exact set, and any quotes a quoted one" (kind: Kind) {
   space = each("", " \u{3000}", "\u{200b}", "\u{200e} \u{feff}\u{a0}\u{ad}")
-  exact = parse("{kind.name}\tsale\t{space}[ Shoes,  red] [RED]{space}")
+  exact = parse_new("{kind.name}\tsale\t{space}[ Shoes,  red] [RED]{space}")
   expect exact.match_type == :exact(["shoes", "red", "red"]) and exact.words == ["red", "shoes"]
   expect exact.line() == "{kind.name}\tsale\t[shoes red red]"
 
   (opening, closing) = (each(`"`, "“", "”"), each(`"`, "“", "”"))
-  quoted = parse("{kind.name}\tsale\t{space}{opening}[Shoes] red\" red{closing}{space}")
+  quoted = parse_new("{kind.name}\tsale\t{space}{opening}[Shoes] red\" red{closing}{space}")
   expect quoted == WordSet { ..exact, match_type: :quoted(["shoes", "red", "red"]) }
   expect quoted.line() == "{kind.name}\tsale\t\"shoes red red\""
 }
 
 test "no invisible character hides a mark, or becomes part of a word" {
   typed = each("[red shoes]", "“red shoes”")
-  plain = parse("exclusion\tsale\t{typed}")
+  plain = parse_new("exclusion\tsale\t{typed}")
   each_invisible(c => {
-    expect parse("exclusion\tsale\t{c} {c}{typed}{c} {c}") == plain
+    expect parse_new("exclusion\tsale\t{c} {c}{typed}{c} {c}") == plain
   })
 }
 
@@ -34,11 +34,11 @@ test "words that begin with a mark have to end with its partner" {
     `"`,
     "”",
   )
-  expect parse("keyword\tsale\t{typed}") fails :unclosed_mark
+  expect parse_new("keyword\tsale\t{typed}") fails :unclosed_mark
 }
 
 test "marks need words between them" {
-  expect parse(
+  expect parse_new(
     "keyword\tsale\t{each("[]", `""`, "[ ? ]", "“ ”", "\u{200b}[\u{ad}]")}"
   ) fails :no_words
 }
@@ -55,6 +55,6 @@ test "other brackets and quotes only separate words" {
     "\u{200b}［red shoes］",
     "\u{1}[red shoes]",
   )
-  expect parse("keyword\t[Sale]\t{typed}")
+  expect parse_new("keyword\t[Sale]\t{typed}")
     == WordSet { kind: :keyword, campaign: "[Sale]", match_type: :broad, words: ["red", "shoes"] }
 }

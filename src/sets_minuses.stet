@@ -6,7 +6,7 @@ spec fn has_stray_minus(kind: Kind, chars: [Char]) -> Bool {
   any at in 0..chars.size - 1 {
     chars[at] == '-'
       and not chars[at + 1].is_space()
-      and if (every before in 0..at { is_unseen(chars[before]) }) {
+      and if (every before in 0..at { is_blank(chars[before]) }) {
         kind is :keyword
       } else {
         chars[at - 1].is_space()
@@ -20,7 +20,7 @@ fn refuse_stray_minus(kind: Kind, text: Str) {
 
   if not text.chars.any(c => c == '-') { return }  // This saves making a list for most lines.
   chars = text.char_list()
-  first = chars.find_where(c => not is_unseen(c)) else return
+  first = chars.find_where(c => not is_blank(c)) else return
   for at in first..chars.size - 1 {
     if chars[at] != '-' or chars[at + 1].is_space() { continue }
     is_stray = if at == first { kind is :keyword } else { chars[at - 1].is_space() }
@@ -32,6 +32,6 @@ fn refuse_stray_minus(kind: Kind, text: Str) {
 fn past_first_minus(text: Str) -> Str {
   (before, some(after)) = text.cut('-') else return text
   is_minus =
-    before.chars.all(is_unseen) and after.chars.first() is some(next) and not next.is_space()
+    before.chars.all(is_blank) and after.chars.first() is some(next) and not next.is_space()
   if is_minus { after } else { text }
 }

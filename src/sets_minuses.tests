@@ -1,8 +1,8 @@
 // What a line means, with any problem given by its message.
 type Reading = set(WordSet) | refused(Text)
 
-fn reading_of(kind: Kind, pieces: [Str], naming: Naming) -> Reading {
-  :set(parse("{kind.name}\tsale\t{pieces.join("")}", naming) catch problem {
+fn reading_of(kind: Kind, pieces: [Str], name_rule: NameRule) -> Reading {
+  :set(parse("{kind.name}\tsale\t{pieces.join("")}", name_rule) catch problem {
     return :refused(problem.message)
   })
 }
@@ -26,12 +26,12 @@ fn expect_minus_rule(pieces: [Str]) {
       if is_minus and not (is_first and kind is :exclusion) { is_bad = true }
     }
 
-    for naming in Naming.all {
-      reading = reading_of(kind, pieces, naming)
+    for name_rule in NameRule.all {
+      reading = reading_of(kind, pieces, name_rule)
       if is_bad {
         expect reading is :refused(message) and message.contains("minus")
       } else {
-        expect reading == reading_of(kind, plain, naming)
+        expect reading == reading_of(kind, plain, name_rule)
       }
     }
   }

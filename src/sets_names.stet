@@ -1,22 +1,24 @@
 // What a campaign's name may be.
 part of sets
 
-// A name that sets are to be stored under has a stricter rule than one that they may have already.
-pub type Naming = storing | finding
+// Chooses which invisible characters a name may have.
+pub type NameRule =
+  | new_name     // Sets will be stored under it, so it may have only those that text needs.
+  | stored_name  // It's only looked for, and an earlier kwindex may have stored any of them.
 
-pub fn parse_campaign(typed: Str, naming: Naming) -> Str {
+pub fn parse_campaign(typed: Str, name_rule: NameRule) -> Str {
   claim if succeeds { result == unicode.trim(typed) }
-  claim succeeds == is_campaign(unicode.trim(typed), naming)
+  claim succeeds == is_campaign(unicode.trim(typed), name_rule)
 
   name = unicode.trim(typed)
   if name.is_empty() or name.chars.any(c => c.is_unsafe_to_print()) { fail Problem.bad_campaign }
-  if naming is :finding { return name }
+  if name_rule is :stored_name { return name }
 
   if name.chars.any(c => unicode.is_default_ignorable(c) and not shapes_its_neighbor(c)) {
-    fail Problem.hidden_in_name
+    fail Problem.invisible_in_name
   }
 
-  if name.chars.all(is_unseen) { fail Problem.bad_campaign }
+  if name.chars.all(is_blank) { fail Problem.bad_campaign }
   name
 }
 
@@ -27,14 +29,14 @@ fn shapes_its_neighbor(c: Char) -> Bool {
     | '\u{e0020}'..='\u{e01ef}'
 }
 
-pub spec fn is_campaign(name: Str, naming: Naming) -> Bool {
+pub spec fn is_campaign(name: Str, name_rule: NameRule) -> Bool {
   not name.is_empty()
     and not name.char_list().any(c => c.is_unsafe_to_print())
-    and (naming is :finding or is_in_plain_sight(name))
+    and (name_rule is :stored_name or is_fit_to_store(name))
 }
 
-// Something in the name can be seen, and it has no invisible character that it could do without.
-pub spec fn is_in_plain_sight(name: Str) -> Bool {
+// The name isn't all blank, and it has no invisible character that it could do without.
+pub spec fn is_fit_to_store(name: Str) -> Bool {
   (any c in name.char_list() { not c.is_space() and not unicode.is_default_ignorable(c) })
     and every c in name.char_list() {
       if unicode.is_default_ignorable(c) {

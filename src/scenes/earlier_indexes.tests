@@ -118,7 +118,7 @@ test "a stored name with an invisible character works, and can be mended" with s
     (keyword, exclusion) = ("keyword\t{name}\tshoes\n", "exclusion\t{name}\tfree\n")
     main_host().run_function(() => {
       var batch = index.Batch.new()
-      for line in [keyword, exclusion] { batch.push(sets.parse(line.trim(), :finding)) }
+      for line in [keyword, exclusion] { batch.push(sets.parse(line.trim(), :stored_name)) }
       _ = index.open_to_change(homes.find("ads", :writing)).add(batch)
     })
 

@@ -93,8 +93,7 @@ pub fn parse(line: [u8], name_rule: NameRule) -> WordSet {
   kind = Kind.from_name(kind_name) else fail Problem.unknown_kind
   campaign = parse_campaign(campaign_name, name_rule)
 
-  refuse_stray_minus(kind, phrase)
-  match_type = match_type_of(phrase)
+  match_type = match_type_of(phrase, skip_minus(kind, phrase))
   members = words.set_of(phrase)
   if members.is_empty() { fail Problem.no_words }
   WordSet { kind, campaign, match_type, words: members }

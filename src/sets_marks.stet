@@ -17,10 +17,10 @@ spec fn is_unclosed(typed: Str) -> Bool {
     or (starts_with_quote(typed) and (typed.char_count() == 1 or not ends_with_quote(typed)))
 }
 
-// The marks are read as they were typed, before any folding. They and a minus are separators, so
-// they needn't be cut off.
-fn match_type_of(text: Str) -> MatchType {
-  typed = trim_blanks(past_first_minus(text))
+// The marks are read as they were typed, after any minus and before any folding. They and a minus
+// are separators, so the words can come from the whole text.
+fn match_type_of(text: Str, past_minus: Str) -> MatchType {
+  typed = trim_blanks(past_minus)
   if typed.starts_with("[") {
     if not typed.ends_with("]") { fail Problem.unclosed_mark }
     return :exact(words.sequence_of(text))

@@ -14,24 +14,37 @@ spec fn has_stray_minus(kind: Kind, chars: [Char]) -> Bool {
   }
 }
 
-// Its writer meant to leave a word out, which only an exclusion can do.
-fn refuse_stray_minus(kind: Kind, text: Str) {
-  claim fails == has_stray_minus(kind, text.char_list())
-
-  if not text.chars.any(c => c == '-') { return }  // This saves making a list for most lines.
+// What follows a minus that begins the words, or all of them if there's none.
+spec fn past_first_minus(text: Str) -> Str {
   chars = text.char_list()
-  first = chars.find_where(c => not is_blank(c)) else return
-  for at in first..chars.size - 1 {
-    if chars[at] != '-' or chars[at + 1].is_space() { continue }
-    is_stray = if at == first { kind is :keyword } else { chars[at - 1].is_space() }
-    if is_stray { fail Problem.stray_minus }
+  begins_with_minus = any at in 0..chars.size - 1 {
+    chars[at] == '-'
+      and not chars[at + 1].is_space()
+      and every before in 0..at { is_blank(chars[before]) }
   }
+
+  if begins_with_minus and text.cut('-').1 is some(after) { after } else { text }
 }
 
-// Returns what follows a minus that begins the words, or all of them if there's none.
-fn past_first_minus(text: Str) -> Str {
-  (before, some(after)) = text.cut('-') else return text
-  is_minus =
-    before.chars.all(is_blank) and after.chars.first() is some(next) and not next.is_space()
-  if is_minus { after } else { text }
+// Returns the words without any minus that begins an exclusion. Any other minus is refused: its
+// writer meant to leave a word out, which only an exclusion can do.
+fn skip_minus(kind: Kind, text: Str) -> Str {
+  claim fails == has_stray_minus(kind, text.char_list())
+  claim if succeeds { result == past_first_minus(text) }
+
+  // Most lines have no dash, which saves making a list.
+  (_, some(after_first_dash)) = text.cut('-') else return text
+  chars = text.char_list()
+  first = chars.find_where(c => not is_blank(c)) else return text
+  var begins_with_minus = false
+  for at in first..chars.size - 1 {
+    is_minus = chars[at] == '-'
+      and not chars[at + 1].is_space()
+      and (at == first or chars[at - 1].is_space())
+    if not is_minus { continue }
+    if at > first or kind is :keyword { fail Problem.stray_minus }
+    begins_with_minus = true
+  }
+
+  if begins_with_minus { after_first_dash } else { text }
 }

@@ -32,8 +32,7 @@ fn skip_minus(kind: Kind, text: Str) -> Str {
   claim fails == has_stray_minus(kind, text.char_list())
   claim if succeeds { result == past_first_minus(text) }
 
-  // Most lines have no dash, which saves making a list.
-  (_, some(after_first_dash)) = text.cut('-') else return text
+  if not text.chars.any(c => c == '-') { return text }  // This saves making a list for most lines.
   chars = text.char_list()
   first = chars.find_where(c => not is_blank(c)) else return text
   var begins_with_minus = false
@@ -46,5 +45,6 @@ fn skip_minus(kind: Kind, text: Str) -> Str {
     begins_with_minus = true
   }
 
-  if begins_with_minus { after_first_dash } else { text }
+  if not begins_with_minus { return text }
+  text.cut('-').1 else panic("words that begin with a minus have a dash")
 }

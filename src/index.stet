@@ -35,14 +35,12 @@ State is Bytes { is_saved = true }
 pub type Index { tree: Tree, pub readonly state: State }
 
 // Sets to add or remove together. They're kept as keys, which take a fraction of the memory.
-pub type Batch { keys: List<List<u8>> = [] }
+pub type SetList { keys: List<List<u8>> = [] }
 
-pub type BatchSize = Int where it >= 1
-
-pub fn Batch.new() -> Batch { Batch {} }
+pub fn SetList.new() -> SetList { SetList {} }
 
 // The set has to be one that `sets.parse` could return.
-pub fn Batch.push(edit self, set: WordSet) {
+pub fn SetList.push(edit self, set: WordSet) {
   claim @keys == old @keys + [key_for(set)]
 
   @keys.push(trie.key_of(set))

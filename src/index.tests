@@ -7,13 +7,13 @@ fn new_index() -> Index {
   open_to_change(homes.find("index", :writing))
 }
 
-fn keywords(phrases: [Str], campaign: Str = "shop") -> Batch {
-  var batch = Batch.new()
+fn keywords(phrases: [Str], campaign: Str = "shop") -> SetList {
+  var given = SetList.new()
   for phrase in phrases {
-    batch.push(sets.parse("keyword\t{campaign}\t{phrase}", :new_name))
+    given.push(sets.parse("keyword\t{campaign}\t{phrase}", :new_name))
   }
 
-  batch
+  given
 }
 
 fn Index.paths(edit self) -> List<Text> {

@@ -1,6 +1,8 @@
 // One batch of a round of re-filing.
 part of index
 
+pub type BatchSize = Int where it >= 1
+
 // Looks at the round's next `size` sets, and returns how many of them it moved.
 pub fn Index.refile_batch(edit self, size: BatchSize) -> Size {
   // A batch is one commit, which loses no set, adds none, and leaves none on two paths.

@@ -1,18 +1,18 @@
 // Adding and removing sets.
 part of index
 
-// Stores all of the batch or none, and returns how many of its sets weren't stored already.
-pub fn Index.add(edit self, take batch: Batch) -> Size {
-  // It's one commit, which removes no set and adds only the batch's.
+// Stores all of the sets or none, and returns how many of them weren't stored already.
+pub fn Index.add(edit self, take given: SetList) -> Size {
+  // It's one commit, which removes no set and adds only the given ones.
   claim Tree.commit.calls.size <= 1
   claim if succeeds and result > 0 { Tree.commit returned _ }
-  claim before Tree.commit(_, changes) { only_changes(changes, batch.keys, is_adding: true) }
+  claim before Tree.commit(_, changes) { only_changes(changes, given.keys, is_adding: true) }
 
-  // Each of the batch's sets was stored already, or is in that commit.
+  // Each of the given sets was stored already, or is in that commit.
   claim every contents: Contents {
     if succeeds and holds(contents) {
       every set: WordSet {
-        if is_stored(set, batch.keys) {
+        if is_stored(set, given.keys) {
           has_set(contents.keys, set)
             or any Tree.commit(_, changes) returned _ { puts_set(changes, set) }
         }
@@ -21,7 +21,7 @@ pub fn Index.add(edit self, take batch: Batch) -> Size {
   }
 
   var vocabulary = Vocabulary.new(), changes = List<Change>()
-  keys = @filed_keys(batch, edit vocabulary)
+  keys = @filed_keys(given, edit vocabulary)
   spec filed = keys
   for at, key in take keys {
     invariant every contents: Contents {
@@ -31,7 +31,7 @@ pub fn Index.add(edit self, take batch: Batch) -> Size {
     }
 
     invariant every change in changes {
-      change.value is not none and names_set_in(change.key, (old batch).keys)
+      change.value is not none and names_set_in(change.key, (old given).keys)
     }
 
     set = trie.set_at(key)
@@ -41,25 +41,27 @@ pub fn Index.add(edit self, take batch: Batch) -> Size {
   }
 
   prove every contents: Contents {
-    if holds(contents) { stores_all((old batch).keys, contents.keys, changes) }
+    if holds(contents) { stores_all((old given).keys, contents.keys, changes) }
   } by {
-    filed_sets_are_stored((old batch).keys, filed, contents.keys, changes)
+    filed_sets_are_stored((old given).keys, filed, contents.keys, changes)
   }
 
-  @commit_counted(changes, vocabulary)
+  set_count = changes.size
+  @commit_with_counts(changes, vocabulary)
+  set_count
 }
 
-// Removes all of the batch or none, and returns how many of its sets were stored.
-pub fn Index.remove(edit self, take batch: Batch) -> Size {
-  // It's one commit, which adds no set and removes only the batch's.
+// Removes all of the sets or none, and returns how many of them were stored.
+pub fn Index.remove(edit self, take given: SetList) -> Size {
+  // It's one commit, which adds no set and removes only the given ones.
   claim Tree.commit.calls.size <= 1
   claim if succeeds and result > 0 { Tree.commit returned _ }
-  claim before Tree.commit(_, changes) { only_changes(changes, batch.keys, is_adding: false) }
+  claim before Tree.commit(_, changes) { only_changes(changes, given.keys, is_adding: false) }
 
-  // It looks for each of the batch's sets, and each one that it finds is removed by that commit.
+  // It looks for each of the given sets, and each one that it finds is removed by that commit.
   claim if succeeds {
     every set: WordSet {
-      if is_stored(set, batch.keys) {
+      if is_stored(set, given.keys) {
         any Index.find(_, key, _, _) returned _ { is_key_for(key, set) }
       }
     }
@@ -72,7 +74,7 @@ pub fn Index.remove(edit self, take batch: Batch) -> Size {
   }
 
   var vocabulary = Vocabulary.new(), changes = List<Change>()
-  keys = @filed_keys(batch, edit vocabulary)
+  keys = @filed_keys(given, edit vocabulary)
   spec filed = keys
   for at, key in take keys {
     invariant every done in filed[..at] {
@@ -85,12 +87,14 @@ pub fn Index.remove(edit self, take batch: Batch) -> Size {
 
     set = trie.set_at(key)
     stored_key = @find(key, set, vocabulary) else continue
-    proof same_set_is_named(stored_key, set, (old batch).keys)
+    proof same_set_is_named(stored_key, set, (old given).keys)
     @count(set, -1, edit vocabulary)
     changes.push(Change { key: stored_key, value: none })
   }
 
-  @commit_counted(changes, vocabulary)
+  set_count = changes.size
+  @commit_with_counts(changes, vocabulary)
+  set_count
 }
 
 // Each change to a set's key is of this kind, and is to one of the named sets.
@@ -119,20 +123,20 @@ spec fn names_set_in(key: [u8], keys: [[u8]]) -> Bool {
   }
 }
 
-// Loads the batch's words, and returns the key that each of its different sets belongs at. They're
+// Loads the sets' words, and returns the key that each different set belongs at. They're
 // sorted, so that looking them up reads each page once.
-fn Index.filed_keys(edit self, take batch: Batch, edit vocabulary: Vocabulary) -> List<List<u8>> {
+fn Index.filed_keys(edit self, take given: SetList, edit vocabulary: Vocabulary) -> List<List<u8>> {
   claim if succeeds {
-    every key in result { names_set_in(key, batch.keys) }
+    every key in result { names_set_in(key, given.keys) }
   }
 
   claim if succeeds {
     every set: WordSet {
-      if is_stored(set, batch.keys) { has_set(result, set) }
+      if is_stored(set, given.keys) { has_set(result, set) }
     }
   }
 
-  var keys = take batch.keys
+  var keys = take given.keys
   keys.sort_by(key => key[..])  // This is a string sort, which is faster than `sort`.
   keys.dedup()
   for key in keys { vocabulary.load(edit @tree, trie.set_at(key).words) }
@@ -145,21 +149,21 @@ fn Index.filed_keys(edit self, take batch: Batch, edit vocabulary: Vocabulary) -
       }
     }
 
-    invariant every i in 0..at { names_set_in(keys[i], (old batch).keys) }
-    invariant every i in at..keys.size { (old batch).keys.has(keys[i]) }
+    invariant every i in 0..at { names_set_in(keys[i], (old given).keys) }
+    invariant every i in at..keys.size { (old given).keys.has(keys[i]) }
 
     set = trie.set_at(keys[at])
-    prove is_stored(set, (old batch).keys) and has_set((old batch).keys, set)
-    proof same_set_is_named(filed_key(set, vocabulary), set, (old batch).keys)
+    prove is_stored(set, (old given).keys) and has_set((old given).keys, set)
+    proof same_set_is_named(filed_key(set, vocabulary), set, (old given).keys)
     keys[at] = filed_key(set, vocabulary)
   }
 
   spec unsorted = keys
   keys.sort_by(key => key[..])
   prove every key in unsorted { keys.has(key) }
-  prove every key in (old batch).keys { unfiled.has(key) }
+  prove every key in (old given).keys { unfiled.has(key) }
   prove every set: WordSet {
-    if is_stored(set, (old batch).keys) { has_set(keys, set) }
+    if is_stored(set, (old given).keys) { has_set(keys, set) }
   } by {
     at = unfiled.find(key_for(set)) else 0
     prove is_key_for(unsorted[at], set) and keys.has(unsorted[at])
@@ -200,20 +204,15 @@ fn Index.count(edit self, set: WordSet, change: Int, edit vocabulary: Vocabulary
   total = Size.of(total + change) else fail Damaged { what: "its totals are too low" }
 }
 
-// Commits changes to sets along with the counts, and returns how many sets changed.
-fn Index.commit_counted(edit self, take changes: List<Change>, vocabulary: Vocabulary) -> Size {
+// Commits changes to sets along with the counts of their words, unless there are none.
+fn Index.commit_with_counts(edit self, take changes: List<Change>, vocabulary: Vocabulary) {
   claim Tree.commit.calls.size <= 1
-  claim if succeeds { result == changes.size }
   claim if succeeds and changes.size > 0 {
     any Tree.commit(_, all) returned _ { changes.is_prefix_of(all) }
   }
 
-  set_count = changes.size
-  if set_count > 0 {
-    drift = @state.drift + vocabulary.save(edit changes)
-    @state.drift = Size.of(drift) else fail Damaged { what: "its totals are too low" }
-    @commit(changes)
-  }
-
-  set_count
+  if changes.is_empty() { return }
+  drift = @state.drift + vocabulary.save(edit changes)
+  @state.drift = Size.of(drift) else fail Damaged { what: "its totals are too low" }
+  @commit(changes)
 }

@@ -43,7 +43,7 @@ pub fn Index.rename(edit self, from: Text, to: Text) -> Size {
   var vocabulary = Vocabulary.new()
   changes = @renames_for(keys, to, edit vocabulary)
   proof added_sets_were_renamed(changes, named, from, to)
-  _ = @commit_counted(changes, vocabulary)
+  @commit_with_counts(changes, vocabulary)
   set_count
 }
 

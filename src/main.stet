@@ -7,7 +7,7 @@ import io
 import system
 import unicode
 import ./homes { Home, NoIndex, Removed }
-import ./index { Batch, BatchSize }
+import ./index { SetList, BatchSize }
 import ./journals { NotInGroup }
 import ./pages { Damaged }
 import ./refiling
@@ -123,7 +123,7 @@ fn run(command: Command) {
   }
 
   // No set is stored under a name that's blank, or has an invisible character that isn't allowed.
-  claim before Batch.push(_, set) {
+  claim before SetList.push(_, set) {
     command is :remove(_, _, _) or sets.is_fit_to_store(set.campaign)
   }
 
@@ -163,22 +163,22 @@ fn change_sets(change: SetChange, folder: Path, file: Path?, options: Edit) {
     }
   }
 
-  batch = read_batch(folder, file, change.name_rule)
+  given = read_sets(folder, file, change.name_rule)
   home = homes.find(folder, :writing)
   count = match change {
-    :add => index.open_to_change(home).add(batch)
-    :remove => index.open_to_change(home).remove(batch)
+    :add => index.open_to_change(home).add(given)
+    :remove => index.open_to_change(home).remove(given)
   }
 
   print("{change.past_tense} {count}\n")
   refile_if_drifted(home, options)
 }
 
-fn read_batch(folder: Path, file: Path?, name_rule: NameRule) -> Batch {
-  // Each set that's read goes into the batch.
-  claim after sets.parse(_, _) returned set { Batch.push(_, set) called }
+fn read_sets(folder: Path, file: Path?, name_rule: NameRule) -> SetList {
+  // Each set that's read goes into the list.
+  claim after sets.parse(_, _) returned set { SetList.push(_, set) called }
 
-  var batch = Batch.new(), number = 0
+  var given = SetList.new(), number = 0
   io.reader_or_stdin(file).each_line(line => {
     number += 1
     if line.trim().is_empty() { return }
@@ -187,10 +187,10 @@ fn read_batch(folder: Path, file: Path?, name_rule: NameRule) -> Batch {
       fail BadLine { number, problem }
     }
 
-    batch.push(set)
+    given.push(set)
   })
 
-  batch
+  given
 }
 
 // Bad input is reported ahead of any trouble with the index, unless that's old: the input may have

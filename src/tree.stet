@@ -1,5 +1,5 @@
-// A B+ tree of keys and values, in the store's blocks. It's changed a sorted batch at a time, so a
-// commit rewrites each node once, however many of its rows change.
+// A B+ tree of keys and values, in the store's blocks. A commit's changes are sorted and made
+// together, so it rewrites each node once, however many of its rows change.
 part tree_merging, tree_reading
 
 import leb128

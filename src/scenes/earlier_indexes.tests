@@ -117,9 +117,9 @@ test "a stored name with an invisible character works, and can be mended" with s
     name = each("Shoes\u{200b}", "\u{200b}", "\u{200d}")
     (keyword, exclusion) = ("keyword\t{name}\tshoes\n", "exclusion\t{name}\tfree\n")
     main_host().run_function(() => {
-      var batch = index.Batch.new()
-      for line in [keyword, exclusion] { batch.push(sets.parse(line.trim(), :stored_name)) }
-      _ = index.open_to_change(homes.find("ads", :writing)).add(batch)
+      var given = index.SetList.new()
+      for line in [keyword, exclusion] { given.push(sets.parse(line.trim(), :stored_name)) }
+      _ = index.open_to_change(homes.find("ads", :writing)).add(given)
     })
 
     expect output("list ads") == exclusion + keyword

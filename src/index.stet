@@ -6,7 +6,7 @@
 // path, puts it on the new one and notes how far the round has got. So at any moment, each set is
 // on exactly one of two known paths.
 part index_batches, index_changes, index_check, index_opening, index_renaming
-part proofs/moves, proofs/renames
+part proofs/changes, proofs/moves, proofs/renames
 
 import bytes { Bytes }
 import ./frequencies { Vocabulary }

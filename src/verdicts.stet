@@ -90,27 +90,12 @@ fn place_in_answer(set: WordSet) -> (Str, Int, [Text]) {
   }
 }
 
-// If several exclusions block a keyword, its verdict has the first.
 fn judge(matches: [WordSet]) -> List<Verdict> {
   // Each keyword gets one verdict, and nothing else gets any.
   claim result.map(verdict => verdict.keyword) == matches.filter(set => set.kind == :keyword)
 
-  // No keyword gets past an exclusion of its campaign.
-  claim every verdict in result {
-    every set in matches {
-      if set.kind == :exclusion and set.campaign == verdict.keyword.campaign {
-        verdict.blocked_by is not none
-      }
-    }
-  }
-
-  // Nothing else blocks one.
-  claim every verdict in result {
-    if verdict.blocked_by is some(set) {
-      matches.has(set) and set.kind == :exclusion and set.campaign == verdict.keyword.campaign
-    }
-  }
-
+  // A keyword is blocked by the first exclusion of its campaign, if there is one, and by nothing
+  // else.
   claim every verdict in result {
     verdict.blocked_by == first_exclusion(verdict.keyword.campaign, matches)
   }

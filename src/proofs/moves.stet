@@ -1,4 +1,4 @@
-// Why a batch of re-filing keeps each set exactly once, and a change touches only its own sets.
+// Why a batch of re-filing keeps each set exactly once.
 part of index
 
 spec data Move { from: WordSet, to: WordSet }
@@ -114,50 +114,5 @@ proof fn moves_keep_each_set(keys: [[u8]], changes: [Change], moves: [Move]) {
     same_as_same(origin(a, moves), a, b)
     same_as_same(origin(a, moves), b, origin(b, moves))
     prove origin(a, moves) == origin(b, moves)  // That set was stored only once.
-  }
-}
-
-proof fn same_set_is_named(key: [u8], set: WordSet, keys: [[u8]]) {
-  require is_key_for(key, set), has_set(keys, set)
-  claim names_set_in(key, keys)
-}
-
-proof fn named_key_names_set(set: WordSet, keys: [[u8]]) {
-  require set.is_valid(), names_set_in(key_for(set), keys)
-  claim has_set(keys, set)
-
-  prove every other: WordSet {
-    if other.is_valid() and key_for(other) == key_for(set) { other == set }
-  } by {
-    trie.same_key_same_set(other, set)
-  }
-}
-
-proof fn filed_set_is_kept(set: WordSet, filed: [[u8]], keys: [[u8]], changes: [Change]) {
-  require has_set(filed, set)
-  require every key in filed { puts(changes, key) or names_set_in(key, keys) }
-  claim has_set(keys, set) or puts_set(changes, set)
-
-  prove every other: WordSet {
-    if other.is_same_as(set) and is_stored(other, filed) and not puts(changes, key_for(other)) {
-      has_set(keys, set)
-    }
-  } by {
-    named_key_names_set(other, keys)
-  }
-}
-
-proof fn filed_sets_are_stored(named: [[u8]], filed: [[u8]], keys: [[u8]], changes: [Change]) {
-  require every set: WordSet {
-    if is_stored(set, named) { has_set(filed, set) }
-  }
-
-  require every key in filed { puts(changes, key) or names_set_in(key, keys) }
-  claim stores_all(named, keys, changes)
-
-  prove every set: WordSet {
-    if is_stored(set, named) { has_set(keys, set) or puts_set(changes, set) }
-  } by {
-    filed_set_is_kept(set, filed, keys, changes)
   }
 }

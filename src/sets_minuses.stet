@@ -37,6 +37,9 @@ fn skip_minus(kind: Kind, text: Str) -> Str {
   first = chars.find_where(c => not is_blank(c)) else return text
   var begins_with_minus = false
   for at in first..chars.size - 1 {
+    invariant begins_with_minus
+      == (at > first and chars[first] == '-' and not chars[first + 1].is_space())
+
     is_minus = chars[at] == '-'
       and not chars[at + 1].is_space()
       and (at == first or chars[at - 1].is_space())

@@ -22,14 +22,14 @@ pub fn Usage.drift(self) -> Size {
   if is_close or @count == 0 { 0 } else { (@count - @rank).abs() }
 }
 
-// The words that one batch of work needs. `gained` is the change in a count that isn't saved yet.
+// The words that one piece of work needs. `gained` is the change in a count that isn't saved yet.
 pub type Vocabulary { words: Map<Text, Entry> = Map() }
 data Entry { usage: Usage, gained: Int = 0 }
 
 pub fn Vocabulary.new() -> Vocabulary { Vocabulary {} }
 
-// Call this once for each set in the batch, before any other method is given its words. A word
-// that's new to the index is ranked by how many of the batch's sets have it.
+// Call this once for each set that the work has, before any other method is given its words. A word
+// that's new to the index is ranked by how many of those sets have it.
 pub fn Vocabulary.load(edit self, edit tree: Tree, words: [Text]) {
   for word in words {
     edit entry = @words.get_or_insert_by(word, () => Entry { usage: stored_usage(edit tree, word) })

@@ -7,7 +7,7 @@ import io
 import system
 import unicode
 import ./homes { Home, NoIndex, Removed }
-import ./index { SetList, BatchSize }
+import ./index { BatchSize, SetList }
 import ./journals { NotInGroup }
 import ./pages { Damaged }
 import ./refiling

@@ -35,15 +35,15 @@ fn Tree.height(self) -> Int {
 
 test "a tree agrees with a plain map, as it grows and shrinks" (seed: u64) {
   var rng = random.new(seed), tree = new_tree(), model = Map<List<u8>, List<u8>>()
-  for batch in 0..8 {
-    // Each batch changes some of a range of keys, and mostly adds or mostly removes.
+  for step in 0..8 {
+    // Each step changes some of a range of keys, and mostly adds or mostly removes.
     first = rng.below(60)
     percent_added = [0, 20, 80, 100][rng.below(4)]
     var changes = List<Change>()
     for number in first..first + rng.below(80) by 1 + rng.below(3) {
       key = key_of(number)
       if rng.below(100) < percent_added {
-        model[key] = [u8(batch)]
+        model[key] = [u8(step)]
       } else {
         _ = model.swap_remove(key)
       }

@@ -98,8 +98,9 @@ pub proof fn same_key_same_set(a: WordSet, b: WordSet) {
   require a.is_valid(), b.is_valid(), key_for(a) == key_for(b)
   claim a == b
 
+  // After its first byte, each key is the set's words and then its tail.
   prove spelled(a.words) + tail_of(a) == key_for(a)[1..]
-  prove spelled(b.words) + tail_of(b) == key_for(b)[1..]
+  prove spelled(b.words) + tail_of(b) == key_for(b)[1..]  // The same goes for the other.
 
   spelling_names_words(a.words, b.words, tail_of(b))
   same_tail_same_type(a, b)

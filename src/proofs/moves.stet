@@ -110,8 +110,8 @@ proof fn moves_keep_each_set(keys: [[u8]], changes: [Change], moves: [Move]) {
     }
   } by {
     has_origin(keys, changes, moves, a)
-    has_origin(keys, changes, moves, b)  // Each came from a set that was stored before.
-    same_as_same(origin(a, moves), a, b)
+    has_origin(keys, changes, moves, b)   // Each came from a set that was stored before.
+    same_as_same(origin(a, moves), a, b)  // So the two came from the same set.
     same_as_same(origin(a, moves), b, origin(b, moves))
     prove origin(a, moves) == origin(b, moves)  // That set was stored only once.
   }

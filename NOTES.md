@@ -50,8 +50,9 @@ There are no open questions about the spec.
 - `renamed N` counts a set that both campaigns had.
 
 ### Errors
-- A bad line or name is reported ahead of a missing index, even if `rename`'s names are the same. An old
-  index is reported ahead of both, even if it's empty or has only plain words.
+- A bad line or name is reported ahead of a missing index, and `rename` reports either even if its names
+  are the same. An old index is reported ahead of a bad line or name, even if it's empty or has only
+  plain words.
 - A stray minus is reported ahead of an unclosed mark or a lack of words.
 - A change that fails on the disk before printing its count may still have been saved, as a whole.
 

@@ -1,12 +1,20 @@
 # kwindex
 
-A storage engine for paid search keywords, with a command that drives it. It keeps millions of word
-sets on disk, and given a phrase, lists the keywords that match it, and which of them are blocked by
-an exclusion of their campaign.
+kwindex is for people who run paid search campaigns. It keeps millions of keywords on disk, and tells
+you which of them a shopper's search phrase would match.
 
-## Using it
+A *keyword* is a set of words that must all appear in the phrase, and it belongs to a campaign. An
+*exclusion* is a set of words too, and when it matches, it blocks all of its campaign's keywords. This
+page calls both of them *sets*, and calls the folder that holds them an *index*.
 
-`stet build -o tmp/kwindex` builds it. With that on your PATH:
+## Getting started
+
+Build the program from the top of this project, and go to a folder to try it in:
+
+    $ stet build -o tmp/kwindex
+    $ cd tmp && export PATH="$PWD:$PATH"
+
+Then make an index, add two keywords and an exclusion, and search it:
 
     $ kwindex init ads
     $ printf '%s\t%s\t%s\n' \
@@ -20,9 +28,15 @@ an exclusion of their campaign.
     match	Outlet	cheap shoes
     blocked	Shoes	red shoes	cheap
 
-A line of input is `keyword` or `exclusion`, a campaign and some words, with tabs between the three.
-A line of an answer is `match` or `blocked`, the campaign, the keyword, and any exclusion that blocks
-it. With no FILE, a command reads standard input.
+The second phrase has `cheap` in it, so the campaign Shoes has its keyword blocked.
+
+A line of input has `keyword` or `exclusion`, a campaign and some words, with tabs between the three.
+A line of an answer has `match` or `blocked`, the campaign, the keyword, and any exclusion that blocks it.
+
+## Commands
+
+With no FILE, a command reads standard input. *Re-filing* keeps searches fast, by storing each set under
+its rarest word as words become more or less common. It never changes an answer.
 
 | Command | What it does |
 |-|-|
@@ -35,38 +49,13 @@ it. With no FILE, a command reads standard input.
 | `list FOLDER` | Prints every set as a line of input. A broad set's words are in the order that they're filed in |
 | `stats FOLDER`, `check FOLDER` | Prints the totals, or reads the whole index for damage |
 
-It exits with 1 for a bad line, 2 for a wrong command, a bad name, a file that can't be used or an old
-index, and 3 for a damaged index. If its output is closed early, as by `head`, it exits with 141. Any
-command is safe to kill and to run again, and several can run at once.
-
-You can swap in another index while commands are running, by moving folders or changing a link. A change
-stays with the index that it began on, or fails if that's removed. Each answer comes from one index, and
-`search-lines` follows a swap between phrases. Swap whole folders, and never the files in one.
-
-An index's data is in FOLDER/pages, and that file's permissions say who may read it. The journal that a
-kill can leave beside it has the same ones. So if its group has rights of its own, as with 0640, only a
-member of that group can change the index. The next change or search by a user who may write finishes
-that journal's change. Until then, other users' searches are right but slow.
-
-Someone who may enter the folder but not list it, as with 0711, can search it, but only by its path. One
-limit is that a swap and a swap back, within a few file calls, could mix two indexes in their answer.
-
-### Campaigns' names
-
-A name is trimmed and then compared whole, case included, and can't be blank or have a control character.
-`add` and `rename`'s NEW also refuse an invisible (default ignorable) character, such as a zero-width
-space. They allow those that emoji and some scripts need: U+180B to U+180F, U+200C, U+200D, U+FE00 to
-U+FE0F, and U+E0020 to U+E01EF. A name of only those and whitespace is blank.
-
-A name that an earlier kwindex stored with an invisible character stays as it is. `remove` and OLD take
-it, so mend it with `rename`.
-
-One limit is that names can still look alike and be two campaigns, whose exclusions don't block each
-other's keywords. That's so of `é` as one character and as `e` with a combining accent, of a Latin and a
-Cyrillic `o`, of a space and a no-break space inside a name, and of a name with and without one of the
-allowed invisible characters.
+A command exits with 1 for a bad line, and with 3 for a damaged index. It exits with 2 for a wrong
+command, a bad name, a file that can't be used, or an index that's too old to use. If its output is
+closed early, as by `head`, it exits with 141.
 
 ### Renaming a campaign
+
+This goes on from the example above:
 
     $ kwindex rename ads Outlet 'Winter Sale'
     renamed 1
@@ -77,6 +66,8 @@ it changes nothing and prints `renamed 0`.
 
 NEW may be in use already. A set that both have then becomes one, and the exclusions of each block the
 keywords of both. Renaming back doesn't part them again.
+
+## Writing keywords and exclusions
 
 ### Match types
 
@@ -98,16 +89,6 @@ words. Those are Unicode's default ignorable ones, zero-width spaces and directi
 and `”` each count as `"`. Words that begin with a mark and don't end with its partner are a bad line.
 Other brackets and quotes just separate words, as in `monitor 27"`, and so do all of those in a phrase.
 
-One limit is that full-width brackets and quotes aren't marks. So `［red shoes］` and `＂red shoes＂`
-are broad sets, with no error.
-
-Stored sets keep their types. One that an earlier kwindex stored as broad, because an invisible
-character hid its mark, is still broad. Remove it without the marks, and add it again with them.
-
-An index from before match types works as it is, unless it's also from before the rule for words
-below. Its sets are all broad, even any that were typed in curly quotes, so remove those without the
-quotes. The kwindex that made it reports it as damaged whenever it comes to a marked set.
-
 ### Minuses
 
 In a line's words, a *minus* is a `-` that begins them (after any whitespace and invisible characters) or
@@ -115,9 +96,6 @@ follows whitespace, and has anything but whitespace straight after it. One that 
 skipped before the marks are read, so `-free` is `free`, and `-[red shoes]` is exact. Any other makes a
 bad line, so write `boots -kids` as the keyword `boots` and the exclusion `kids`. The dashes in `t-shirt`,
 in `red - shoes` and in a phrase just separate words.
-
-Sets that an earlier kwindex stored from such lines stay as they are. Remove them as `list` prints them:
-`boots kids`, or a broad `red shoes`.
 
 ### Words
 
@@ -134,16 +112,89 @@ Keywords, exclusions and phrases are split by one rule. Answers and `list` show 
    - `.`, `,` or `/` between two decimal digits: `10.5`, `1/2`.
    - A whole run of `+` and `#`, with a word character just before it and none just after: `c++`, `c#`.
 
-One limit is that an accent with no letter under it is a word character. The keycap emoji `#️⃣` ends
-in one, and so do a few musical notes. So the exclusion `free` matches `#️⃣ free`, but not `#️⃣free`.
-
 A line that's left with no words is a bad line.
+
+### Campaigns' names
+
+A name is trimmed and then compared whole, case included, and can't be blank or have a control character.
+`add` and `rename`'s NEW also refuse an invisible (default ignorable) character, such as a zero-width
+space. They allow those that emoji and some scripts need: U+180B to U+180F, U+200C, U+200D, U+FE00 to
+U+FE0F, and U+E0020 to U+E01EF. A name of only those and whitespace is blank.
+
+## Looking after an index
+
+Any command is safe to kill and to run again. Several can run at once, since they take turns by
+themselves, so you need no lock of your own.
+
+You can swap in another index while commands are running, by moving folders or changing a link. A change
+stays with the index that it began on, or fails if that's removed. Each answer comes from one index, and
+`search-lines` follows a swap between phrases. Swap whole folders, and never the files in one.
+
+An index's data is in FOLDER/pages, and that file's permissions say who may read it. A kill can leave a
+*journal* of an unfinished change beside it, which has the same permissions. So if the file's group has
+rights of its own, as with 0640, a change by someone outside that group is refused, unless the folder is
+setgid to it. The next change or search by a user who may write finishes a journal's change. Until then,
+other users' searches are right but slow.
+
+To back up an index, copy the whole folder while nothing is writing to it. To restore it, copy it into
+an empty folder, and run `check`.
+
+## Limits
+
+**Some input is taken with no warning, though it may not be what you meant.**
+- A spreadsheet may put quotes around a cell when it exports it. Around the words, they make a quoted
+  set, so the exclusion `"free, cheap"` doesn't block `cheap free shoes`. Around a campaign, as in
+  `"Shoes, men"`, they stay in its name.
+- A last line that was cut off is taken as it is. A file that ends halfway through `free` stores `fr`.
+- Low quotes, and full-width brackets and quotes, aren't marks. So `„red shoes“`, `［red shoes］` and
+  `＂red shoes＂` are broad sets.
+- Two names can look alike and be two campaigns, whose exclusions don't block each other's keywords.
+  That's so of `é` as one character and as `e` with a combining accent, of a Latin and a Cyrillic `o`,
+  of a space and a no-break space inside a name, and of a name with and without one of the allowed
+  invisible characters.
+
+**Some phrases get past an exclusion that a person would think they match.**
+- `ℹ️free`, `1️⃣free`, `𝐟𝐫𝐞𝐞` and `free²` aren't the word `free`, and `nike's` isn't `nike`.
+- An accent with no letter under it is a word character. The keycap emoji `#️⃣` ends in one, and so do a
+  few musical notes. So the exclusion `free` matches `#️⃣ free`, but not `#️⃣free`.
+
+**Some work is slow, or makes other commands wait.**
+- A search pays for each set that's filed under its words, whether it prints that set or not. If 10,000
+  campaigns each have `[plumber]`, `free` and `cheap`, a phrase with those words takes about 3 ms, even
+  when its answer is one line.
+- A set of several megabytes adds some milliseconds to every command, and to each phrase that has a word
+  that's filed next to it.
+- A change and `list` hold their work in memory, so split an input that's too large for yours.
+- A rename reads every set, and other commands wait for it.
+- A command that's suspended, as by Ctrl-Z, holds up the others, even if it was only waiting for its turn.
+- `flock ads kwindex add ads` waits forever, because a change takes a lock on the folder too. Leave the
+  `flock` out, since no outside lock is needed.
+
+**Two mix-ups of files can go unnoticed.**
+- Someone who may enter the folder but not list it, as with 0711, can search it, but only by its path.
+  So a swap and a swap back, within a few file calls, could mix two indexes in their answer.
+- If a page or a journal is put back from an older copy of the index, a search may miss an exclusion and
+  exit with 0. Even `check` may not notice, so always restore a whole folder.
+
+## Indexes from an earlier kwindex
+
+An earlier index works as it is, unless it's from before the rule for words. Its sets stay as they were
+stored, so you may want to mend these:
+- Every set from before match types is broad, even one that was typed in curly quotes. So is one whose
+  mark was hidden by an invisible character or a minus. Remove such a set without the marks, and add it
+  again with them.
+- A line such as `boots -kids` was stored as `boots kids`. Remove it as `list` prints it.
+- A campaign's name may have an invisible character that's now refused. `remove` and `rename`'s OLD take
+  that name, so mend it with `rename`.
+
+Don't go back to an earlier kwindex. One from before match types reports damage whenever it comes to a
+marked set, and one from before the rule for words reports any later index as damaged.
 
 ### Loading an old index into a new one
 
-An index that was made before this rule may hold words that no phrase can now have. `list` prints it
-as it is, and every other command refuses it and changes none of its data. Stop any old kwindex that
-writes to it, and then:
+An *old* index is one from before the rule for words, and may hold words that no phrase can now have.
+`list` prints it as it is, and every other command refuses it and changes none of its data. Stop any old
+kwindex that writes to it, and then load its sets into a new index:
 
     $ kwindex list ads > sets.tsv
     $ cut -f3 sets.tsv | grep -nE '[]["]|“|”|(^| )-[^ ]|^[^[:alnum:]]*$'
@@ -167,19 +218,17 @@ B+ tree of 4 KB pages, so a branch of the trie is one run of keys, and a search 
 branches that its words rule out. A marked set is filed the same way, and its key has its own order
 after the path, for the search to compare with the phrase's. Re-filing goes through the trie in
 batches (src/index.stet), and the searches and changes that are waiting all get a turn between them
-(src/turns.stet). Every batch or change is one commit through a journal (src/pages.stet), in the
+(src/turns.stet). Every batch or change is one commit through a journal (src/journals.stet), in the
 folder that the command first opened (src/homes.stet).
 
-In one trial, five million broad sets took 23 s and 1.1 GB of memory to add, and 214 MB of disk.
-A search took about 0.1 ms plus the time to print its matches, or 1 ms as a command of its own. Re-filing a
-seventh of six million sets took 23 s. A change and `list` hold their work in memory, so split an
-input that's too large for yours. A set of several megabytes adds some milliseconds to every command,
-and to each phrase that has a word that's filed next to it.
-
-A rename reads every set, and other commands wait for it. On five million sets, reading them took 1 s,
-and renaming all of them took 10 to 13 s and 1.6 GB of memory.
+In one trial, five million broad sets took 23 s and 1.1 GB of memory to add, and 214 MB of disk. A search
+took about 0.1 ms plus the time to print its matches, or 1 ms as a command of its own. Renaming all five
+million took 10 to 13 s and 1.6 GB of memory, and just reading them took 1 s. Re-filing a seventh of six
+million sets took 23 s.
 
 ## What's proved
+
+`stet prove` proves these statements about the code, for every input.
 
 A *commit* is one change to the index's file, saved whole or not at all. A *round* is one pass of
 re-filing over all the sets, in batches.
@@ -201,9 +250,10 @@ tested, and `kwindex check` tests it of yours.
   or a marked set keeps their order and repeats. Steps 1 and 2, and which characters are separators
   or digits, are only tested.
 - A line's set has the type that its marks give, and marks are refused only for lack of a partner.
-  Which characters count as quotes, and skipping those before and after the marks, are only tested.
+  Which characters count as quotes, and which are skipped before and after the marks, are only tested.
 - No line is taken that has a minus, but for one that begins an exclusion, and none is refused for any
-  other dash. Skipping that first minus is only tested.
+  other dash. That first minus is skipped before the marks are read. Which characters are invisible
+  before it is only tested.
 - A line's campaign is the whole of its second column, however long, but for whitespace at the ends.
 - `add` and `rename` store nothing under a name that's all invisible, or has an invisible character
   that isn't allowed. Which characters are invisible, and that `remove` and OLD take them, are only
@@ -253,19 +303,20 @@ the tree. "Storing" says how much of carrying that out is proved.
 ## What's checked as it runs
 
 Each of these is tested on every use, and a failure is reported as damage.
-- A page from the file or the journal has the right checksum. That can't notice a whole page or
-  journal that was put back from an older copy, and a search may then miss an exclusion and exit with
-  0. So back up the whole folder while nothing is writing, restore it into an empty one, and run `check`.
+- A page from the file or the journal has the right checksum.
 - A node's keys rise, and a leaf's stay below the next leaf's, so a search meets no key twice.
 - A set's key is well formed, and a marked set is filed under just the words that it has.
 - A page that's taken from the free list holds nothing.
 
 ## What's only tested
 
+`stet test --scripts` tries these on many cases, but they aren't proved. Most of those tests are in
+src/scenes/, with a file for each subject.
+
 - Answers equal those of a plain list, after any mix of types, changes and half-finished re-filing,
-  so each keyword is reported once. `refile` leaves every set rarest word first. One model tries
-  every choice of four words, in three orders. Another has hundreds of words, nine campaigns and a
-  tree of at least three levels, and adds, removes and renames halfway through a round.
+  so each keyword is reported once. `refile` leaves every set rarest word first. A small index is
+  tried on every choice of four words, in three orders. A large one has hundreds of words, nine campaigns
+  and a tree of at least three levels, and is changed halfway through a round.
 - On both, a simulated kill, power cut or disk failure at each file operation leaves all of a change
   or none, and changes no answer during re-filing. On the small one, commands that run together lose
   nothing.
